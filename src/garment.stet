@@ -1,0 +1,90 @@
+// The pieces of a garment, and the height at which each of their rows lies.
+//
+// Rows at the same height, in whichever pieces, make one level. Stripes are chosen level by level,
+// which is why they line up. Rows count from 0 in the order they're knitted, and levels count from
+// 0 at the bottom of the garment.
+import ./yarn { Count }
+
+pub data Piece {
+  name: Text,
+  stitches: List<Count>,  // One count for each row.
+  is_flat: Bool = false,
+  is_pair: Bool = false,
+  is_downward: Bool = false,
+} where stitches.size > 0
+
+pub fn Piece.rows(self) -> Size { @stitches.size }
+
+pub fn Piece.copies(self) -> Size {
+  if @is_pair { 2 } else { 1 }
+}
+
+pub fn Piece.top_row(self) -> Size {
+  if @is_downward { 0 } else { @rows() - 1 }
+}
+
+pub fn Piece.bottom_row(self) -> Size {
+  if @is_downward { @rows() - 1 } else { 0 }
+}
+
+// How far the row is above the piece's bottom edge.
+fn Piece.rise(self, row: Size) -> Int {
+  if @is_downward { @rows() - 1 - row } else { row }
+}
+
+pub table Relation | rise: Int {
+  beside           | 0
+  above            | 1
+  below            | -1
+}
+
+// Says that `row` of a piece is beside, just above or just below `other_row` of piece `other`.
+pub data Join { row: Size, relation: Relation, other: Size, other_row: Size }
+
+// Heights are measured from the bottom of the first piece, so they may be negative.
+pub data Placed { piece: Piece, bottom: Int, join: Join? }
+
+pub fn Placed.height(self, row: Size) -> Int { @bottom + @piece.rise(row) }
+
+spec fn is_joined(pieces: [Placed], placed: Placed) -> Bool {
+  if placed.join is some(join) {
+    join.other < pieces.size
+      and placed.height(join.row) == pieces[join.other].height(join.other_row) + join.relation.rise
+  } else {
+    true
+  }
+}
+
+pub type Garment {
+  pub readonly pieces: List<Placed>,
+  pub readonly bottom: Int,
+  pub readonly top: Int,
+}
+  claim @bottom < @top
+  claim every placed in @pieces {
+    @bottom <= placed.bottom and placed.bottom + placed.piece.rows() <= @top
+  }
+
+  // Every piece lies where its join says.
+  claim every placed in @pieces { is_joined(@pieces, placed) }
+
+pub fn Garment.new(take first: Piece) -> Garment {
+  top = first.rows()
+  Garment { pieces: [Placed { piece: first, bottom: 0, join: none }], bottom: 0, top }
+}
+
+pub fn Garment.add(edit self, take piece: Piece, join: Join) {
+  require join.other < @pieces.size
+  require join.row < piece.rows() and join.other_row < @pieces[join.other].piece.rows()
+  claim @pieces.size == old @pieces.size + 1 and @pieces[..@pieces.size - 1] == old @pieces
+  claim @pieces[@pieces.size - 1].piece == old piece and @pieces[@pieces.size - 1].join == join
+
+  bottom = @pieces[join.other].height(join.other_row) + join.relation.rise - piece.rise(join.row)
+  @bottom = min(@bottom, bottom)
+  @top = max(@top, bottom + piece.rows())
+  @pieces.push(Placed { piece, bottom, join })
+}
+
+pub fn Garment.levels(self) -> Size { @top - @bottom }
+
+pub fn Garment.level(self, placed: Placed, row: Size) -> Int { placed.height(row) - @bottom }
