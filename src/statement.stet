@@ -1,0 +1,193 @@
+// Reads one line of a project file. README.md describes the format.
+import ./garment { Relation }
+import ./project { Heights }
+import ./yarn { Count, CountOrZero, Grams, Percent, Swatch, Weight, largest_number }
+
+pub type Statement =
+  | swatch(Swatch)
+  | margin(Percent)
+  | tail(CountOrZero)
+  | carry(CountOrZero)
+  | stripes(Heights)
+  | ball(weight: Weight, color: Text)
+  | piece(Heading)
+  | rows(List<Count>)
+  | link(Link)
+
+pub data Heading { name: Text, is_flat: Bool, is_pair: Bool, is_downward: Bool }
+
+// A join as it's written, before its names and numbers have been looked up.
+pub data Link { row: RowName, relation: Relation, other: Text, other_row: RowName }
+pub type RowName = top | bottom | numbered(Int)
+
+pub data Mistake { message: Text }
+
+fn expected(example: Str) -> Mistake { Mistake { message: "expected a line like: {example}" } }
+
+// Returns none for a blank line or a comment.
+pub fn read(line: Str) -> Statement? {
+  if line.chars.any(c => c != '\t' and c.is_unsafe_to_print()) {
+    fail Mistake { message: "the line has a control character in it" }
+  }
+
+  words = split_words(line)
+  keyword = try words.first()
+  rest = words[1..]
+  match keyword {
+    "swatch" => :swatch(read_swatch(rest))
+    "margin" => :margin(read_margin(rest))
+    "tail" => {
+      [length, "stitches" | "stitch"] = rest else fail expected("tail 12 stitches")
+      :tail(read_number(length, 0, largest_number))
+    }
+    "carry" => {
+      [rows, "rows" | "row"] = rest else fail expected("carry 8 rows")
+      :carry(read_number(rows, 0, largest_number))
+    }
+    "stripes" => :stripes(read_heights(rest))
+    "ball" => {
+      [weight, "g", _, ..] = rest else fail expected("ball 35.5 g moss green")
+      :ball(read_weight(weight), rest[2..].join(" "))
+    }
+    "piece" => :piece(read_heading(rest))
+    "rows" | "row" => {
+      if rest.is_empty() { fail expected("rows 48 48 50") }
+      :rows(rest.map(word => read_count(word)))
+    }
+    "match" => :link(read_match(rest))
+    "above" =>
+      :link(Link { row: :bottom, relation: :above, other: rest.join(" "), other_row: :top })
+    "below" =>
+      :link(Link { row: :top, relation: :below, other: rest.join(" "), other_row: :bottom })
+    else => {
+      if not keyword[0].is_digit() {
+        fail Mistake { message: "a line can't begin with \"{keyword}\"" }
+      }
+
+      :rows(read_repeated_rows(words))
+    }
+  }
+}
+
+// Drops any comment, and a comma at the end of a word. "50g" and "10%" each become two words.
+fn split_words(line: Str) -> List<Str> {
+  var words = List<Str>()
+  for written in line.words() {
+    if written == "#" or (words.is_empty() and written.starts_with("#")) { break }
+    word = written.trim_suffix(",")
+    if (word.ends_with("g") or word.ends_with("%"))
+        and word[..word.size - 1].to_float() is not none {
+      words.push(word[..word.size - 1])
+      words.push(word[word.size - 1..])
+    } else if not word.is_empty() {
+      words.push(word)
+    }
+  }
+
+  words
+}
+
+fn read_number(word: Str, low: Int, high: Int) -> Int {
+  claim if succeeds { low <= result <= high }
+
+  if word.to_int() is some(number) and low <= number <= high { return number }
+  fail Mistake { message: "\"{word}\" isn't a whole number from {low} to {high}" }
+}
+
+fn read_count(word: Str) -> Count { read_number(word, 1, largest_number) }
+
+fn read_weight(word: Str) -> Weight {
+  if Grams.read(word) is some(grams) and Weight.of(grams) is some(weight) { return weight }
+  fail Mistake {
+    message: "\"{word}\" isn't a weight from 0.01 to {largest_number} g, with at most two decimals",
+  }
+}
+
+fn read_swatch(words: [Str]) -> Swatch {
+  [stitches, "stitches" | "stitch", rows, "rows" | "row", weight, "g"] =
+    words else fail expected("swatch 30 stitches, 40 rows, 9.6 g")
+  Swatch { stitches: read_count(stitches), rows: read_count(rows), weight: read_weight(weight) }
+}
+
+fn read_margin(words: [Str]) -> Percent {
+  [percent, "%"] = words else fail expected("margin 10%")
+  read_number(percent, 0, 99)
+}
+
+fn read_heights(words: [Str]) -> Heights {
+  [from, "to", to, "rows" | "row"] = words else fail expected("stripes 2 to 8 rows")
+  shortest = read_count(from)
+  Heights { shortest, tallest: read_number(to, shortest, largest_number) }
+}
+
+fn read_heading(words: [Str]) -> Heading {
+  (written, some(traits)) =
+    words.join(" ").cut_last(':') else fail expected("piece sleeve: flat, pair")
+  name = written.trim()
+  if name.is_empty() { fail expected("piece sleeve: flat, pair") }
+
+  said = traits.words().list()
+  for word in said {
+    if word is not ("flat" | "round" | "pair" | "single" | "down" | "up") {
+      fail Mistake { message: "\"{word}\" isn't flat, round, pair, single, up or down" }
+    }
+  }
+
+  is_flat = choose(said, "flat", "round") else fail Mistake { message: "say flat or round" }
+  is_pair = choose(said, "pair", "single")
+
+  // A forgotten "pair" would leave no yarn for the second sleeve.
+  if is_pair is none and name.lower_ascii().contains("sleeve") {
+    fail Mistake { message: "say whether the sleeve is a pair or single" }
+  }
+
+  is_downward = choose(said, "down", "up") else false
+  Heading { name, is_flat, is_pair: is_pair else false, is_downward }
+}
+
+// Returns none if neither word was said.
+fn choose(said: [Str], yes: Str, no: Str) -> Bool? {
+  match (said.has(yes), said.has(no)) {
+    (true, true) => fail Mistake { message: "a piece can't be both {yes} and {no}" }
+    (false, false) => none
+    (is_yes, _) => is_yes
+  }
+}
+
+fn read_repeated_rows(words: [Str]) -> List<Count> {
+  match words {
+    [rows, "rows" | "row", "of", stitches] => List.filled(read_count(rows), read_count(stitches))
+    [rows, "rows", "from", first, "to", last] => {
+      shaped_rows(read_number(rows, 2, largest_number), read_count(first), read_count(last))
+    }
+    else => fail expected("12 rows of 48, or 90 rows from 48 to 72")
+  }
+}
+
+// Spreads the shaping evenly, and rounds each count up so as not to understate the yarn.
+fn shaped_rows(rows: Count, first: Count, last: Count) -> List<Count> {
+  require rows >= 2
+
+  List.filled_by(rows, row => first + ((last - first) * row).ceil_div(rows - 1))
+}
+
+fn read_match(words: [Str]) -> Link {
+  if words.find("to") is some(to)
+      and words.find("of") is some(of)
+      and to < of
+      and read_row_name(words[..to]) is some(row)
+      and read_row_name(words[to + 1..of]) is some(other_row) {
+    return Link { row, relation: :beside, other: words[of + 1..].join(" "), other_row }
+  }
+
+  fail expected("match top to row 96 of back")
+}
+
+fn read_row_name(words: [Str]) -> RowName? {
+  match words {
+    ["top"] => :top
+    ["bottom"] => :bottom
+    ["row", number] => :numbered(try number.to_int())
+    else => none
+  }
+}

@@ -1,0 +1,60 @@
+fn complaint(line: Str) -> Text {
+  _ = read(line) catch mistake { return mistake.message }
+  "none"
+}
+
+test "blank lines and comments say nothing" {
+  expect read(each("", " \t", "# a note", "  #ball 5 g red")) is none
+  expect read("margin 5% # to be safe") == :margin(5)
+}
+
+test "yarn and preferences" {
+  expect read("swatch 30 stitches, 40 rows, 9.6 g")
+    == :swatch(Swatch { stitches: 30, rows: 40, weight: 9.6 })
+  expect read(each("ball 35.5 g moss green", "ball  35.50g moss   green"))
+    == :ball(35.5, "moss green")
+  expect read("tail 0 stitches") == :tail(0)
+  expect read("carry 4 rows") == :carry(4)
+  expect read("stripes 1 to 3 rows") == :stripes(Heights { shortest: 1, tallest: 3 })
+}
+
+test "rows are listed, repeated or shaped" {
+  expect read("rows 48, 50 52") == :rows([48, 50, 52])
+  expect read("3 rows of 7") == :rows([7, 7, 7])
+  expect read("4 rows from 10 to 14") == :rows([10, 12, 13, 14])
+  expect read("4 rows from 14 to 10") == :rows([14, 13, 12, 10])
+}
+
+test "pieces and joins" {
+  expect read("piece left front: flat")
+    == :piece(Heading { name: "left front", is_flat: true, is_pair: false, is_downward: false })
+  expect read("piece sleeve: round, pair, down")
+    == :piece(Heading { name: "sleeve", is_flat: false, is_pair: true, is_downward: true })
+  expect read("match top to row 9 of back of coat")
+    == :link(Link { row: :top, relation: :beside, other: "back of coat", other_row: :numbered(9) })
+  expect read("above body")
+    == :link(Link { row: :bottom, relation: :above, other: "body", other_row: :top })
+  expect read("below yoke")
+    == :link(Link { row: :top, relation: :below, other: "yoke", other_row: :bottom })
+}
+
+test "mistakes are explained" {
+  expect complaint("bal 5 g red") == `a line can't begin with "bal"`
+  expect complaint(each("ball 5 oz red", "ball 5 g"))
+    == "expected a line like: ball 35.5 g moss green"
+  expect complaint("ball {each("0", "-1", "1.005", "10001", "1,5")} g red")
+    .contains("isn't a weight")
+  expect complaint("rows 1,200") == `"1,200" isn't a whole number from 1 to 10000`
+  expect complaint("margin 100%") == `"100" isn't a whole number from 0 to 99`
+  expect complaint("stripes 4 to 2 rows") == `"2" isn't a whole number from 4 to 10000`
+  expect complaint("1 rows from 4 to 8") == `"1" isn't a whole number from 2 to 10000`
+  expect complaint("piece body:") == "say flat or round"
+  expect complaint("piece body: flat round") == "a piece can't be both flat and round"
+  expect complaint("piece body: flat, twice")
+    == `"twice" isn't flat, round, pair, single, up or down`
+  expect complaint("piece Sleeves: flat") == "say whether the sleeve is a pair or single"
+  expect complaint("match of to top") == "expected a line like: match top to row 96 of back"
+  expect complaint("ball 5 g \u{1b}[31m") == "the line has a control character in it"
+}
+
+test "no line makes the reader panic" (words: List<Text>) { _ = complaint(words.join(" ")) }
