@@ -1,0 +1,159 @@
+// Puts the lines of a project file together into a project.
+import unicode
+import ./garment { Garment, Join, Piece }
+import ./project { Color, Preferences, Project }
+import ./statement { Heading, Link, Mistake, RowName, Statement }
+import ./yarn { Ball, Count, Swatch }
+
+// `line` is none if the fault is something that the file lacks.
+pub data FileError { line: Int?, message: Text }
+
+pub fn read(text: Str) -> Project {
+  var draft = Draft {}
+  for index, line in text.trim_prefix("\u{feff}").lines() {
+    number = index + 1
+    {
+      if statement.read(line) is some(said) { draft.add(said, number) }
+    } catch mistake {
+      fail FileError { line: number, message: mistake.message }
+    }
+  }
+
+  swatch = draft.swatch else fail FileError { line: none, message: "there's no swatch" }
+  if draft.balls.is_empty() {
+    fail FileError { line: none, message: "there's no ball of yarn" }
+  }
+
+  garment = assemble(draft.pieces)
+  Project {
+    swatch,
+    preferences: draft.preferences,
+    colors: draft.colors,
+    balls: draft.balls,
+    garment,
+  }
+}
+
+type Draft {
+  swatch: Swatch? = none,
+  preferences: Preferences = Preferences {},
+  settings_given: Set<Text> = Set(),
+  colors: List<Color> = [],
+  balls: List<Ball> = [],
+  pieces: List<DraftPiece> = [],
+}
+
+type DraftPiece { line: Int, heading: Heading, stitches: List<Count> = [], link: DraftLink? = none }
+type DraftLink { line: Int, link: Link }
+
+fn is_same_name(a: Str, b: Str) -> Bool { unicode.name_key(a) == unicode.name_key(b) }
+
+fn Draft.add(edit self, said: Statement, line: Int) {
+  match said {
+    :swatch(swatch) => {
+      @give_once("swatch")
+      @swatch = swatch
+    }
+    :margin(margin) => {
+      @give_once("margin")
+      @preferences.margin = margin
+    }
+    :tail(tail) => {
+      @give_once("tail")
+      @preferences.tail = tail
+    }
+    :carry(carry) => {
+      @give_once("carry")
+      @preferences.carry = carry
+    }
+    :stripes(heights) => {
+      @give_once("stripes")
+      @preferences.heights = heights
+    }
+    :ball(weight, name) => {
+      color = @find_or_add_color(name)
+      @balls.push(Ball { color, weight })
+    }
+    :piece(heading) => {
+      if @pieces.any(piece => is_same_name(piece.heading.name, heading.name)) {
+        fail Mistake { message: "there's already a piece named \"{heading.name}\"" }
+      }
+
+      @pieces.push(DraftPiece { line, heading })
+    }
+    :rows(stitches) => {
+      edit piece = @pieces.last() else fail Mistake { message: "rows have to follow a piece line" }
+      piece.stitches.extend(stitches)
+    }
+    :link(link) => {
+      edit piece = @pieces.last() else fail Mistake { message: "a join has to follow a piece line" }
+      if piece.link is not none { fail Mistake { message: "this piece already has its join" } }
+      piece.link = DraftLink { line, link }
+    }
+  }
+}
+
+fn Draft.give_once(edit self, setting: Str) {
+  if not @settings_given.add(setting) {
+    fail Mistake { message: "there's already a {setting} line" }
+  }
+}
+
+fn Draft.find_or_add_color(edit self, name: Str) -> Size {
+  if @colors.find_where(color => is_same_name(color.name, name)) is some(known) { return known }
+  @colors.push(Color { name })
+  @colors.size - 1
+}
+
+// Each piece is joined to just one earlier piece, so no two joins can contradict each other.
+fn assemble(drafts: [DraftPiece]) -> Garment {
+  first = drafts.first() else fail FileError { line: none, message: "there's no piece to knit" }
+  if first.link is some(written) {
+    fail FileError { line: written.line, message: "the first piece has no earlier piece to join" }
+  }
+
+  var garment = Garment(first.finish())
+  for draft in drafts[1..] {
+    piece = draft.finish()
+    written = draft.link else fail FileError {
+      line: draft.line,
+      message: "say where \"{piece.name}\" joins an earlier piece, with match, above or below",
+    }
+
+    join = resolve(written.link, piece, garment) catch mistake {
+      fail FileError { line: written.line, message: mistake.message }
+    }
+
+    garment.add(piece, join)
+  }
+
+  garment
+}
+
+fn DraftPiece.finish(self) -> Piece {
+  Heading { name, is_flat, is_pair, is_downward } = @heading
+  if @stitches.is_empty() {
+    fail FileError { line: @line, message: "\"{name}\" has no rows" }
+  }
+
+  Piece { name, stitches: @stitches, is_flat, is_pair, is_downward }
+}
+
+fn resolve(link: Link, piece: Piece, garment: Garment) -> Join {
+  other = garment.pieces.find_where(placed => is_same_name(placed.piece.name, link.other))
+    else fail Mistake { message: "no earlier piece is named \"{link.other}\"" }
+  row = find_row(piece, link.row)
+  other_row = find_row(garment.pieces[other].piece, link.other_row)
+  Join { row, relation: link.relation, other, other_row }
+}
+
+fn find_row(piece: Piece, name: RowName) -> Size {
+  match name {
+    :top => piece.top_row()
+    :bottom => piece.bottom_row()
+    :numbered(number) if 1 <= number <= piece.rows() => number - 1
+    :numbered(number) => fail Mistake {
+      message: "\"{piece.name}\" has rows 1 to {piece.rows()}, so it has no row {number}",
+    }
+  }
+}

@@ -1,0 +1,64 @@
+const yarn_lines = "swatch 10 stitches, 10 rows, 1 g\nball 50 g red\n"
+const body_lines = "piece body: round\n4 rows of 20\n"
+
+fn complaint(text: Str) -> Text {
+  _ = read(text) catch e { return "{e.line else 0}: {e.message}" }
+  "none"
+}
+
+test "balls of one color share it, however its name is capitalized" {
+  project = read("{yarn_lines}ball 5 g Écru\nball 7 g RED\nball 1 g écru\n{body_lines}")
+  expect project.colors.map(color => color.name) == ["red", "Écru"]
+  expect project.balls.map(ball => ball.color) == [0, 1, 0, 1]
+}
+
+test "preferences have defaults" {
+  expect read("{yarn_lines}{body_lines}").preferences == Preferences {}
+  expect read("{yarn_lines}margin 3%\ntail 4 stitches\ncarry 5 rows\n{body_lines}").preferences
+    == Preferences { margin: 3, tail: 4, carry: 5 }
+}
+
+test "a file from Windows is read" {
+  expect complaint("\u{feff}{yarn_lines}{body_lines}".replace("\n", "\r\n")) == "none"
+}
+
+test "each kind of join puts the piece at the right height" {
+  for (heading, join, bottom) in [
+    ("round", "above body", 4),
+    ("round, down", "above body", 4),
+    ("round", "below Body", -3),
+    ("round", "match top to top of body", 1),
+    ("round", "match bottom to row 2 of body", 1),
+    ("round", "match row 1 to row 1 of body", 0),
+    ("round, down", "match row 1 to row 1 of body", -2),
+  ] {
+    project = read("{yarn_lines}{body_lines}piece part: {heading}\n{join}\nrows 5 6\nrow 7")
+    expect project.garment.pieces[1].piece.stitches == [5, 6, 7]
+    expect project.garment.pieces[1].bottom == bottom
+  }
+}
+
+test "what's missing is named" {
+  expect complaint("") == "0: there's no swatch"
+  expect complaint("swatch 1 stitch, 1 row, 1 g") == "0: there's no ball of yarn"
+  expect complaint(yarn_lines) == "0: there's no piece to knit"
+  expect complaint("{yarn_lines}piece body: flat") == `3: "body" has no rows`
+}
+
+test "a mistake is given with its line" {
+  start = "{yarn_lines}{body_lines}"
+  cuff = "{start}piece cuff: flat\nrows 8 8\n"
+  expect complaint("\n\nmargin x") == "3: expected a line like: margin 10%"
+  expect complaint("margin 1%\nmargin 2%") == "2: there's already a margin line"
+  expect complaint("rows 4") == "1: rows have to follow a piece line"
+  expect complaint("above body") == "1: a join has to follow a piece line"
+  expect complaint("{start}piece BODY: flat") == `5: there's already a piece named "BODY"`
+  expect complaint("{start}above body") == "5: the first piece has no earlier piece to join"
+  expect complaint(cuff) == `5: say where "cuff" joins an earlier piece, with match, above or below`
+  expect complaint("{cuff}above cuff") == `7: no earlier piece is named "cuff"`
+  expect complaint("{cuff}above body\nbelow body") == "8: this piece already has its join"
+  expect complaint("{cuff}match row 3 to top of body")
+    == `7: "cuff" has rows 1 to 2, so it has no row 3`
+  expect complaint("{cuff}match top to row 0 of body")
+    == `7: "body" has rows 1 to 4, so it has no row 0`
+}
