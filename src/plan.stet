@@ -1,0 +1,183 @@
+// A plan that keeps every rule. Anything may propose one, and only `Plan.of` can make one.
+import ./garment { Placed }
+import ./knitting { Choice, Row }
+import ./project { Heights, Project }
+import ./yarn { Count, Grams }
+
+pub data Stripe { color: Size, rows: Count }
+
+// The stripes from the bottom up, and the ball for each row of each copy of each piece.
+pub data Proposal { stripes: List<Stripe>, balls: List<List<List<Size>>> }
+
+pub type Fault = bad_stripes | missing_rows | wrong_ball | wrong_edge | runs_out
+
+pub type Plan {
+  pub readonly project: Project,
+  pub readonly stripes: List<Stripe>,
+  pub readonly colors: List<Size>,             // One for each level.
+  pub readonly pieces: List<List<List<Row>>>,  // The rows of each copy of each piece.
+}
+  claim are_good_stripes(@stripes, @project.preferences.heights)
+  claim @colors == colors_by_level(@stripes) and @colors.size == @project.garment.levels()
+  claim @pieces.size == @project.garment.pieces.size
+  claim every at, copies in @pieces {
+    is_knitted(@project, @colors, @project.garment.pieces[at], copies)
+  }
+  claim every at, ball in @project.balls { yarn_taken(@pieces, at) <= @project.capacity(ball) }
+
+// The top stripe may be short, so that any number of rows can be filled.
+spec fn are_good_stripes(stripes: [Stripe], heights: Heights) -> Bool {
+  every at, stripe in stripes {
+    stripe.rows <= heights.tallest
+      and if at + 1 < stripes.size {
+        stripe.rows >= heights.shortest and stripe.color != stripes[at + 1].color
+      } else {
+        true
+      }
+  }
+}
+
+spec fn is_knitted(project: Project, colors: [Size], placed: Placed, copies: [List<Row>]) -> Bool {
+  copies.size == placed.piece.copies()
+    and every rows in copies { is_one_copy(project, colors, placed, rows) }
+}
+
+spec fn is_one_copy(project: Project, colors: [Size], placed: Placed, rows: [Row]) -> Bool {
+  rows.size == placed.piece.rows()
+    and knitting.is_accounted(rows, project.preferences)
+    and (not placed.piece.is_flat or knitting.meets_waiting_yarn(rows))
+    and every at, row in rows {
+      row.stitches == placed.piece.stitches[at]
+        and colors.get(project.garment.level(placed, at)) == row.color
+        and row.ball < project.balls.size
+        and project.balls[row.ball].color == row.color
+    }
+}
+
+spec fn yarn_taken(pieces: [List<List<Row>>], ball: Int) -> Int {
+  pieces.sum(copies => copies.sum(rows => rows.sum(row => if row.ball == ball {
+    row.yarn
+  } else {
+    0
+  })))
+}
+
+fn add_up_yarn(pieces: [List<List<Row>>], ball: Size) -> Size {
+  claim result == yarn_taken(pieces, ball)
+
+  pieces.sum(copies => copies.sum(rows => rows.sum(row => if row.ball == ball {
+    row.yarn
+  } else {
+    0
+  })))
+}
+
+fn colors_by_level(stripes: [Stripe]) -> List<Size> {
+  stripes.flat_map(stripe => List.filled(stripe.rows, stripe.color))
+}
+
+pub fn Plan.of(take project: Project, proposal: Proposal) -> Plan {
+  claim if succeeds { identical(result.project, old project) }
+
+  check_stripes(proposal.stripes, project.preferences.heights)
+  colors = colors_by_level(proposal.stripes)
+  if colors.size != project.garment.levels() { fail Fault.missing_rows }
+  if proposal.balls.size != project.garment.pieces.size { fail Fault.missing_rows }
+
+  var pieces = List<List<List<Row>>>()
+  for at, placed in project.garment.pieces {
+    pieces.push(knit_copies(project, colors, placed, proposal.balls[at]))
+  }
+
+  for at, ball in project.balls {
+    if add_up_yarn(pieces, at) > project.capacity(ball) { fail Fault.runs_out }
+  }
+
+  Plan { project, stripes: proposal.stripes, colors, pieces }
+}
+
+fn check_stripes(stripes: [Stripe], heights: Heights) {
+  claim succeeds == are_good_stripes(stripes, heights)
+
+  for at, stripe in stripes {
+    if stripe.rows > heights.tallest { fail Fault.bad_stripes }
+    if stripes.get(at + 1) is some(next)
+        and (stripe.rows < heights.shortest or stripe.color == next.color) {
+      fail Fault.bad_stripes
+    }
+  }
+}
+
+fn knit_copies(
+  project: Project,
+  colors: [Size],
+  placed: Placed,
+  balls: [List<Size>],
+) -> List<List<Row>> {
+  claim if succeeds { is_knitted(project, colors, placed, result) }
+
+  if balls.size != placed.piece.copies() { fail Fault.missing_rows }
+  var copies = List<List<Row>>()
+  for ball_by_row in balls { copies.push(knit_copy(project, colors, placed, ball_by_row)) }
+  copies
+}
+
+fn knit_copy(project: Project, colors: [Size], placed: Placed, balls: [Size]) -> List<Row> {
+  claim if succeeds { is_one_copy(project, colors, placed, result) }
+
+  if balls.size != placed.piece.rows() { fail Fault.missing_rows }
+  choices = List.filled_by(balls.size, at => Choice {
+    stitches: placed.piece.stitches[at],
+    color: colors[project.garment.level(placed, at)],
+    ball: balls[at],
+  })
+
+  if choices.any(choice => project.balls.get(choice.ball)?.color != choice.color) {
+    fail Fault.wrong_ball
+  }
+
+  rows = knitting.knit(choices, project.preferences)
+  if placed.piece.is_flat and not knitting.can_knit_flat(rows) { fail Fault.wrong_edge }
+  rows
+}
+
+pub data Remainder { used: Grams, left: Grams }
+
+pub fn Plan.remainder(self, ball: Size) -> Remainder {
+  require ball < @project.balls.size
+  spec weight = @project.balls[ball].weight.units
+  spec taken = yarn_taken(@pieces, ball)
+
+  // What's used is what the rows take, rounded up to a hundredth of a gram.
+  claim yarn.covers(@project.swatch, result.used.units, taken)
+  claim not yarn.covers(@project.swatch, result.used.units - 1, taken)
+  claim result.used.units + result.left.units == weight
+
+  // No ball runs out, or even dips into its margin.
+  claim result.left.units >= 0 and result.left.units * 100 >= weight * @project.preferences.margin
+
+  used = @project.swatch.weigh(add_up_yarn(@pieces, ball))
+  Remainder { used, left: @project.balls[ball].weight - used }
+}
+
+// Both of a pair, such as the sleeves, are there and have the same colors.
+pub proof fn pairs_match(plan: Plan, piece: Size, row: Size) {
+  require piece < plan.pieces.size and plan.project.garment.pieces[piece].piece.is_pair
+  require row < plan.project.garment.pieces[piece].piece.rows()
+  claim plan.pieces[piece].size == 2
+  claim plan.pieces[piece][0][row].color == plan.pieces[piece][1][row].color
+}
+
+// Rows at the same height have the same color, in whichever pieces they are. A Garment's own claim
+// says that the heights follow the joins.
+pub proof fn stripes_line_up(plan: Plan, a: Size, a_row: Size, b: Size, b_row: Size) {
+  spec placed = plan.project.garment.pieces
+
+  require a < placed.size and a_row < placed[a].piece.rows()
+  require b < placed.size and b_row < placed[b].piece.rows()
+  require placed[a].height(a_row) == placed[b].height(b_row)
+
+  claim every a_rows in plan.pieces[a] {
+    every b_rows in plan.pieces[b] { a_rows[a_row].color == b_rows[b_row].color }
+  }
+}
