@@ -7,6 +7,11 @@ pub data Color { name: Text }
 // The least and the most rows in a stripe.
 pub data Heights { shortest: Count, tallest: Count } where shortest <= tallest
 
+// A height one row away from this one, or the same if no other is allowed.
+pub fn Heights.beside(self, height: Count) -> Count {
+  if height > @shortest { height - 1 } else if height < @tallest { height + 1 } else { height }
+}
+
 pub data Preferences {
   margin: Percent = 10,
   tail: CountOrZero = 12,  // The length of one tail, in stitches.
@@ -23,3 +28,22 @@ pub data Project {
 } where every ball in balls { ball.color < colors.size }
 
 pub fn Project.capacity(self, ball: Ball) -> Int { ball.capacity(@swatch, @preferences.margin) }
+
+// How many stitches each color can knit, to compare one with another.
+pub fn Project.supplies(self) -> List<F64> {
+  var supplies = List.filled(@colors.size, 0.0)
+  for ball in @balls { supplies[ball.color] += F64(@capacity(ball)) }
+  supplies
+}
+
+// The stitches at each level, over all the pieces and both of each pair.
+pub fn Project.widths(self) -> List<Int> {
+  var widths = List.filled(@garment.levels(), 0)
+  for placed in @garment.pieces {
+    for row, stitches in placed.piece.stitches {
+      widths[@garment.level(placed, row)] += stitches * placed.piece.copies()
+    }
+  }
+
+  widths
+}

@@ -1,0 +1,108 @@
+// A first draft of the stripes, and the small random changes that the search tries on it.
+//
+// Both keep the stripes' heights in range and their total equal to the garment's height, and
+// neither puts a color beside itself. Whether there's enough yarn is left to the search.
+import random { Rng }
+import ./plan { Stripe }
+import ./project { Heights }
+
+// Fills the garment with stripes of one height. Each goes to the color that it leaves with the
+// largest share of its yarn. If `is_flat`, it prefers a color that's waiting at the right edge.
+pub fn first_draft(widths: [Int], supplies: [F64], height: Int, is_flat: Bool) -> List<Stripe> {
+  var stripes = List<Stripe>(), level = 0
+  var used = List.filled(supplies.size, 0.0), left_at: List<Int?> = List.filled(supplies.size, none)
+  while level < widths.size {
+    rows = min(height, widths.size - level)
+    stitches = F64(widths[level..level + rows].sum())
+    color = List
+        .filled_by(supplies.size, color => color)
+        .min_by(
+          color => (
+            stripes.last()?.color == color,
+            is_flat and left_at[color] is some(left) and (level - left) % 2 != 0,
+            (used[color] + stitches) / (supplies[color] + 1.0),
+          )
+        )
+      else panic("a project has a color")
+
+    stripes.push(Stripe { color, rows })
+    level += rows
+    used[color] += stitches
+    left_at[color] = level
+  }
+
+  stripes
+}
+
+type Change = recolor | trade_colors | trade_everywhere | move | resize | insert | remove
+
+// Returns false if the change didn't work out, and the stripes should then be thrown away.
+pub fn try_change(
+  edit stripes: List<Stripe>,
+  colors: Size,
+  heights: Heights,
+  edit rng: Rng,
+) -> Bool {
+  levels = stripes.sum(stripe => stripe.rows)
+  at = rng.below(stripes.size)
+  other = rng.below(stripes.size)
+  color = rng.below(colors)
+  rows = rng.between(heights.shortest, min(heights.tallest, max(levels, heights.shortest)))
+  match Change.all[rng.below(Change.all.size)] {
+    :recolor => stripes[at].color = color
+    :trade_colors => {
+      traded = stripes[at].color
+      stripes[at].color = stripes[other].color
+      stripes[other].color = traded
+    }
+    :trade_everywhere => {
+      traded = stripes[at].color
+      for edit stripe in stripes {
+        if stripe.color == traded {
+          stripe.color = color
+        } else if stripe.color == color {
+          stripe.color = traded
+        }
+      }
+    }
+    :move => {
+      moved = stripes.remove(at)
+      stripes.insert(other, moved)
+    }
+    :resize => stripes[at].rows = rows
+    :insert => stripes.insert(at + rng.below(2), Stripe { color, rows })
+    :remove => _ = stripes.remove(at)
+  }
+
+  // Usually the nearest stripes make up the difference, so that the rest stay where they are.
+  start = if rng.below(4) == 0 { other } else { at + 1 }
+  refit(edit stripes, levels, heights, start, is_forward: rng.below(2) == 0)
+    and is_in_order(stripes, heights)
+}
+
+// Stretches or shrinks stripes in turn, starting at `start`, until they add up to `levels`.
+fn refit(
+  edit stripes: [Stripe],
+  levels: Int,
+  heights: Heights,
+  start: Size,
+  is_forward: Bool,
+) -> Bool {
+  var missing = levels - stripes.sum(stripe => stripe.rows)
+  for step in 0..stripes.size {
+    if missing == 0 { break }
+    at = (if is_forward { start + step } else { start - 2 - step }).floor_mod(stripes.size)
+    shortest = if at == stripes.size - 1 { 1 } else { heights.shortest }
+    rows = (stripes[at].rows + missing).clamp(shortest, heights.tallest)
+    missing -= rows - stripes[at].rows
+    stripes[at].rows = rows
+  }
+
+  missing == 0
+}
+
+fn is_in_order(stripes: [Stripe], heights: Heights) -> Bool {
+  every at in 1..stripes.size {
+    stripes[at - 1].color != stripes[at].color and stripes[at - 1].rows >= heights.shortest
+  }
+}

@@ -1,0 +1,136 @@
+// Looks for stripes that can be knitted, by simulated annealing.
+import random { Rng }
+import ./allotting { Allotter, Trouble }
+import ./changes
+import ./plan { Plan, Stripe }
+import ./project { Project }
+
+pub type Failure =
+  | one_color
+  | too_little_yarn(stitches: Int)  // Certain: the rows alone take this much more than there is.
+  | not_found(closest: Trouble)     // Not certain, since the search doesn't try everything.
+
+// How many changes one pass tries for each stripe.
+pub const full_effort = 1000
+
+// A pass makes fewer changes if it would otherwise visit more stripes and balls than this, so that
+// an enormous project still gets an answer.
+const visits_per_pass = 30_000_000
+
+pub fn design(project: Project, seed: Int, effort: Size = full_effort) -> Plan {
+  claim if succeeds { identical(result.project, project) }
+
+  if project.colors.size == 1 and project.garment.levels() > project.preferences.heights.tallest {
+    fail Failure.one_color
+  }
+
+  widths = project.widths()
+  shortfall = i128(widths.sum()) - project.balls.sum(ball => i128(project.capacity(ball)))
+  if shortfall > 0 { fail Failure.too_little_yarn(Int(shortfall)) }
+
+  var search = Search(project, widths, seed, effort)
+  workable = search.find_workable()
+  Plan.of(project, search.allotter.propose(workable)) catch fault {
+    panic("the search proposed a plan that breaks a rule: {fault}")
+  }
+}
+
+type Search {
+  project: read Project,
+  widths: [Int],
+  mean_width: F64,
+  effort: Size,
+  allotter: Allotter,
+  rng: Rng,
+}
+
+data Design { stripes: List<Stripe>, trouble: Trouble }
+
+fn Search.new(project: Project, widths: [Int], seed: Int, effort: Size) -> Search {
+  Search {
+    project,
+    widths,
+    mean_width: F64(widths.sum()) / F64(widths.size),
+    effort,
+    allotter: Allotter(project),
+    rng: random.new(seed),
+  }
+}
+
+// Tall stripes need fewer tails and short ones suit small scraps, so this starts from each in turn.
+fn Search.find_workable(edit self) -> List<Stripe> {
+  heights = @project.preferences.heights
+  is_flat = @project.garment.pieces.any(placed => placed.piece.is_flat)
+  supplies = @project.supplies()
+  middle = (heights.shortest + heights.tallest) / 2
+  var attempts = List<Trouble>()
+  for (height, heat) in [
+    (middle, 0.3),
+    (heights.tallest, 0.05),
+    (heights.shortest, 1.0),
+    (middle, 2.0),
+  ] {
+    rows = @draft_height(height, is_flat)
+    best = @repair(changes.first_draft(@widths, supplies, rows, is_flat), heat)
+    if best.trouble.is_none() { return best.stripes }
+    attempts.push(best.trouble)
+  }
+
+  closest = attempts.min_by(trouble => (trouble.wrong_edges, trouble.shortfall))
+    else panic("there was an attempt")
+  fail Failure.not_found(closest)
+}
+
+fn Search.draft_height(self, wanted: Int, is_flat: Bool) -> Int {
+  heights = @project.preferences.heights
+  if @project.colors.size == 1 { return heights.tallest }  // There can be only one stripe.
+
+  // Stripes of an even height leave every color at the same edge.
+  if is_flat and wanted % 2 == 1 { heights.beside(wanted) } else { wanted }
+}
+
+// Returns the first design that has no trouble, or else the one with the least.
+fn Search.repair(edit self, take draft: List<Stripe>, heat: F64) -> Design {
+  var current = Design { trouble: @allotter.assess(draft), stripes: draft }
+  var best = current
+  tries = @tries(current.stripes)
+  for step in 0..tries {
+    if best.trouble.is_none() { break }
+    stripes = @changed(current.stripes) else continue
+    trouble = @allotter.assess(stripes)
+    allowed = @severity(current.trouble) + @tolerance(heat, F64(step) / F64(tries))
+    if @severity(trouble) > allowed { continue }
+    current = Design { stripes, trouble }
+    if @severity(trouble) < @severity(best.trouble) { best = current }
+  }
+
+  best
+}
+
+fn Search.tries(self, stripes: [Stripe]) -> Int {
+  copies = @project.garment.pieces.sum(placed => placed.piece.copies())
+  balls_per_color = @project.balls.size / @project.colors.size
+  visits = copies * (stripes.size * balls_per_color + @project.colors.size) + @project.balls.size
+  min(@effort * (stripes.size + 10), visits_per_pass / visits)
+}
+
+fn Search.changed(edit self, stripes: [Stripe]) -> List<Stripe>? {
+  var result = copy stripes
+  heights = @project.preferences.heights
+  if changes.try_change(edit result, @project.colors.size, heights, edit @rng) {
+    result
+  } else {
+    none
+  }
+}
+
+// Being short by one average level is as bad as one color at the wrong edge.
+fn Search.severity(self, trouble: Trouble) -> F64 {
+  F64(trouble.shortfall) / @mean_width + F64(trouble.wrong_edges)
+}
+
+// How much worse a change may make things and still be kept. It's random, and falls a hundredfold
+// as `progress` goes from 0 to 1.
+fn Search.tolerance(edit self, heat: F64, progress: F64) -> F64 {
+  -(1.0 - @rng.float()).ln() * heat * F64(0.01).pow(progress)
+}

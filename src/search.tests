@@ -1,0 +1,75 @@
+import ./project_file
+import ./samples { Sample }
+
+// A stitch weighs 0.01 g, and nothing is held back.
+fn project_with(lines: [Str]) -> Project {
+  project_file.read(
+    "swatch 10 stitches, 10 rows, 1 g\nmargin 0%\ntail 0 stitches\n{lines.join("\n")}"
+  )
+}
+
+// Tries every way to go on from these stripes.
+fn can_finish(edit allotter: Allotter, project: Project, stripes: [Stripe], left: Int) -> Bool {
+  if left == 0 { return allotter.assess(stripes).is_none() }
+  heights = project.preferences.heights
+  for color in 0..project.colors.size {
+    if stripes.last()?.color == color { continue }
+    for rows in min(heights.shortest, left)..=min(heights.tallest, left) {
+      longer = stripes + [Stripe { color, rows }]
+      if can_finish(edit allotter, project, longer, left - rows) { return true }
+    }
+  }
+
+  false
+}
+
+test "a small project gets a plan whenever trying all stripes would find one" (sample: Sample) {
+  project = sample.project(max_rows: 3)
+  var allotter = Allotter(project)
+  is_possible = can_finish(edit allotter, project, [], project.garment.levels())
+  was_found = {
+    _ = design(project, 1)
+    true
+  } catch _ {
+    false
+  }
+
+  expect was_found == is_possible
+}
+
+test "yarn that's only just enough is used to the last stitch" {
+  project = project_with([
+    "carry 0 rows\nball 1.5 g red\nball 0.7 g blue\nball 1 g gold",
+    "piece body: round\n30 rows of 10",
+  ])
+  plan = design(project, each(1..=5))
+  expect [0, 1, 2].all(ball => plan.remainder(ball).left == 0)
+}
+
+test "three colors can be knitted flat in stripes of one row, and two can't" {
+  two = "stripes 1 to 1 rows\nball 9 g red\nball 9 g blue\npiece back: flat\n30 rows of 10"
+  expect design(project_with([two, "ball 9 g gold"]), 1, effort: 20).stripes.size == 30
+  expect design(project_with([two]), 1, effort: 20) fails Failure.not_found(Trouble {
+    shortfall: 0,
+    wrong_edges: 28,
+  })
+}
+
+test "one color is enough only for one stripe" {
+  expect design(project_with(["ball 9 g red\npiece body: round\n8 rows of 10"]), 1).stripes.size
+    == 1
+  expect design(
+    project_with(["ball 9 g red\npiece body: round\n9 rows of 10"]),
+    1,
+  ) fails Failure.one_color
+}
+
+test "the second sleeve counts toward the yarn that's needed" {
+  project = project_with(["ball 1 g red\nball 0.5 g blue\npiece sleeve: round pair\n10 rows of 10"])
+  expect design(project, 1) fails Failure.too_little_yarn(50)
+}
+
+test "there may be yarn enough in all, but too little to keep neighbors distinct" {
+  project = project_with(["ball 90 g red\nball 0.05 g blue\npiece body: round\n12 rows of 10"])
+  expect design(project, 1) fails Failure.not_found(Trouble { shortfall: 15, wrong_edges: 0 })
+}
