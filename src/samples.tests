@@ -68,3 +68,23 @@ fn Part.text(self, number: Size, max_rows: Size) -> Text {
   more = @more_rows.first_items(max_rows - 1).map(width => "{width}").join(" ")
   "piece p{number}: {shape} {copies} {direction}\n{join} {other}\nrows {@first_row} {more}\n"
 }
+
+// How many rows each piece's bottom edge is above the garment's, going by the joins alone.
+pub fn Sample.bottoms(self, max_rows: Size = 8) -> List<Int> {
+  var bottoms: List<Int> = [0], other_rows = min(@body.more_rows.size + 1, max_rows)
+  for at, part in @more_parts.first_items(2) {
+    rows = min(part.more_rows.size + 1, max_rows)
+    bottoms.push(
+      bottoms[at] + match part.place {
+        :above => other_rows
+        :below => -rows
+        :tops => other_rows - rows
+        :bottoms => 0
+      }
+    )
+    other_rows = rows
+  }
+
+  lowest = bottoms.min() else panic("there's a body")
+  bottoms.map(bottom => bottom - lowest)
+}
