@@ -1,9 +1,10 @@
-// Looks for stripes that can be knitted, by simulated annealing.
+// Looks for stripes by simulated annealing: first any that can be knitted, and then better ones.
 import random { Rng }
 import ./allotting { Allotter, Trouble }
 import ./changes
 import ./plan { Plan, Stripe }
 import ./project { Project }
+import ./taste { Taste }
 
 pub type Failure =
   | one_color
@@ -11,7 +12,7 @@ pub type Failure =
   | not_found(closest: Trouble)     // Not certain, since the search doesn't try everything.
 
 // How many changes one pass tries for each stripe.
-pub const full_effort = 1000
+const full_effort = 3000
 
 // A pass makes fewer changes if it would otherwise visit more stripes and balls than this, so that
 // an enormous project still gets an answer.
@@ -30,7 +31,12 @@ pub fn design(project: Project, seed: Int, effort: Size = full_effort) -> Plan {
 
   var search = Search(project, widths, seed, effort)
   workable = search.find_workable()
-  Plan.of(project, search.allotter.propose(workable)) catch fault {
+
+  // The first pass roams freely. With little yarn to spare it may never come back to a workable
+  // design, so the second stays close to those.
+  roamed = search.polish(workable, heat: 1.0, strictness: 1.5)
+  stripes = search.polish(roamed, heat: 0.5, strictness: 20.0)
+  Plan.of(project, search.allotter.propose(stripes)) catch fault {
     panic("the search proposed a plan that breaks a rule: {fault}")
   }
 }
@@ -41,6 +47,7 @@ type Search {
   mean_width: F64,
   effort: Size,
   allotter: Allotter,
+  taste: Taste,
   rng: Rng,
 }
 
@@ -53,6 +60,7 @@ fn Search.new(project: Project, widths: [Int], seed: Int, effort: Size) -> Searc
     mean_width: F64(widths.sum()) / F64(widths.size),
     effort,
     allotter: Allotter(project),
+    taste: Taste(project),
     rng: random.new(seed),
   }
 }
@@ -102,6 +110,32 @@ fn Search.repair(edit self, take draft: List<Stripe>, heat: F64) -> Design {
     if @severity(trouble) > allowed { continue }
     current = Design { stripes, trouble }
     if @severity(trouble) < @severity(best.trouble) { best = current }
+  }
+
+  best
+}
+
+// Returns the best-looking workable design that it meets. It may pass through designs that have
+// trouble, at a cost of `strictness` times their severity.
+fn Search.polish(edit self, workable: [Stripe], heat: F64, strictness: F64) -> List<Stripe> {
+  var current = copy workable, current_cost = @taste.cost(workable)
+  var best = current, best_cost = current_cost
+  tries = @tries(workable)
+  for step in 0..tries {
+    stripes = @changed(current) else continue
+    allowed = current_cost + @tolerance(heat, F64(step) / F64(tries))
+    looks = @taste.cost(stripes)
+    if looks > allowed { continue }
+
+    trouble = @allotter.assess(stripes)
+    cost = looks + strictness * @severity(trouble)
+    if cost > allowed { continue }
+    current = stripes
+    current_cost = cost
+    if trouble.is_none() and cost < best_cost {
+      best = current
+      best_cost = cost
+    }
   }
 
   best

@@ -1,0 +1,80 @@
+// Scores how good a set of stripes would look. These are wishes, and never decide whether a plan is
+// allowed. A fault that costs about 1 is one that a knitter would notice.
+import ./plan { Stripe }
+import ./project { Heights, Project }
+
+pub type Taste {
+  heights: Heights,
+  sums: List<Int>,  // The stitches below each level, and in all.
+  scarcities: List<F64>,
+  slivers: List<Bool>,  // Whether a stripe that starts at each level leaves a sliver in some piece.
+}
+
+// What a design gives one color.
+data Share { rows: Int = 0, stitches: Int = 0, last_stripe: Int? = none }
+
+pub fn Taste.new(project: Project) -> Taste {
+  var sums: List<Int> = [0]
+  for level, width in project.widths() { sums.push(sums[level] + width) }
+  supplies = project.supplies()
+
+  // Scarcity is 0 for a color that could knit an equal share of the garment, and 1 for no yarn.
+  equal_share = F64(sums[sums.size - 1]) / F64(supplies.size)
+  scarcities = supplies.map(supply => max(1.0 - supply / equal_share, 0.0))
+  Taste { heights: project.preferences.heights, sums, scarcities, slivers: find_slivers(project) }
+}
+
+// A color change near either end of a piece gives it less of a stripe than the shortest allowed.
+fn find_slivers(project: Project) -> List<Bool> {
+  var slivers = List.filled(project.garment.levels(), false)
+  for placed in project.garment.pieces {
+    bottom = project.garment.level(placed, placed.piece.bottom_row())
+    rows = placed.piece.rows()
+    for rise in 1..rows {
+      if min(rise, rows - rise) < project.preferences.heights.shortest {
+        slivers[bottom + rise] = true
+      }
+    }
+  }
+
+  slivers
+}
+
+// Lower is better.
+pub fn Taste.cost(self, stripes: [Stripe]) -> F64 {
+  var shares = List.filled(@scarcities.size, Share {}), level = 0, cost = 0.0
+  for at, stripe in stripes {
+    edit share = shares[stripe.color]
+    if share.last_stripe is some(last) { cost += crowding(at - last) }
+    if at > 0 and stripes[at - 1].rows == stripe.rows { cost += 0.15 }
+    if @slivers[level] { cost += 1.0 }
+    share.rows += stripe.rows
+    share.stitches += @sums[level + stripe.rows] - @sums[level]
+    share.last_stripe = at
+    level += stripe.rows
+  }
+
+  for color, share in shares { cost += @share_cost(color, share) }
+  cost + @drift(stripes.size)
+}
+
+// A color that comes back too soon makes a block of the sweater look like two colors.
+fn crowding(stripes_apart: Int) -> F64 { 2.0 / F64(stripes_apart * stripes_apart) }
+
+// Keeps the average stripe near the middle of the heights that were asked for.
+fn Taste.drift(self, stripe_count: Size) -> F64 {
+  wanted = F64(@sums.size - 1) * 2.0 / F64(@heights.shortest + @heights.tallest)
+  3.0 * (F64(stripe_count) - wanted).powi(2) / max(wanted, 1.0)
+}
+
+fn Taste.share_cost(self, color: Size, share: Share) -> F64 {
+  if share.rows == 0 { return 8.0 }  // The knitter would like to see every color.
+
+  // Each further row of a color adds less than the last, so the colors even out as far as they can.
+  presence = 2.0 * F64(share.rows).ln()
+
+  // A scarce color belongs where rows are short, since it shows in more of them there.
+  mean_width = F64(@sums[@sums.size - 1]) / F64(@sums.size - 1)
+  relative_width = F64(share.stitches) / F64(share.rows) / mean_width
+  4.0 * @scarcities[color] * min(relative_width, 2.0) - presence
+}

@@ -1,0 +1,40 @@
+import ./plan { Plan }
+import ./project_file
+import ./search
+
+const yoke: Str = embed "../examples/yoke.txt"
+const cardigan: Str = embed "../examples/cardigan.txt"
+
+fn design(text: Str, seed: Int) -> Plan {
+  search.design(project_file.read(text), seed, effort: 500)
+}
+
+fn mean_width(widths: [Int]) -> F64 { F64(widths.sum()) / F64(widths.size) }
+
+test "the two scarcest colors go where the rows are under half the average length" {
+  plan = design(each(yoke, cardigan), each(1..=3))
+  widths = plan.project.widths()
+  scarce = plan.project.colors.size - each(1, 2)
+  levels = List.filled_by(widths.size, level => level).filter(level => plan.colors[level] == scarce)
+  expect not levels.is_empty()
+  expect mean_width(levels.map(level => widths[level])) < mean_width(widths) / 2.0
+}
+
+test "every color appears, in stripes of several heights" {
+  plan = design(each(yoke, cardigan), each(1..=3))
+  expect Set.of(plan.colors).size == plan.project.colors.size
+  expect Set.of(plan.stripes.map(stripe => stripe.rows)).size >= 3
+}
+
+test "no piece begins or ends with a single row of a color" {
+  for copies in design(yoke, each(1..=3)).pieces {
+    rows = copies[0]
+    expect rows[0].color == rows[1].color
+    expect rows[rows.size - 1].color == rows[rows.size - 2].color
+  }
+}
+
+test "a seed repeats its design, and another seed gives another" {
+  expect design(yoke, 1).stripes == design(yoke, 1).stripes
+  expect design(yoke, 1).stripes != design(yoke, 2).stripes
+}
