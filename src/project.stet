@@ -1,8 +1,12 @@
 // All that a knitter tells us.
+import colors
 import ./garment { Garment }
 import ./yarn { Ball, Count, CountOrZero, Percent, Swatch }
 
-pub data Color { name: Text }
+pub data Color { name: Text, given_shade: colors.Color? = none }
+
+// What the color looks like: as the knitter gave it, or else as CSS knows its name, if it does.
+pub fn Color.shade(self) -> colors.Color? { @given_shade else colors.parse(@name.replace(" ", "")) }
 
 // The least and the most rows in a stripe.
 pub data Heights { shortest: Count, tallest: Count } where shortest <= tallest

@@ -70,8 +70,8 @@ fn Draft.add(edit self, said: Statement, line: Int) {
       @give_once("stripes")
       @preferences.heights = heights
     }
-    :ball(weight, name) => {
-      color = @find_or_add_color(name)
+    :ball(weight, written) => {
+      color = @find_or_add_color(written)
       @balls.push(Ball { color, weight })
     }
     :piece(heading) => {
@@ -99,10 +99,24 @@ fn Draft.give_once(edit self, setting: Str) {
   }
 }
 
-fn Draft.find_or_add_color(edit self, name: Str) -> Size {
-  if @colors.find_where(color => is_same_name(color.name, name)) is some(known) { return known }
-  @colors.push(Color { name })
-  @colors.size - 1
+fn Draft.find_or_add_color(edit self, color: Color) -> Size {
+  at = @colors.find_where(known => is_same_name(known.name, color.name)) else {
+    @colors.push(color)
+    return @colors.size - 1
+  }
+
+  if color.given_shade is some(shade) {
+    edit known = @colors[at]
+    if known.given_shade is some(earlier) and earlier != shade {
+      fail Mistake {
+        message: "\"{known.name}\" already has another shade, so give this one its own name",
+      }
+    }
+
+    known.given_shade = shade
+  }
+
+  at
 }
 
 // Each piece is joined to just one earlier piece, so no two joins can contradict each other.

@@ -12,6 +12,14 @@ test "balls of one color share it, however its name is capitalized" {
   expect project.balls.map(ball => ball.color) == [0, 1, 0, 1]
 }
 
+test "a color's shade is the one that any of its balls gives, or else comes from its name" {
+  balls = "ball 1 g red #800000\nball 1 g red\nball 1 g Dark Green\nball 1 g oatmeal\n"
+  shades = read("{yarn_lines}{balls}{body_lines}").colors.map(color => color.shade()?.rgba)
+  expect shades == [0x800000ff, 0x006400ff, none]
+  expect complaint("{balls}ball 1 g red #ff0000")
+    == `5: "red" already has another shade, so give this one its own name`
+}
+
 test "preferences have defaults" {
   expect read("{yarn_lines}{body_lines}").preferences == Preferences {}
   expect read("{yarn_lines}margin 3%\ntail 4 stitches\ncarry 5 rows\n{body_lines}").preferences

@@ -1,6 +1,7 @@
 // Reads one line of a project file. README.md describes the format.
+import colors
 import ./garment { Relation }
-import ./project { Heights }
+import ./project { Color, Heights }
 import ./yarn { Count, CountOrZero, Grams, Percent, Swatch, Weight, largest_number }
 
 pub type Statement =
@@ -9,7 +10,7 @@ pub type Statement =
   | tail(CountOrZero)
   | carry(CountOrZero)
   | stripes(Heights)
-  | ball(weight: Weight, color: Text)
+  | ball(weight: Weight, color: Color)
   | piece(Heading)
   | rows(List<Count>)
   | link(Link)
@@ -47,7 +48,7 @@ pub fn read(line: Str) -> Statement? {
     "stripes" => :stripes(read_heights(rest))
     "ball" => {
       [weight, "g", _, ..] = rest else fail expected("ball 35.5 g moss green")
-      :ball(read_weight(weight), rest[2..].join(" "))
+      :ball(read_weight(weight), read_color(rest[2..]))
     }
     "piece" => :piece(read_heading(rest))
     "rows" | "row" => {
@@ -101,6 +102,14 @@ fn read_weight(word: Str) -> Weight {
   fail Mistake {
     message: "\"{word}\" isn't a weight from 0.01 to {largest_number} g, with at most two decimals",
   }
+}
+
+fn read_color(words: [Str]) -> Color {
+  at = words.find_where(word => word.starts_with("#")) else return Color { name: words.join(" ") }
+  if at == 0 or at != words.size - 1 { fail expected("ball 35.5 g moss green #8a9a5b") }
+  given_shade = colors.parse(words[at])
+    else fail Mistake { message: "\"{words[at]}\" isn't a shade like #8a9a5b" }
+  Color { name: words[..at].join(" "), given_shade }
 }
 
 fn read_swatch(words: [Str]) -> Swatch {

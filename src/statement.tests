@@ -12,7 +12,9 @@ test "yarn and preferences" {
   expect read("swatch 30 stitches, 40 rows, 9.6 g")
     == :swatch(Swatch { stitches: 30, rows: 40, weight: 9.6 })
   expect read(each("ball 35.5 g moss green", "ball  35.50g moss   green"))
-    == :ball(35.5, "moss green")
+    == :ball(35.5, Color { name: "moss green" })
+  expect read("ball 2 g moss #8a9a5b # from Ann")
+    == :ball(2, Color { name: "moss", given_shade: colors.rgb(0x8a, 0x9a, 0x5b) })
   expect read("tail 0 stitches") == :tail(0)
   expect read("carry 4 rows") == :carry(4)
   expect read("stripes 1 to 3 rows") == :stripes(Heights { shortest: 1, tallest: 3 })
@@ -44,6 +46,9 @@ test "mistakes are explained" {
     == "expected a line like: ball 35.5 g moss green"
   expect complaint("ball {each("0", "-1", "1.005", "10001", "1,5")} g red")
     .contains("isn't a weight")
+  expect complaint("ball 5 g red #12") == `"#12" isn't a shade like #8a9a5b`
+  expect complaint(each("ball 5 g #123456", "ball 5 g red #123456 wool"))
+    == "expected a line like: ball 35.5 g moss green #8a9a5b"
   expect complaint("rows 1,200") == `"1,200" isn't a whole number from 1 to 10000`
   expect complaint("margin 100%") == `"100" isn't a whole number from 0 to 99`
   expect complaint("stripes 4 to 2 rows") == `"2" isn't a whole number from 4 to 10000`

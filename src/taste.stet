@@ -7,8 +7,16 @@ pub type Taste {
   heights: Heights,
   sums: List<Int>,  // The stitches below each level, and in all.
   scarcities: List<F64>,
+  shades: List<Oklab?>,
   slivers: List<Bool>,  // Whether a stripe that starts at each level leaves a sliver in some piece.
 }
+
+// A shade's coordinates in a space where distance follows what the eye sees.
+type Oklab = (F64, F64, F64)
+
+// Shades that are at least this far apart are easy to tell from each other. Wheat and tan are 0.12
+// apart.
+const clear_contrast = 0.2
 
 // What a design gives one color.
 data Share { rows: Int = 0, stitches: Int = 0, last_stripe: Int? = none }
@@ -21,7 +29,14 @@ pub fn Taste.new(project: Project) -> Taste {
   // Scarcity is 0 for a color that could knit an equal share of the garment, and 1 for no yarn.
   equal_share = F64(sums[sums.size - 1]) / F64(supplies.size)
   scarcities = supplies.map(supply => max(1.0 - supply / equal_share, 0.0))
-  Taste { heights: project.preferences.heights, sums, scarcities, slivers: find_slivers(project) }
+  shades = project.colors.map(color => color.shade()?.to_oklab())
+  Taste {
+    heights: project.preferences.heights,
+    sums,
+    scarcities,
+    shades,
+    slivers: find_slivers(project),
+  }
 }
 
 // A color change near either end of a piece gives it less of a stripe than the shortest allowed.
@@ -46,7 +61,7 @@ pub fn Taste.cost(self, stripes: [Stripe]) -> F64 {
   for at, stripe in stripes {
     edit share = shares[stripe.color]
     if share.last_stripe is some(last) { cost += crowding(at - last) }
-    if at > 0 and stripes[at - 1].rows == stripe.rows { cost += 0.15 }
+    if at > 0 { cost += @sameness(stripes[at - 1], stripe) }
     if @slivers[level] { cost += 1.0 }
     share.rows += stripe.rows
     share.stitches += @sums[level + stripe.rows] - @sums[level]
@@ -56,6 +71,13 @@ pub fn Taste.cost(self, stripes: [Stripe]) -> F64 {
 
   for color, share in shares { cost += @share_cost(color, share) }
   cost + @drift(stripes.size)
+}
+
+fn Taste.sameness(self, lower: Stripe, upper: Stripe) -> F64 {
+  same_height = if lower.rows == upper.rows { 0.15 } else { 0.0 }
+  (some(a), some(b)) = (@shades[lower.color], @shades[upper.color]) else return same_height
+  distance = ((a.0 - b.0).powi(2) + (a.1 - b.1).powi(2) + (a.2 - b.2).powi(2)).sqrt()
+  same_height + 4.0 * max(1.0 - distance / clear_contrast, 0.0)
 }
 
 // A color that comes back too soon makes a block of the sweater look like two colors.

@@ -34,6 +34,28 @@ test "no piece begins or ends with a single row of a color" {
   }
 }
 
+test "colors that look alike are kept apart" {
+  text = """
+    swatch 10 stitches, 10 rows, 1 g
+    ball 50 g navy
+    ball 50 g ink #101070
+    ball 50 g ivory
+    ball 50 g cream #fdf6e3
+    piece body: {each("flat", "round")}
+    100 rows of 50
+    """
+  stripes = design(text, each(1..=3)).stripes
+  for at in 1..stripes.size {
+    expect (stripes[at - 1].color < 2) != (stripes[at].color < 2)
+  }
+}
+
+test "colors that look alike may touch if there are no others" {
+  text =
+    "swatch 9 stitches 9 rows 1 g\nball 50 g gray\nball 50 g grey\npiece body: round\n40 rows of 9"
+  expect design(text, 1).stripes.size >= 5
+}
+
 test "a seed repeats its design, and another seed gives another" {
   expect design(yoke, 1).stripes == design(yoke, 1).stripes
   expect design(yoke, 1).stripes != design(yoke, 2).stripes
