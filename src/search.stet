@@ -16,7 +16,7 @@ const full_effort = 3000
 
 // A pass makes fewer changes if it would otherwise visit more stripes and balls than this, so that
 // an enormous project still gets an answer.
-const visits_per_pass = 30_000_000
+const visits_per_pass = 200_000_000
 
 pub fn design(project: Project, seed: Int, effort: Size = full_effort) -> Plan {
   claim if succeeds { identical(result.project, project) }

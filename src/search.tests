@@ -1,5 +1,8 @@
+import ./project { Preferences }
 import ./project_file
 import ./samples { Sample }
+
+const cardigan: Str = embed "../examples/cardigan.txt"
 
 // A stitch weighs 0.01 g, and nothing is held back.
 fn project_with(lines: [Str]) -> Project {
@@ -72,4 +75,12 @@ test "the second sleeve counts toward the yarn that's needed" {
 test "there may be yarn enough in all, but too little to keep neighbors distinct" {
   project = project_with(["ball 90 g red\nball 0.05 g blue\npiece body: round\n12 rows of 10"])
   expect design(project, 1) fails Failure.not_found(Trouble { shortfall: 15, wrong_edges: 0 })
+}
+
+test "a whole cardigan is designed from barely more yarn than one design of it used" {
+  roomy = project_file.read(cardigan)
+  known = design(roomy, 1, effort: 100)
+  var tight = Project { ..roomy, preferences: Preferences { ..roomy.preferences, margin: 0 } }
+  for at in 0..tight.balls.size { tight.balls[at].weight = known.remainder(at).used + 0.2 }
+  expect design(tight, each(2..=4)).colors.size == 160
 }

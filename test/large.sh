@@ -1,0 +1,21 @@
+#!/bin/sh
+# Runs the built program, $PROGRAM, on projects at the ends of the numbers' ranges.
+set -eu
+
+# 200 balls in 50 colors, and three flat pieces of 10,000 rows with up to 10,000 stitches in each.
+{
+  echo 'swatch 10000 stitches, 10000 rows, 100 g'
+  for ball in $(seq 200); do echo "ball 10000 g color $((ball % 50))"; done
+  printf '%s\n' 'piece back: flat' '10000 rows of 10000'
+  printf '%s\n' 'piece sleeve: flat, pair, down' 'match top to top of back'
+  echo '10000 rows from 1 to 10000'
+} > large
+"$PROGRAM" large > out
+[ "$(grep -c '^10000  *10000  color' out)" = 3 ]
+
+# The heaviest swatch gives the largest shortage.
+sed 's/^swatch.*/swatch 1 stitch, 1 row, 10000 g/' large > heavy
+code=0
+"$PROGRAM" heavy 2> err || code=$?
+[ "$code" = 1 ]
+grep -q 'not enough yarn: at least 2000100000000.00 g short' err
