@@ -19,3 +19,17 @@
 5. On a flat piece, I'm never told to use a color that's waiting at the other edge.
 6. Neighboring stripes are different colors, and are as tall as I asked.
 7. What I'm told will be left of a ball is its weight less what the instructions take from it.
+
+## Other rules
+- No count or weight in a project may be above 10,000, and weights have at most two decimals.
+- A piece with "sleeve" in its name must say `pair` or `single`, so a second sleeve isn't forgotten.
+- Names of colors and pieces are compared without regard to case. One color can't have two shades.
+- A comment is a line that starts with `#`, or what follows a `#` that stands by itself.
+- `N rows from A to B` spreads the shaping evenly, and rounds each row's count up.
+- A row's length, when placing scarce colors, is the total over all the pieces at that height.
+- Pieces are knitted one at a time, and all yarn is cut at the end of each. Casting on and binding
+  off are allowed for even where one piece grows out of another.
+- A ball is only changed at the start of a row. A stripe stays on the attached ball if that can
+  finish it, or else takes the smallest ball that can, or else is shared among the fullest.
+- The search tries to use every color, but one that's too small for any stripe is left unused.
+- The same project and seed always give the same design.
