@@ -8,7 +8,7 @@ and prints the stripes, what will be left of each ball, and a line of instructio
     tmp/main examples/yoke.txt
     tmp/main examples/cardigan.txt --seed 2   # another seed gives another design
 
-With no file, it reads standard input. It exits with 1 if it finds no design, and says what's short.
+With no file, it reads standard input. It exits with 1 if it finds no design, and says why.
 It exits with 2 for a mistake in the input, and with 3 if the output couldn't be written.
 
 ## Describing a project

@@ -19,6 +19,11 @@ pub fn ending_edge(row: Int) -> Edge {
   if row % 2 == 0 { :left } else { :right }
 }
 
+pub proof fn rows_go_back_and_forth(row: Size) {
+  claim starting_edge(0) == :right
+  claim ending_edge(row) != starting_edge(row) and starting_edge(row + 1) == ending_edge(row)
+}
+
 // Whether `earlier` is the last row before `later` to have its color.
 pub spec fn is_last_use(rows: [Row], earlier: Int, later: Int) -> Bool {
   0 <= earlier < later < rows.size
