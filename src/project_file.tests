@@ -1,9 +1,62 @@
+import ./written { Written }
+
 const yarn_lines = "swatch 10 stitches, 10 rows, 1 g\nball 50 g red\n"
 const body_lines = "piece body: round\n4 rows of 20\n"
 
 fn complaint(text: Str) -> Text {
   _ = read(text) catch e { return "{e.line else 0}: {e.message}" }
   "none"
+}
+
+test "a project is read as it was written" (written: Written) {
+  project = read(written.text())
+  expect project.swatch.stitches == written.swatch_stitches
+  expect project.swatch.rows == written.swatch_rows
+  expect project.swatch.weight.units == written.swatch_weight
+
+  Preferences { margin, tail, carry, heights } = project.preferences
+  expect margin == written.margin() and tail == written.tail() and carry == written.carry()
+  expect heights.shortest == written.shortest() and heights.tallest == written.tallest()
+
+  expect project.colors.size == Set.of(written.balls.map(ball => ball.hue)).size
+  expect project.balls.size == written.balls.size
+  for at, ball in project.balls {
+    expect ball.weight.units == written.balls[at].weight
+    expect project.colors[ball.color].name == written.color_of(at)
+  }
+
+  expect project.garment.pieces.size == written.pieces.size
+  for at, placed in project.garment.pieces {
+    Piece { name, stitches, is_flat, is_pair, is_downward } = placed.piece
+    meant = written.pieces[at]
+    expect name == "part {at}" and stitches == meant.stitches()
+    expect (is_flat, is_pair, is_downward) == (meant.is_flat, meant.is_pair, meant.is_downward)
+    expect placed.bottom - project.garment.bottom == written.bottoms()[at]
+  }
+}
+
+test "the largest numbers are read in full" {
+  project = read("""
+    swatch 10000 stitches, 10000 rows, 10000 g
+    margin 99%
+    tail 10000 stitches
+    carry 10000 rows
+    stripes 10000 to 10000 rows
+    ball 10000 g red
+    piece body: flat
+    10000 rows of 10000
+    10000 rows from 1 to 10000
+    piece collar: flat
+    match row 1 to row 20000 of body
+    row 10000
+    """)
+  expect project.swatch == Swatch { stitches: 10_000, rows: 10_000, weight: 10_000 }
+  Preferences { margin, tail, carry, heights } = project.preferences
+  expect margin == 99 and [tail, carry, heights.shortest, heights.tallest].all(n => n == 10_000)
+  expect project.balls == [Ball { color: 0, weight: 10_000 }]
+  expect project.garment.pieces[0].piece.stitches
+    == List.filled_by(20_000, row => if row < 10_000 { 10_000 } else { row - 9999 })
+  expect project.garment.pieces[1].bottom == 19_999
 }
 
 test "balls of one color share it, however its name is capitalized" {

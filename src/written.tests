@@ -1,0 +1,170 @@
+// A project as its knitter thinks of it, and the file that they'd write for it.
+//
+// Tests take their numbers from here and not from a project that has been read, so they don't share
+// a slip in the reading. It follows README.md, and uses none of the program's code.
+
+pub type Number = Int where 1 <= it <= 10_000
+pub type Length = Int where 0 <= it <= 10_000
+pub type Hundredths = Int where 1 <= it <= 1_000_000
+type Margin = Int where 0 <= it <= 99
+type FewRows = Int where 1 <= it <= 8
+type Pick = Int where 0 <= it <= 23  // Taken modulo the number of choices.
+
+// A preference that's none is left out of the file.
+pub data Written {
+  swatch_stitches: Number,
+  swatch_rows: Number,
+  swatch_weight: Hundredths,
+  given_margin: Margin?,
+  given_tail: Length?,
+  given_carry: Length?,
+  given_heights: (Number, Number)?,  // In either order.
+  balls: Balls,
+  pieces: Pieces,
+}
+
+type Balls = List<WrittenBall> where 1 <= it.size <= 6
+type Pieces = List<WrittenPiece> where 1 <= it.size <= 4
+type RowLines = List<RowLine> where 1 <= it.size <= 3
+type Listed = List<Number> where 1 <= it.size <= 8
+
+pub table Hue | words: Str {
+  red         | "red"
+  blue        | "blue"
+  gold        | "gold"
+  moss        | "moss green"
+}
+
+pub data WrittenBall { hue: Hue, weight: Hundredths, is_in_capitals: Bool = false }
+
+pub data WrittenPiece {
+  is_flat: Bool,
+  is_pair: Bool,
+  is_downward: Bool,
+  spells_out_defaults: Bool = true,
+  row_lines: RowLines,
+  other: Pick,  // The earlier piece that it joins, unless it's the first.
+  place: Place,
+}
+
+pub type RowLine =
+  | listed(Listed)
+  | repeated(rows: FewRows, stitches: Number)
+  | shaped(steps: FewRows, first: Number, last: Number)
+
+pub type Place = above | below | level(own: Mark, other: Mark)
+pub type Mark = top | bottom | row(Pick)
+
+pub fn Written.margin(self) -> Int { @given_margin else 10 }
+pub fn Written.tail(self) -> Int { @given_tail else 12 }
+pub fn Written.carry(self) -> Int { @given_carry else 8 }
+pub fn Written.shortest(self) -> Int { @given_heights.map(((a, b)) => min(a, b)) else 2 }
+pub fn Written.tallest(self) -> Int { @given_heights.map(((a, b)) => max(a, b)) else 8 }
+
+pub fn in_grams(hundredths: Int) -> Text { "{hundredths / 100}.{(hundredths % 100).zero_pad(2)} g" }
+
+// A color is spelled as its first ball spells it.
+pub fn Written.color_of(self, ball: Int) -> Text {
+  first = @balls.first_where(other => other.hue == @balls[ball].hue) else panic("it has a ball")
+  first.color()
+}
+
+fn WrittenBall.color(self) -> Text {
+  if @is_in_capitals { @hue.words.upper_ascii() } else { "{@hue.words}" }
+}
+
+pub fn WrittenPiece.copies(self) -> Int {
+  if @is_pair { 2 } else { 1 }
+}
+
+pub fn WrittenPiece.stitches(self) -> List<Int> {
+  var counts = List<Int>()
+  for line in @row_lines {
+    match line {
+      :listed(listed) => for count in listed { counts.push(count) }
+      :repeated(rows, stitches) => counts.grow_by(rows, stitches)
+      :shaped(steps, first, last) => for step in 0..=steps {
+        counts.push((first * (steps - step) + last * step + steps - 1) / steps)
+      }
+    }
+  }
+
+  counts
+}
+
+// How many rows the mark is above the piece's bottom row.
+fn WrittenPiece.rise(self, mark: Mark) -> Int {
+  rows = @stitches().size
+  match mark {
+    :top => rows - 1
+    :bottom => 0
+    :row(pick) => if @is_downward { rows - 1 - pick % rows } else { pick % rows }
+  }
+}
+
+// How many rows each piece's bottom edge is above the garment's, going by the joins alone.
+pub fn Written.bottoms(self) -> List<Int> {
+  var bottoms: List<Int> = [0]
+  for at in 1..@pieces.size {
+    piece = @pieces[at]
+    other = piece.other % at
+    bottoms.push(
+      bottoms[other] + match piece.place {
+        :above => @pieces[other].stitches().size
+        :below => -piece.stitches().size
+        :level(own_mark, other_mark) => @pieces[other].rise(other_mark) - piece.rise(own_mark)
+      }
+    )
+  }
+
+  lowest = bottoms.min() else panic("there's a first piece")
+  bottoms.map(bottom => bottom - lowest)
+}
+
+pub fn Written.text(self) -> Text {
+  var text = "swatch {@swatch_stitches} stitches, {@swatch_rows} rows, {in_grams(@swatch_weight)}\n"
+  if @given_margin is some(margin) { text.add("margin {margin}%\n") }
+  if @given_tail is some(tail) { text.add("tail {tail} stitches\n") }
+  if @given_carry is some(carry) { text.add("carry {carry} rows\n") }
+  if @given_heights is not none { text.add("stripes {@shortest()} to {@tallest()} rows\n") }
+  for ball in @balls { text.add("ball {in_grams(ball.weight)} {ball.color()}\n") }
+  for at, piece in @pieces {
+    text.add("piece part {at}: {piece.traits()}\n")
+    if at > 0 { text.add("{@join_line(piece, piece.other % at)}\n") }
+    for line in piece.row_lines { text.add("{line.as_written()}\n") }
+  }
+
+  text
+}
+
+fn WrittenPiece.traits(self) -> Text {
+  var traits: List<Text> = [if @is_flat { "flat" } else { "round" }]
+  if @is_pair { traits.push("pair") } else if @spells_out_defaults { traits.push("single") }
+  if @is_downward { traits.push("down") } else if @spells_out_defaults { traits.push("up") }
+  traits.join(", ")
+}
+
+fn Written.join_line(self, piece: WrittenPiece, other: Int) -> Text {
+  match piece.place {
+    :above => "above part {other}"
+    :below => "below part {other}"
+    :level(own_mark, other_mark) =>
+      "match {piece.name_of(own_mark)} to {@pieces[other].name_of(other_mark)} of part {other}"
+  }
+}
+
+fn WrittenPiece.name_of(self, mark: Mark) -> Text {
+  match mark {
+    :top => "top"
+    :bottom => "bottom"
+    :row(pick) => "row {pick % @stitches().size + 1}"
+  }
+}
+
+fn RowLine.as_written(self) -> Text {
+  match self {
+    :listed(listed) => "rows {listed.map(count => "{count}").join(" ")}"
+    :repeated(rows, stitches) => "{rows} rows of {stitches}"
+    :shaped(steps, first, last) => "{steps + 1} rows from {first} to {last}"
+  }
+}
