@@ -11,8 +11,9 @@ data Strand { ball: Int, last_row: Int, due_row: Int }
 pub fn knit(written: Written, instructions: Str) {
   sections = instructions.split_text("\n\n").list()
   stripes = read_stripes(written, sections[0])
+  expect stripes.size == written.height()
 
-  var taken = List.filled(written.balls.size, 0), next_section = 2, top = 0
+  var taken = List.filled(written.balls.size, 0), next_section = 2
   for at, piece in written.pieces {
     bottom = written.bottoms()[at]
     for nth in 1..=piece.copies() {
@@ -25,11 +26,10 @@ pub fn knit(written: Written, instructions: Str) {
 
       as_worn = if piece.is_downward { lines.reversed() } else { lines }
       for rise, line in as_worn { expect line.color == stripes[bottom + rise] }
-      top = max(top, bottom + lines.size)
     }
   }
 
-  expect next_section == sections.size and top == stripes.size
+  expect next_section == sections.size
   weigh_leftovers(written, sections[1], taken)
 }
 

@@ -121,6 +121,13 @@ pub fn Written.bottoms(self) -> List<Int> {
   bottoms.map(bottom => bottom - lowest)
 }
 
+pub fn Written.height(self) -> Int {
+  bottoms = @bottoms()
+  var height = 0
+  for at, piece in @pieces { height = max(height, bottoms[at] + piece.stitches().size) }
+  height
+}
+
 pub fn Written.text(self) -> Text {
   var text = "swatch {@swatch_stitches} stitches, {@swatch_rows} rows, {in_grams(@swatch_weight)}\n"
   if @given_margin is some(margin) { text.add("margin {margin}%\n") }
