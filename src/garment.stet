@@ -16,6 +16,8 @@ pub data Piece {
 pub fn Piece.rows(self) -> Size { @stitches.size }
 
 pub fn Piece.copies(self) -> Size {
+  claim 1 <= result <= 2 and (result == 2) == @is_pair
+
   if @is_pair { 2 } else { 1 }
 }
 
@@ -46,9 +48,25 @@ pub data Placed { piece: Piece, bottom: Int, join: Join? }
 
 pub fn Placed.height(self, row: Size) -> Int { @bottom + @piece.rise(row) }
 
+// Each row lies just above the one before it, or just below it if the piece is knitted downward.
+pub proof fn rows_stack_up(placed: Placed, row: Size) {
+  require row + 1 < placed.piece.rows()
+  claim placed.height(row + 1) == placed.height(row) + if placed.piece.is_downward { -1 } else { 1 }
+}
+
+pub proof fn ends_are_named_as_worn(placed: Placed) {
+  spec piece = placed.piece
+
+  claim piece.bottom_row() < piece.stitches.size and piece.top_row() < piece.stitches.size
+  claim placed.height(piece.bottom_row()) == placed.bottom
+  claim placed.height(piece.top_row()) == placed.bottom + piece.stitches.size - 1
+}
+
 spec fn is_joined(pieces: [Placed], placed: Placed) -> Bool {
   if placed.join is some(join) {
     join.other < pieces.size
+      and join.row < placed.piece.rows()
+      and join.other_row < pieces[join.other].piece.rows()
       and placed.height(join.row) == pieces[join.other].height(join.other_row) + join.relation.rise
   } else {
     true

@@ -1,5 +1,5 @@
 // A plan that keeps every rule. Anything may propose one, and only `Plan.of` can make one.
-import ./garment { Placed }
+import ./garment { Join, Placed }
 import ./knitting { Choice, Row }
 import ./project { Heights, Project }
 import ./yarn { Count, Grams }
@@ -72,7 +72,14 @@ fn add_up_yarn(pieces: [List<List<Row>>], ball: Size) -> Size {
   })))
 }
 
+// Each stripe colors as many levels as it has rows, starting just above the stripes before it.
 fn colors_by_level(stripes: [Stripe]) -> List<Size> {
+  claim result.size == stripes.sum(stripe => stripe.rows)
+  claim every at, stripe in stripes {
+    start = stripes[..at].sum(lower => lower.rows)
+    every level in start..start + stripe.rows { result.get(level) == stripe.color }
+  }
+
   stripes.flat_map(stripe => List.filled(stripe.rows, stripe.color))
 }
 
@@ -179,5 +186,18 @@ pub proof fn stripes_line_up(plan: Plan, a: Size, a_row: Size, b: Size, b_row: S
 
   claim every a_rows in plan.pieces[a] {
     every b_rows in plan.pieces[b] { a_rows[a_row].color == b_rows[b_row].color }
+  }
+}
+
+// Where a join says that two rows are level, they have the same color.
+pub proof fn joined_rows_match(plan: Plan, piece: Size, join: Join) {
+  spec placed = plan.project.garment.pieces
+
+  require piece < placed.size and placed[piece].join == join and join.relation == :beside
+
+  claim every rows in plan.pieces[piece] {
+    every other_rows in plan.pieces[join.other] {
+      rows[join.row].color == other_rows[join.other_row].color
+    }
   }
 }
