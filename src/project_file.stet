@@ -1,6 +1,9 @@
 // Puts the lines of a project file together into a project.
+part proofs/project_file
+
 import unicode
-import ./garment { Garment, Join, Piece }
+import ./garment { Garment, Join, Piece, Placed }
+import ./meaning { WrittenPiece }
 import ./project { Color, Preferences, Project }
 import ./statement { Heading, Link, Mistake, RowName, Statement }
 import ./yarn { Ball, Count, Swatch }
@@ -9,8 +12,20 @@ import ./yarn { Ball, Count, Swatch }
 pub data FileError { line: Int?, message: Text }
 
 pub fn read(text: Str) -> Project {
+  spec lines = text.trim_prefix("\u{feff}").lines()
+
+  // A line that can't be read is never passed over, and the project is what the lines say.
+  claim if succeeds {
+    every line in lines { statement.read(line) succeeds }
+  }
+
+  claim if succeeds { meaning.is_as_written(result, statements(lines)) }
+
   var draft = Draft {}
   for index, line in text.trim_prefix("\u{feff}").lines() {
+    invariant draft.said == statements(lines[..index]) and draft.is_faithful()
+    invariant every done in lines[..index] { statement.read(done) succeeds }
+
     number = index + 1
     {
       if statement.read(line) is some(said) { draft.add(said, number) }
@@ -34,7 +49,15 @@ pub fn read(text: Str) -> Project {
   }
 }
 
+spec fn statements(lines: [Str]) -> [Statement] { lines.filter_map(line => said_on(line)) }
+
+// Only claims call this.
+fn said_on(line: Str) -> Statement? {
+  statement.read(line) catch _ { none }
+}
+
 type Draft {
+  said: ProofOnly<List<Statement>> = proof_only([]),
   swatch: Swatch? = none,
   preferences: Preferences = Preferences {},
   settings_given: Set<Text> = Set(),
@@ -49,6 +72,10 @@ type DraftLink { line: Int, link: Link }
 fn is_same_name(a: Str, b: Str) -> Bool { unicode.name_key(a) == unicode.name_key(b) }
 
 fn Draft.add(edit self, said: Statement, line: Int) {
+  proved require @is_faithful()
+  claim if succeeds { @said == old @said + [said] and @is_faithful() }
+
+  @said = proof_only(@said + [said])
   match said {
     :swatch(swatch) => {
       @give_once("swatch")
@@ -121,13 +148,19 @@ fn Draft.find_or_add_color(edit self, color: Color) -> Size {
 
 // Each piece is joined to just one earlier piece, so no two joins can contradict each other.
 fn assemble(drafts: [DraftPiece]) -> Garment {
+  claim if succeeds {
+    result.pieces.size == drafts.size and are_assembled(result.pieces, drafts)
+  }
+
   first = drafts.first() else fail FileError { line: none, message: "there's no piece to knit" }
   if first.link is some(written) {
     fail FileError { line: written.line, message: "the first piece has no earlier piece to join" }
   }
 
   var garment = Garment(first.finish())
-  for draft in drafts[1..] {
+  for at, draft in drafts[1..] {
+    invariant garment.pieces.size == at + 1 and are_assembled(garment.pieces, drafts)
+
     piece = draft.finish()
     written = draft.link else fail FileError {
       line: draft.line,

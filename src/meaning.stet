@@ -1,0 +1,112 @@
+// What the statements of a project file mean, as README.md describes them. `project_file.read` is
+// proved to give a project that's as written, and the plan's rules are proved of that project.
+//
+// Nothing here runs. Don't share code with project_file, or a slip would be in both.
+import unicode
+import ./garment { Piece, Placed }
+import ./project { Color, Preferences, Project }
+import ./statement { Heading, Link, RowName, Statement }
+import ./yarn { Ball, Count, Swatch, Weight }
+
+pub spec fn is_as_written(project: Project, said: [Statement]) -> Bool {
+  has_settings(project.swatch, project.preferences, said)
+    and said.any(line => line is :swatch(_))
+    and has_balls(project.balls, project.colors, said)
+    and has_pieces(project.garment.pieces, pieces_in(said))
+}
+
+// Every setting that's given is kept, and the rest have their defaults.
+pub spec fn has_settings(swatch: Swatch?, preferences: Preferences, said: [Statement]) -> Bool {
+  Preferences { margin, tail, carry, heights } = preferences
+  said.all(line => match line {
+    :swatch(given) => swatch == given
+    :margin(given) => margin == given
+    :tail(given) => tail == given
+    :carry(given) => carry == given
+    :stripes(given) => heights == given
+    :ball(_, _) | :piece(_) | :rows(_) | :link(_) => true
+  })
+    and (margin == 10 or said.any(line => line is :margin(_)))
+    and (tail == 12 or said.any(line => line is :tail(_)))
+    and (carry == 8 or said.any(line => line is :carry(_)))
+    and ((heights.shortest, heights.tallest) == (2, 8) or said.any(line => line is :stripes(_)))
+}
+
+pub spec fn are_alike(a: Str, b: Str) -> Bool { unicode.name_key(a) == unicode.name_key(b) }
+
+pub spec fn balls_in(said: [Statement]) -> [(Weight, Color)] {
+  said.filter_map(line => if line is :ball(weight, color) { (weight, color) } else { none })
+}
+
+// The balls are in the order they're listed, and two have one color just if their names are alike.
+pub spec fn has_balls(balls: [Ball], colors: [Color], said: [Statement]) -> Bool {
+  written = balls_in(said)
+  balls.size == written.size
+    and every at, ball in balls {
+      ball.weight == written[at].0
+        and ball.color < colors.size
+        and are_alike(colors[ball.color].name, written[at].1.name)
+    }
+    and are_distinct(colors)
+}
+
+pub spec fn are_distinct(colors: [Color]) -> Bool {
+  every at, color in colors {
+    every earlier in 0..at { not are_alike(colors[earlier].name, color.name) }
+  }
+}
+
+pub spec data WrittenPiece { heading: Heading, stitches: List<Count>, links: List<Link> }
+
+// Rows and joins belong to the nearest piece line above them.
+pub spec fn pieces_in(said: [Statement]) -> [WrittenPiece] {
+  line = said.last() else return []
+  pieces = pieces_in(said[..said.size - 1])
+  if line is :piece(heading) {
+    return pieces + [WrittenPiece { heading, stitches: [], links: [] }]
+  }
+
+  piece = pieces.last() else return []
+  earlier = pieces[..pieces.size - 1]
+  match line {
+    :rows(stitches) => earlier + [WrittenPiece { ..piece, stitches: piece.stitches + stitches }]
+    :link(link) => earlier + [WrittenPiece { ..piece, links: piece.links + [link] }]
+    else => pieces
+  }
+}
+
+pub spec fn has_pieces(pieces: [Placed], written: [WrittenPiece]) -> Bool {
+  pieces.size == written.size and every at, placed in pieces {
+    is_piece(placed.piece, written[at].heading, written[at].stitches)
+      and written[at].links.size == (if at == 0 { 0 } else { 1 })
+      and every link in written[at].links { has_link(pieces[..at], placed, link) }
+  }
+}
+
+pub spec fn is_piece(piece: Piece, heading: Heading, stitches: [Count]) -> Bool {
+  piece.name == heading.name
+    and piece.is_flat == heading.is_flat
+    and piece.is_pair == heading.is_pair
+    and piece.is_downward == heading.is_downward
+    and piece.stitches == stitches
+}
+
+// A Garment's own claim says that each piece lies where its join says.
+pub spec fn has_link(earlier: [Placed], placed: Placed, link: Link) -> Bool {
+  placed.join is some(join)
+    and join.other < earlier.size
+    and are_alike(earlier[join.other].piece.name, link.other)
+    and join.relation == link.relation
+    and join.row == row_named(placed.piece, link.row)
+    and join.other_row == row_named(earlier[join.other].piece, link.other_row)
+}
+
+// The knitter counts rows from 1, in the order they're knitted.
+pub spec fn row_named(piece: Piece, name: RowName) -> Int {
+  last = piece.stitches.size - 1
+  match name {
+    :top => if piece.is_downward { 0 } else { last }
+    :bottom => if piece.is_downward { last } else { 0 }
+    :numbered(number) => number - 1
+  }
+}

@@ -1,0 +1,43 @@
+// What holds partway through reading a project file.
+part of project_file
+
+// Whether the draft holds just what has been said so far.
+spec fn Draft.is_faithful(self) -> Bool {
+  meaning.has_settings(@swatch, @preferences, @said)
+    and (@swatch is none or @said.any(line => line is :swatch(_)))
+    and are_noted(@settings_given, @said)
+    and meaning.has_balls(@balls, @colors, @said)
+    and are_drafts_of(@pieces, meaning.pieces_in(@said))
+}
+
+spec fn are_noted(settings_given: Set<Text>, said: [Statement]) -> Bool {
+  every line in said {
+    match line {
+      :swatch(_) => settings_given.has("swatch")
+      :margin(_) => settings_given.has("margin")
+      :tail(_) => settings_given.has("tail")
+      :carry(_) => settings_given.has("carry")
+      :stripes(_) => settings_given.has("stripes")
+      else => true
+    }
+  }
+}
+
+spec fn are_drafts_of(drafts: [DraftPiece], written: [WrittenPiece]) -> Bool {
+  drafts.size == written.size and every at, draft in drafts {
+    draft.heading == written[at].heading
+      and draft.stitches == written[at].stitches
+      and written[at].links == if draft.link is some(given) { [given.link] } else { [] }
+  }
+}
+
+spec fn are_assembled(pieces: [Placed], drafts: [DraftPiece]) -> Bool {
+  pieces.size <= drafts.size and every at, placed in pieces {
+    meaning.is_piece(placed.piece, drafts[at].heading, drafts[at].stitches)
+      and if drafts[at].link is some(written) {
+        meaning.has_link(pieces[..at], placed, written.link)
+      } else {
+        at == 0
+      }
+  }
+}
