@@ -62,6 +62,8 @@ pub proof fn ends_are_named_as_worn(placed: Placed) {
   claim placed.height(piece.top_row()) == placed.bottom + piece.stitches.size - 1
 }
 
+pub spec fn Placed.spans(self, height: Int) -> Bool { @bottom <= height < @bottom + @piece.rows() }
+
 spec fn is_joined(pieces: [Placed], placed: Placed) -> Bool {
   if placed.join is some(join) {
     join.other < pieces.size
@@ -82,6 +84,9 @@ pub type Garment {
   claim every placed in @pieces {
     @bottom <= placed.bottom and placed.bottom + placed.piece.rows() <= @top
   }
+
+  // There's no gap between the pieces.
+  claim every height in @bottom..@top { @pieces.any(placed => placed.spans(height)) }
 
   // Every piece lies where its join says.
   claim every placed in @pieces { is_joined(@pieces, placed) }

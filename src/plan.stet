@@ -1,7 +1,9 @@
 // A plan that keeps every rule. Anything may propose one, and only `Plan.of` can make one.
+part proofs/plan
+
 import ./garment { Join, Placed }
 import ./knitting { Choice, Row }
-import ./project { Heights, Project }
+import ./project { Heights, Project, stitches_in }
 import ./yarn { Count, Grams }
 
 pub data Stripe { color: Size, rows: Count }
@@ -200,4 +202,21 @@ pub proof fn joined_rows_match(plan: Plan, piece: Size, join: Join) {
       rows[join.row].color == other_rows[join.other_row].color
     }
   }
+}
+
+// No plan knits more stitches than the balls have yarn for.
+pub proof fn yarn_covers_stitches(plan: Plan) {
+  claim plan.project.stitches_needed() <= plan.project.stitches_available()
+
+  rows_take_their_stitches(plan, plan.pieces.size)
+  first_balls_suffice(plan, plan.project.balls.size)
+}
+
+// With one color, a plan has just one stripe.
+pub proof fn one_color_makes_one_stripe(plan: Plan) {
+  require plan.project.colors.size == 1
+  claim plan.project.garment.levels() <= plan.project.preferences.heights.tallest
+
+  level_has_a_known_color(plan, 0)
+  if plan.stripes.size > 1 { level_has_a_known_color(plan, plan.stripes[0].rows) }
 }

@@ -1,6 +1,6 @@
 // All that a knitter tells us.
 import colors
-import ./garment { Garment }
+import ./garment { Garment, Placed }
 import ./yarn { Ball, Count, CountOrZero, Percent, Swatch }
 
 pub data Color { name: Text, given_shade: colors.Color? = none }
@@ -40,11 +40,27 @@ pub fn Project.supplies(self) -> List<F64> {
   supplies
 }
 
+// The stitches in the whole garment, and the most that all the balls can knit between them.
+pub spec fn Project.stitches_needed(self) -> Int { stitches_in(@garment.pieces) }
+pub spec fn Project.stitches_available(self) -> Int { @balls.sum(ball => @capacity(ball)) }
+
+pub spec fn stitches_in(pieces: [Placed]) -> Int {
+  pieces.sum(placed => placed.piece.stitches.sum() * if placed.piece.is_pair { 2 } else { 1 })
+}
+
 // The stitches at each level, over all the pieces and both of each pair.
 pub fn Project.widths(self) -> List<Int> {
+  claim result.sum() == @stitches_needed()
+
   var widths = List.filled(@garment.levels(), 0)
-  for placed in @garment.pieces {
+  for at, placed in @garment.pieces {
+    invariant widths.sum() == stitches_in(@garment.pieces[..at])
+
     for row, stitches in placed.piece.stitches {
+      invariant widths.sum()
+        == stitches_in(@garment.pieces[..at])
+          + placed.piece.stitches[..row].sum() * placed.piece.copies()
+
       widths[@garment.level(placed, row)] += stitches * placed.piece.copies()
     }
   }

@@ -18,8 +18,36 @@ const full_effort = 3000
 // an enormous project still gets an answer.
 const visits_per_pass = 200_000_000
 
+spec fn is_impossible(project: Project) -> Bool {
+  every other: Plan { not identical(other.project, project) }
+}
+
 pub fn design(project: Project, seed: Int, effort: Size = full_effort) -> Plan {
   claim if succeeds { identical(result.project, project) }
+
+  // "Not enough yarn" gives the exact shortage, and is only said if there can be no plan.
+  claim if fails :too_little_yarn(short) {
+    short == project.stitches_needed() - project.stitches_available()
+  }
+
+  claim if fails :too_little_yarn(_) { is_impossible(project) } by {
+    prove every other: Plan {
+      other.project.stitches_needed() <= other.project.stitches_available()
+    } by {
+      plan.yarn_covers_stitches(other)
+    }
+  }
+
+  // Nor can there be one after "stripes need at least two colors".
+  claim if fails :one_color { project.colors.size == 1 and is_impossible(project) } by {
+    prove every other: Plan {
+      if other.project.colors.size == 1 {
+        other.project.garment.levels() <= other.project.preferences.heights.tallest
+      }
+    } by {
+      plan.one_color_makes_one_stripe(other)
+    }
+  }
 
   if project.colors.size == 1 and project.garment.levels() > project.preferences.heights.tallest {
     fail Failure.one_color

@@ -72,6 +72,21 @@ test "the second sleeve counts toward the yarn that's needed" {
   expect design(project, 1) fails Failure.too_little_yarn(50)
 }
 
+test "there's not enough yarn only if the rows alone take more than there is" {
+  // The row takes 3 stitches' worth, with casting on and binding off.
+  one_stitch = "piece dot: round\nrow 1"
+  expect design(project_with(["ball 0.03 g red", one_stitch]), 1).remainder(0).left == 0
+  expect design(project_with(["ball 0.01 g red", one_stitch]), 1) fails Failure.not_found(Trouble {
+    shortfall: 2,
+    wrong_edges: 0,
+  })
+
+  expect design(
+    project_with(["ball 0.01 g red\npiece dash: round\nrow 2"]),
+    1,
+  ) fails Failure.too_little_yarn(1)
+}
+
 test "there may be yarn enough in all, but too little to keep neighbors distinct" {
   project = project_with(["ball 90 g red\nball 0.05 g blue\npiece body: round\n12 rows of 10"])
   expect design(project, 1) fails Failure.not_found(Trouble { shortfall: 15, wrong_edges: 0 })
