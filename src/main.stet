@@ -22,6 +22,29 @@ const bad_input: u8 = 2
 const lost_output: u8 = 3
 
 fn main() -> u8 {
+  // The project is read from all of the input.
+  claim before project_file.read(text) {
+    any io.Reader.read_all(_, _) returned input { input == text.bytes }
+  }
+
+  // The design is for the project that was read, with the seed that was asked for.
+  claim before search.design(designed, seed, _) {
+    (any project_file.read(_) returned project { identical(project, designed) })
+      and any cli.read<Options>(_, _, _, _, _) returned options { options.seed == seed }
+  }
+
+  // The instructions are for that design.
+  claim before report.write(written) {
+    any search.design(_, _, _) returned plan { identical(plan, written) }
+  }
+
+  // Success means that they were printed in full.
+  claim if result == 0 {
+    after search.design(_, _, _) returned _ {
+      any report.write(_) returned text { io.printed() == text.bytes }
+    }
+  }
+
   options = cli.read<Options>("stripes") catch e { return cli.report(e) }
   input = io.reader_or_stdin(options.file?.path()).read_all() catch e {
     return complain(bad_input, "{e}")

@@ -68,6 +68,22 @@ test "the instructions are printed for a file or for standard input" with scenar
   })
 }
 
+test "--seed chooses the design, and is 1 if it's left out" with scenarios {
+  // It's tall enough to have many good designs.
+  roomy = tiny.replace("2 to 2", "2 to 6").replace("6 rows", "40 rows")
+    + "\nball 9 g red\nball 9 g blue\nball 9 g gold\nball 9 g ivory"
+  with_tool(() => {
+    designs = [1, 2, 3].map(seed => run_command("--seed {seed}", input: roomy))
+    expect Set.of(designs.map(design => design.stdout)).size == 3
+    for at, design in designs {
+      plan = search.design(project_file.read(roomy), at + 1)
+      expect design == CommandResult { stdout: report.write(plan) }
+    }
+
+    expect run_command("", input: roomy) == designs[0]
+  })
+}
+
 test "input that can't be used exits with 2" with scenarios {
   with_tool(() => {
     expect run_command("x") == refusal(2, `"x": no such file or folder`)
@@ -95,6 +111,14 @@ test "a project with no design exits with 1, and says why" with scenarios {
       "found no stripes that leave each color at the edge where it's next needed. "
         + "Allow stripes of an even height, or add a color",
     )
+  })
+}
+
+test "a shortage is given in grams, at the swatch's weight per stitch" with scenarios {
+  // A stitch weighs 1/7 g. The rows have 84 stitches, and the balls can knit 12 and 3 of them.
+  with_tool(() => {
+    expect run_command("", input: tiny.replace("10 stitches, 10 rows", "7 stitches, 1 row"))
+      == refusal(1, "not enough yarn: at least 9.86 g short, even before tails")
   })
 }
 
