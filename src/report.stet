@@ -79,6 +79,18 @@ fn place(piece: Piece, edge: Edge) -> Text {
 
 // For each row, how many rows its yarn then lies idle, or none if it's cut.
 fn waits_after(rows: [Row]) -> List<Size?> {
+  claim result.size == rows.size
+
+  // Yarn is only left attached for a row that picks it up.
+  claim every at, wait in result {
+    if wait is some(idle_rows) { rows.get(at + 1 + idle_rows)?.start == :attached(idle_rows) }
+  }
+
+  // Yarn that a row picks up is never cut.
+  claim every at, row in rows {
+    if row.start is :attached(idle_rows) { result.get(at - 1 - idle_rows) is some(some(_)) }
+  }
+
   var waits: List<Size?> = List.filled(rows.size, none)
   for at, row in rows {
     if row.start is :attached(idle_rows) { waits[at - 1 - idle_rows] = idle_rows }

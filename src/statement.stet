@@ -89,7 +89,10 @@ fn split_words(line: Str) -> List<Str> {
 }
 
 fn read_number(word: Str, low: Int, high: Int) -> Int {
-  claim if succeeds { low <= result <= high }
+  claim if succeeds { low <= result <= high and word.to_int() == result }
+  claim if fails {
+    not (word.to_int() is some(number) and low <= number <= high)
+  }
 
   if word.to_int() is some(number) and low <= number <= high { return number }
   fail Mistake { message: "\"{word}\" isn't a whole number from {low} to {high}" }
@@ -98,6 +101,8 @@ fn read_number(word: Str, low: Int, high: Int) -> Int {
 fn read_count(word: Str) -> Count { read_number(word, 1, largest_number) }
 
 fn read_weight(word: Str) -> Weight {
+  claim if succeeds { Grams.read(word) == result }
+
   if Grams.read(word) is some(grams) and Weight.of(grams) is some(weight) { return weight }
   fail Mistake {
     message: "\"{word}\" isn't a weight from 0.01 to {largest_number} g, with at most two decimals",
@@ -176,6 +181,12 @@ fn read_repeated_rows(words: [Str]) -> List<Count> {
 // Spreads the shaping evenly, and rounds each count up so as not to understate the yarn.
 fn shaped_rows(rows: Count, first: Count, last: Count) -> List<Count> {
   require rows >= 2
+  claim result.size == rows and result[0] == first and result[rows - 1] == last
+
+  // No count is below the straight line from the first to the last, or a whole stitch above it.
+  claim every row, count in result {
+    0 <= count * (rows - 1) - (first * (rows - 1 - row) + last * row) < rows - 1
+  }
 
   List.filled_by(rows, row => first + ((last - first) * row).ceil_div(rows - 1))
 }
