@@ -26,6 +26,30 @@ test "a stripe that no ball can finish is shared, at the start of a row" {
   expect red_balls(["0.31", "0.52"]).1 == 1
 }
 
+test "a stripe stays on the attached ball, however far it may be carried" {
+  for (carry, last_ball) in [(20, 0), (19, 1)] {
+    var allotter = Allotter(project_file.read("""
+      swatch 10 stitches, 10 rows, 1 g
+      margin 0%
+      tail 1 stitch
+      carry {carry} rows
+      ball 5 g red
+      ball 0.25 g red
+      ball 5 g blue
+      piece body: round
+      23 rows of 10
+      """))
+
+    // The small red ball can knit the last stripe, but not the first.
+    stripes = [
+      Stripe { color: 0, rows: 2 },
+      Stripe { color: 1, rows: 20 },
+      Stripe { color: 0, rows: 1 },
+    ]
+    expect allotter.propose(stripes).balls[0][0].last() == last_ball
+  }
+}
+
 test "the allotter's accounts agree with the plan's" (sample: Sample, picks: [u8; 24]) {
   project = sample.project()
   heights = project.preferences.heights

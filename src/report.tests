@@ -2,7 +2,7 @@ import ./knitter
 import ./project_file
 import ./samples { Sample }
 import ./search
-import ./written { Hundredths, Written, WrittenBall, WrittenPiece }
+import ./written { Hue, Hundredths, Number, Written, WrittenBall, WrittenPiece }
 
 fn instructions(written: Written, seed: Int) -> Text {
   project = project_file.read(written.text()) catch e { panic("it was refused: {e.message}") }
@@ -95,4 +95,29 @@ test "what's used is rounded up once for each ball, with long tails on a flat pi
   var short = written
   short.balls[each(0, 1)].weight -= 1
   expect instructions(short, 1) fails :not_found(_)
+}
+
+test "a coat of many pieces is knitted from many small balls, with tall stripes and long carries" {
+  // The rows take about 1,480 g, and the balls hold 1,920 g.
+  widths: List<Number> = List.filled_by(150, row => 60 + row * 7 % 41)
+  written = Written {
+    swatch_stitches: 29,
+    swatch_rows: 37,
+    swatch_weight: 1103,
+    given_margin: 7,
+    given_tail: 45,
+    given_carry: 100,
+    given_heights: each((45, 60), (3, 20)),
+    balls: List.filled_by(24, at => WrittenBall { hue: Hue.all[at % 4], weight: 5700 + 200 * at }),
+    pieces: List.filled_by(8, at => WrittenPiece {
+      is_flat: at % 2 == 0,
+      is_pair: at / 2 % 2 == 0,
+      is_downward: at < 4,
+      row_lines: [:listed(widths)],
+      other: at / 2,
+      place: :level(:row(at * 19), :row(140 - at * 11)),
+    }),
+  }
+
+  knitter.knit(written, instructions(written, each(1..=3)))
 }

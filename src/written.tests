@@ -7,8 +7,8 @@ pub type Number = Int where 1 <= it <= 10_000
 pub type Length = Int where 0 <= it <= 10_000
 pub type Hundredths = Int where 1 <= it <= 1_000_000
 type Margin = Int where 0 <= it <= 99
-type FewRows = Int where 1 <= it <= 8
-type Pick = Int where 0 <= it <= 23  // Taken modulo the number of choices.
+type RowCount = Int where 1 <= it <= 150
+type Pick = Int where 0 <= it <= 999  // Taken modulo the number of choices.
 
 // A preference that's none is left out of the file.
 pub data Written {
@@ -23,10 +23,10 @@ pub data Written {
   pieces: Pieces,
 }
 
-type Balls = List<WrittenBall> where 1 <= it.size <= 6
-type Pieces = List<WrittenPiece> where 1 <= it.size <= 4
+type Balls = List<WrittenBall> where 1 <= it.size <= 24
+type Pieces = List<WrittenPiece> where 1 <= it.size <= 8
 type RowLines = List<RowLine> where 1 <= it.size <= 3
-type Listed = List<Number> where 1 <= it.size <= 8
+type Listed = List<Number> where 1 <= it.size <= 150
 
 pub table Hue | words: Str {
   red         | "red"
@@ -49,8 +49,8 @@ pub data WrittenPiece {
 
 pub type RowLine =
   | listed(Listed)
-  | repeated(rows: FewRows, stitches: Number)
-  | shaped(steps: FewRows, first: Number, last: Number)
+  | repeated(rows: RowCount, stitches: Number)
+  | shaped(steps: RowCount, first: Number, last: Number)
 
 pub type Place = above | below | level(own: Mark, other: Mark)
 pub type Mark = top | bottom | row(Pick)
