@@ -40,6 +40,21 @@ test "pieces and joins" {
     == :link(Link { row: :top, relation: :below, other: "yoke", other_row: :bottom })
 }
 
+test "a name is kept whole, whatever words are in it" {
+  expect read("ball 2 g moss green #8a9a5b")
+    == :ball(2, Color { name: "moss green", given_shade: colors.rgb(0x8a, 0x9a, 0x5b) })
+  expect read("match top to bottom of cuff to elbow")
+    == :link(Link { row: :top, relation: :beside, other: "cuff to elbow", other_row: :bottom })
+  expect read("piece flat pair: round")
+    == :piece(Heading { name: "flat pair", is_flat: false, is_pair: false, is_downward: false })
+}
+
+test "a sleeve has to say whether it's a pair, wherever the word is in its name" {
+  name = each("sleeve", "upper SLEEVES", "oversleeve cuff")
+  expect complaint("piece {name}: {each("flat", "round", "flat, down")}")
+    == "say whether the sleeve is a pair or single"
+}
+
 test "mistakes are explained" {
   expect complaint("bal 5 g red") == `a line can't begin with "bal"`
   expect complaint(each("ball 5 oz red", "ball 5 g"))

@@ -27,5 +27,11 @@ done
 expect_exit 2 "$PROGRAM" missing
 expect_text err 'no such file or folder'
 
+# Instructions that couldn't be written mustn't pass for complete.
+if [ -c /dev/full ]; then
+  expect_exit 3 sh -c '"$PROGRAM" "$1" > /dev/full' sh "$examples/yoke.txt"
+  expect_text err 'the instructions are incomplete'
+fi
+
 expect_exit 0 "$PROGRAM" --help
 expect_text out usage
