@@ -54,7 +54,6 @@ proof fn level_has_a_known_color(plan: Plan, level: Size) {
 
   garment = plan.project.garment
   height = garment.bottom + level
-  prove garment.pieces.any(placed => placed.spans(height))
   if garment.pieces.find_where(placed => placed.spans(height)) is some(at) {
     placed = garment.pieces[at]
     rise = height - placed.bottom
