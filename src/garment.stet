@@ -69,7 +69,12 @@ spec fn is_joined(pieces: [Placed], placed: Placed) -> Bool {
     join.other < pieces.size
       and join.row < placed.piece.rows()
       and join.other_row < pieces[join.other].piece.rows()
-      and placed.height(join.row) == pieces[join.other].height(join.other_row) + join.relation.rise
+      and placed.height(join.row) - pieces[join.other].height(join.other_row)
+        == match join.relation {
+          :beside => 0
+          :above => 1
+          :below => -1
+        }
   } else {
     true
   }

@@ -191,6 +191,18 @@ pub proof fn stripes_line_up(plan: Plan, a: Size, a_row: Size, b: Size, b_row: S
   }
 }
 
+// The stripes begin at the garment's bottom edge, and each row has the color of the one it lies in.
+pub proof fn rows_follow_the_stripes(plan: Plan, piece: Size, row: Size) {
+  spec garment = plan.project.garment
+
+  require piece < garment.pieces.size and row < garment.pieces[piece].piece.stitches.size
+
+  claim plan.stripes.sum(stripe => stripe.rows) == garment.top - garment.bottom
+  claim every rows in plan.pieces[piece] {
+    rows[row].color == plan.colors[garment.pieces[piece].height(row) - garment.bottom]
+  }
+}
+
 // Where a join says that two rows are level, they have the same color.
 pub proof fn joined_rows_match(plan: Plan, piece: Size, join: Join) {
   spec placed = plan.project.garment.pieces
