@@ -19,10 +19,14 @@
 5. On a flat piece, I'm never told to use a color that's waiting at the other edge.
 6. Neighboring stripes are different colors, and are as tall as I asked.
 7. What I'm told will be left of a ball is its weight less what the instructions take from it.
+8. These rules hold for the project as I wrote it.
+9. I'm only told that I haven't enough yarn, or enough colors, if no design could work.
 
 ## Other rules
 - No count or weight in a project may be above 10,000, and weights have at most two decimals.
 - A piece with "sleeve" in its name must say `pair` or `single`, so a second sleeve isn't forgotten.
+  Any other piece, even a cuff that joins a pair, is knitted once unless it says `pair`.
+- Sleeves that are written as two `single` pieces match only where their joins put them level.
 - Names of colors and pieces are compared without regard to case. One color can't have two shades.
 - A comment is a line that starts with `#`, or what follows a `#` that stands by itself.
 - `N rows from A to B` spreads the shaping evenly, and rounds each row's count up.

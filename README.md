@@ -61,10 +61,22 @@ Casting on and binding off are each counted as one more row of yarn, at both end
 ## What's proved, and what's tested
 
 Proved, for every plan that's printed:
-- Every row of every piece has one color, and both of a pair have the same colors.
+- The plan is for the project you wrote: your swatch, preferences, balls, pieces, rows and joins,
+  with the defaults above for what you left out. This proof starts from what each line was taken to
+  say, and leaves out shades.
+- Every row of every piece has one color, which is that of the stripe at its height. Both of a
+  `pair` have the same colors.
 - Rows at the same height have the same color, and joined rows are at the heights their join gives.
 - A ball's "Used" is what its rows, tails and carries take, at the swatch's weight per stitch and
   rounded up to 0.01 g. "Left" is the rest.
+- The search is given the seed you asked for. If a design is found, the tool exits with 0 only after
+  printing all the text that was made from it. These proofs stop at the plan's numbers and colors,
+  and don't cover how that text shows them.
+
+Proved of the refusals:
+- "Not enough yarn" and "stripes need at least two colors" are only given if no plan could keep the
+  rules. The shortage is the garment's stitches, less the whole stitches that each ball can knit
+  within its margin. Wording it in grams is only tested.
 
 Checked on every run, by a check that's proved to enforce them and that no plan can skip:
 - Every ball keeps its margin, and each row's ball is of that row's color.
@@ -72,9 +84,13 @@ Checked on every run, by a check that's proved to enforce them and that no plan 
 - Neighboring stripes are different colors, and within the heights you asked for.
 
 Only tested:
-- Reading the project, laying the rows and stripes out by height, and printing the plan. A model
-  knitter follows the printed instructions for generated projects, and weighs what's left.
-- That the search finds a design. It doesn't try everything, so with very little to spare, or dozens
-  of scraps that each make just a row or two, it may miss one. Only "not enough yarn" and "stripes
-  need at least two colors" are certain.
+- Reading the words of a line, and that a valid project is accepted. Generated projects are written
+  out and read back, with numbers from the whole of their ranges.
+- The printed text. A model knitter, who knows only what they wrote and what was printed, follows
+  the instructions for generated projects, checks every rule, and weighs what's left.
+- That the search finds a design, and that the check accepts it. The search doesn't try everything,
+  so with very little to spare, or dozens of scraps that each make just a row or two, it may miss
+  one. It then says "found no stripes", which isn't certain.
 - That scarce colors go on short rows, and that colors which look alike are kept apart.
+
+The proofs say nothing of a run that crashes, or of whether your yarn knits up like your swatch.
