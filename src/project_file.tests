@@ -123,3 +123,11 @@ test "a mistake is given with its line" {
   expect complaint("{cuff}match top to row 0 of body")
     == `7: "body" has rows 1 to 4, so it has no row 0`
 }
+
+test "a cuff on a pair of sleeves isn't taken to be knitted once" {
+  sleeve = "piece sleeve: round, pair\n6 rows of 10\n"
+  cuff = "piece cuff: round\n4 rows of 10\n"
+  question = `"cuff" joins "sleeve", which is a pair, so say whether it's a pair or single`
+  expect complaint("{yarn_lines}{sleeve}{cuff}below sleeve") == "5: {question}"
+  expect complaint("{yarn_lines}{cuff}{sleeve}above cuff") == "3: {question}"
+}
