@@ -131,3 +131,15 @@ test "a cuff on a pair of sleeves isn't taken to be knitted once" {
   expect complaint("{yarn_lines}{sleeve}{cuff}below sleeve") == "5: {question}"
   expect complaint("{yarn_lines}{cuff}{sleeve}above cuff") == "3: {question}"
 }
+
+test "a piece may leave out pair or single just if it doesn't continue a pair" (written: Written) {
+  for at, piece in written.pieces {
+    heading = "piece part {at}: {if piece.is_flat { "flat" } else { "round" }}"
+    said = complaint(written.text().replace("{heading}, single", heading))
+    if written.continues_a_pair(at) and not piece.is_pair {
+      expect said.contains("\"part {at}\" joins") and said.ends_with("a pair or single")
+    } else {
+      expect said == "none"
+    }
+  }
+}
