@@ -25,7 +25,8 @@
 ## Other rules
 - No count or weight in a project may be above 10,000, and weights have at most two decimals.
 - A piece with "sleeve" in its name must say `pair` or `single`, so a second sleeve isn't forgotten.
-  Any other piece, even a cuff that joins a pair, is knitted once unless it says `pair`.
+  So must a piece whose join names a pair, and one that a pair is `above` or `below`, such as a cuff
+  or a yoke. Any other piece is knitted once unless it says `pair`.
 - Sleeves that are written as two `single` pieces match only where their joins put them level.
 - Names of colors and pieces are compared without regard to case. One color can't have two shades.
 - A comment is a line that starts with `#`, or what follows a `#` that stands by itself.

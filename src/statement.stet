@@ -15,7 +15,8 @@ pub type Statement =
   | rows(List<Count>)
   | link(Link)
 
-pub data Heading { name: Text, is_flat: Bool, is_pair: Bool, is_downward: Bool }
+// `is_pair` is none if the line says neither pair nor single.
+pub data Heading { name: Text, is_flat: Bool, is_pair: Bool?, is_downward: Bool }
 
 // A join as it's written, before its names and numbers have been looked up.
 pub data Link { row: RowName, relation: Relation, other: Text, other_row: RowName }
@@ -156,7 +157,7 @@ fn read_heading(words: [Str]) -> Heading {
   }
 
   is_downward = choose(said, "down", "up") else false
-  Heading { name, is_flat, is_pair: is_pair else false, is_downward }
+  Heading { name, is_flat, is_pair, is_downward }
 }
 
 // Returns none if neither word was said.

@@ -29,7 +29,7 @@ test "rows are listed, repeated or shaped" {
 
 test "pieces and joins" {
   expect read("piece left front: flat")
-    == :piece(Heading { name: "left front", is_flat: true, is_pair: false, is_downward: false })
+    == :piece(Heading { name: "left front", is_flat: true, is_pair: none, is_downward: false })
   expect read("piece sleeve: round, pair, down")
     == :piece(Heading { name: "sleeve", is_flat: false, is_pair: true, is_downward: true })
   expect read("match top to row 9 of back of coat")
@@ -46,7 +46,7 @@ test "a name is kept whole, whatever words are in it" {
   expect read("match top to bottom of cuff to elbow")
     == :link(Link { row: :top, relation: :beside, other: "cuff to elbow", other_row: :bottom })
   expect read("piece flat pair: round")
-    == :piece(Heading { name: "flat pair", is_flat: false, is_pair: false, is_downward: false })
+    == :piece(Heading { name: "flat pair", is_flat: false, is_pair: none, is_downward: false })
 }
 
 test "a sleeve has to say whether it's a pair, wherever the word is in its name" {
