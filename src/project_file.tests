@@ -143,3 +143,13 @@ test "a piece may leave out pair or single just if it doesn't continue a pair" (
     }
   }
 }
+
+test "one color that's typed in two ways isn't taken for two colors" {
+  with_ball = "{yarn_lines}{body_lines}ball 5 g dark green\nball 5 g"
+  expect complaint("{with_ball} dark-green")
+    == `6: "dark-green" differs from "dark green" only by a space, a hyphen or a hidden character. `
+      + "Type one color the same way each time, and give two colors clearly different names"
+  expect complaint("{with_ball} dark green{each("#006400", "# from Ann")}")
+    == "6: expected a line like: ball 35.5 g moss green #8a9a5b"
+  expect read("{with_ball} dark\u{a0}green\u{a0}# from Ann").colors.size == 2
+}
