@@ -1,4 +1,4 @@
-import ./written { Written }
+import ./written { Hue, Written }
 
 const yarn_lines = "swatch 10 stitches, 10 rows, 1 g\nball 50 g red\n"
 const body_lines = "piece body: round\n4 rows of 20\n"
@@ -152,4 +152,34 @@ test "one color that's typed in two ways isn't taken for two colors" {
   expect complaint("{with_ball} dark green{each("#006400", "# from Ann")}")
     == "6: expected a line like: ball 35.5 g moss green #8a9a5b"
   expect read("{with_ball} dark\u{a0}green\u{a0}# from Ann").colors.size == 2
+}
+
+// Spaces, hyphens and characters that can't be seen, as they come from keyboards and pasted text.
+const slips = " \t\u{a0}\u{2009}\u{202f}\u{3000}-_\u{2010}\u{2011}\u{2013}\u{2014}"
+  + "\u{ad}\u{200b}\u{200c}\u{200d}\u{2060}\u{fe0f}\u{feff}"
+
+fn with_slip(name: Str, at: u8, slip: Char) -> Text {
+  cut = Int(at) % (name.size + 1)
+  "{name[..cut]}{slip}{name[cut..]}"
+}
+
+test "names make two colors just if they differ by more than a slip" (a: Hue, b: Hue, at: u8) {
+  for slip in slips.chars {
+    typed = with_slip(b.words.upper_ascii(), at, slip)
+    text = "swatch 1 stitch, 1 row, 1 g\nball 1 g {a.words}\nball 1 g {typed}\n{body_lines}"
+    if a != b {
+      expect read(text).colors.size == 2
+    } else if unicode.words(typed).join(" ").lower_ascii() == a.words {
+      expect read(text).colors.size == 1
+    } else {
+      expect complaint(text).contains("only by a space, a hyphen or a hidden character")
+    }
+  }
+}
+
+test "a slip in a sleeve's name doesn't excuse it from saying pair or single" (at: u8) {
+  for slip in slips.chars {
+    expect complaint("piece {with_slip("Sleeve", at, slip)}: flat")
+      == "1: say whether the sleeve is a pair or single"
+  }
 }
