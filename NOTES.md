@@ -29,6 +29,8 @@
   or a yoke. Any other piece is knitted once unless it says `pair`.
 - Sleeves that are written as two `single` pieces match only where their joins put them level.
 - Names of colors and pieces are compared without regard to case. One color can't have two shades.
+- Any kind of space separates words. Two colors whose names differ only by a space, a hyphen, an
+  underscore or a hidden character are refused, and so is a `#` inside a color's name.
 - A comment is a line that starts with `#`, or what follows a `#` that stands by itself.
 - `N rows from A to B` spreads the shaping evenly, and rounds each row's count up.
 - A row's length, when placing scarce colors, is the total over all the pieces at that height.

@@ -1,10 +1,10 @@
 // Puts the lines of a project file together into a project.
 part proofs/project_file
 
-import unicode
 import ./garment { Garment, Join, Piece, Placed }
 import ./meaning { WrittenPiece }
 import ./project { Color, Preferences, Project }
+import ./spelling
 import ./statement { Heading, Link, Mistake, RowName, Statement }
 import ./yarn { Ball, Count, Swatch }
 
@@ -70,8 +70,6 @@ type Draft {
 type DraftPiece { line: Int, heading: Heading, stitches: List<Count> = [], link: DraftLink? = none }
 type DraftLink { line: Int, link: Link }
 
-fn is_same_name(a: Str, b: Str) -> Bool { unicode.name_key(a) == unicode.name_key(b) }
-
 fn Draft.add(edit self, said: Statement, line: Int) {
   proved require @is_faithful()
   claim if succeeds { @said == old @said + [said] and @is_faithful() }
@@ -103,7 +101,7 @@ fn Draft.add(edit self, said: Statement, line: Int) {
       @balls.push(Ball { color, weight })
     }
     :piece(heading) => {
-      if @pieces.any(piece => is_same_name(piece.heading.name, heading.name)) {
+      if @pieces.any(piece => spelling.is_same(piece.heading.name, heading.name)) {
         fail Mistake { message: "there's already a piece named \"{heading.name}\"" }
       }
 
@@ -128,7 +126,8 @@ fn Draft.give_once(edit self, setting: Str) {
 }
 
 fn Draft.find_or_add_color(edit self, color: Color) -> Size {
-  at = @colors.find_where(known => is_same_name(known.name, color.name)) else {
+  at = @colors.find_where(known => spelling.is_same(known.name, color.name)) else {
+    check_new_name(@colors, color.name)
     @colors.push(color)
     return @colors.size - 1
   }
@@ -145,6 +144,18 @@ fn Draft.find_or_add_color(edit self, color: Color) -> Size {
   }
 
   at
+}
+
+// Guessing would be wrong either way: one color taken for two could be its own neighbor, and two
+// taken for one would spoil the match between the sleeves.
+fn check_new_name(colors: [Color], name: Str) {
+  bare = spelling.bare(name)
+  if colors.first_where(known => spelling.bare(known.name) == bare) is some(known) {
+    fail Mistake {
+      message: "\"{name}\" differs from \"{known.name}\" only by a space, a hyphen or a hidden character. "
+        + "Type one color the same way each time, and give two colors clearly different names",
+    }
+  }
 }
 
 // Each piece is joined to just one earlier piece, so no two joins can contradict each other.
@@ -188,7 +199,7 @@ fn DraftPiece.finish(self) -> Piece {
 }
 
 fn resolve(link: Link, piece: Piece, garment: Garment) -> Join {
-  other = garment.pieces.find_where(placed => is_same_name(placed.piece.name, link.other))
+  other = garment.pieces.find_where(placed => spelling.is_same(placed.piece.name, link.other))
     else fail Mistake { message: "no earlier piece is named \"{link.other}\"" }
   row = find_row(piece, link.row)
   other_row = find_row(garment.pieces[other].piece, link.other_row)

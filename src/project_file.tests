@@ -1,3 +1,4 @@
+import unicode
 import ./written { Hue, Written }
 
 const yarn_lines = "swatch 10 stitches, 10 rows, 1 g\nball 50 g red\n"

@@ -1,7 +1,9 @@
 // Reads one line of a project file. README.md describes the format.
 import colors
+import unicode
 import ./garment { Relation }
 import ./project { Color, Heights }
+import ./spelling
 import ./yarn { Count, CountOrZero, Grams, Percent, Swatch, Weight, largest_number }
 
 pub type Statement =
@@ -74,7 +76,7 @@ pub fn read(line: Str) -> Statement? {
 // Drops any comment, and a comma at the end of a word. "50g" and "10%" each become two words.
 fn split_words(line: Str) -> List<Str> {
   var words = List<Str>()
-  for written in line.words() {
+  for written in unicode.words(line) {
     if written == "#" or (words.is_empty() and written.starts_with("#")) { break }
     word = written.trim_suffix(",")
     if (word.ends_with("g") or word.ends_with("%"))
@@ -111,8 +113,11 @@ fn read_weight(word: Str) -> Weight {
 }
 
 fn read_color(words: [Str]) -> Color {
-  at = words.find_where(word => word.starts_with("#")) else return Color { name: words.join(" ") }
-  if at == 0 or at != words.size - 1 { fail expected("ball 35.5 g moss green #8a9a5b") }
+  at = words.find_where(word => word.has('#')) else return Color { name: words.join(" ") }
+  if at == 0 or at != words.size - 1 or not words[at].starts_with("#") {
+    fail expected("ball 35.5 g moss green #8a9a5b")
+  }
+
   given_shade = colors.parse(words[at])
     else fail Mistake { message: "\"{words[at]}\" isn't a shade like #8a9a5b" }
   Color { name: words[..at].join(" "), given_shade }
@@ -152,7 +157,7 @@ fn read_heading(words: [Str]) -> Heading {
   is_pair = choose(said, "pair", "single")
 
   // A forgotten "pair" would leave no yarn for the second sleeve.
-  if is_pair is none and name.lower_ascii().contains("sleeve") {
+  if is_pair is none and spelling.bare(name).contains("sleeve") {
     fail Mistake { message: "say whether the sleeve is a pair or single" }
   }
 
