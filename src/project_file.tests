@@ -184,3 +184,20 @@ test "a slip in a sleeve's name doesn't excuse it from saying pair or single" (a
       == "1: say whether the sleeve is a pair or single"
   }
 }
+
+test "two single sleeves that would get different stripes are refused" {
+  // It's knitted sideways, from one cuff to the other.
+  sideways = """
+    piece left sleeve: flat, single
+    6 rows of 10
+    piece body: flat
+    above left sleeve
+    10 rows of 20
+    piece right sleeve: flat, single
+    above body
+    6 rows of 10
+    """
+  expect complaint("{yarn_lines}{sideways}")
+    == `3: no other sleeve begins and ends level with "left sleeve", so they wouldn't match. `
+      + "Write both sleeves as one pair"
+}
