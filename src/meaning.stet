@@ -5,6 +5,7 @@
 import unicode
 import ./garment { Piece, Placed }
 import ./project { Color, Preferences, Project }
+import ./spelling
 import ./statement { Heading, Link, RowName, Statement }
 import ./yarn { Ball, Count, Swatch, Weight }
 
@@ -109,4 +110,28 @@ pub spec fn row_named(piece: Piece, name: RowName) -> Int {
     :bottom => if piece.is_downward { last } else { 0 }
     :numbered(number) => number - 1
   }
+}
+
+// Rows at one height have one color, so sleeves match if they begin and end at the same heights.
+pub spec fn sleeves_are_level(pieces: [Placed]) -> Bool {
+  every at, sleeve in pieces {
+    every other_at, other in pieces {
+      if other_at != at and is_one_sleeve(sleeve.piece) and is_one_sleeve(other.piece) {
+        has_twin(pieces, at)
+      }
+    }
+  }
+}
+
+pub spec fn has_twin(pieces: [Placed], at: Int) -> Bool {
+  any twin in 0..pieces.size {
+    twin != at
+      and is_one_sleeve(pieces[twin].piece)
+      and pieces[twin].bottom == pieces[at].bottom
+      and pieces[twin].piece.stitches.size == pieces[at].piece.stitches.size
+  }
+}
+
+pub spec fn is_one_sleeve(piece: Piece) -> Bool {
+  not piece.is_pair and spelling.names_a_sleeve(piece.name)
 }

@@ -21,6 +21,9 @@ pub fn read(text: Str) -> Project {
 
   claim if succeeds { meaning.is_as_written(result, statements(lines)) }
 
+  // Sleeves that aren't written as a pair match too.
+  claim if succeeds { meaning.sleeves_are_level(result.garment.pieces) }
+
   var draft = Draft {}
   for index, line in text.trim_prefix("\u{feff}").lines() {
     invariant draft.said == statements(lines[..index]) and draft.is_faithful()

@@ -201,3 +201,31 @@ test "two single sleeves that would get different stripes are refused" {
     == `3: no other sleeve begins and ends level with "left sleeve", so they wouldn't match. `
       + "Write both sleeves as one pair"
 }
+
+test "two single sleeves are accepted just if they begin and end level" (written: Written) {
+  is_made_level = each(true, false)
+  for right in 1..written.pieces.size {
+    for left in 0..right {
+      var both = written
+      for at in [left, right] {
+        both.pieces[at].is_pair = false
+        both.pieces[at].spells_out_defaults = true
+      }
+
+      if is_made_level {
+        both.pieces[right].row_lines = both.pieces[left].row_lines
+        both.pieces[right].other = left
+        both.pieces[right].place = :level(:top, :top)
+      }
+
+      is_level = both.bottoms()[left] == both.bottoms()[right]
+        and both.pieces[left].stitches().size == both.pieces[right].stitches().size
+      one = both.text().replace("part {left}", "Left Sleeve")
+      said = complaint(one.replace("part {right}", "sleeve 2"))
+      expect if is_level { said == "none" } else { said.contains("they wouldn't match") }
+
+      // With just one sleeve, there's nothing to match.
+      expect complaint(one.replace("part {right}", "sleeveless vest")) == "none"
+    }
+  }
+}

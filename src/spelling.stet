@@ -8,6 +8,8 @@ pub fn bare(name: Str) -> Text {
   unicode.name_key(unicode.split_where(name, c => is_filler(c)).join(""))
 }
 
+pub fn names_a_sleeve(name: Str) -> Bool { bare(name).replace("sleeveless", "").contains("sleeve") }
+
 fn is_filler(c: Char) -> Bool {
   c.is_space()
     or unicode.is_default_ignorable(c)
