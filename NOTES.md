@@ -27,7 +27,8 @@
 - A piece with "sleeve" in its name must say `pair` or `single`, so a second sleeve isn't forgotten.
   So must a piece whose join names a pair, and one that a pair is `above` or `below`, such as a cuff
   or a yoke. Any other piece is knitted once unless it says `pair`.
-- Sleeves that are written as two `single` pieces match only where their joins put them level.
+- If several `single` pieces have "sleeve" in their names, each must begin and end level with another
+  of them, or the project is refused. "Sleeveless" doesn't count.
 - Names of colors and pieces are compared without regard to case. One color can't have two shades.
 - Any kind of space separates words. Two colors whose names differ only by a space, a hyphen, an
   underscore or a hidden character are refused, and so is a `#` inside a color's name.

@@ -44,6 +44,14 @@ pub fn read(text: Str) -> Project {
 
   garment = assemble(draft.pieces)
   check_pairs(garment.pieces, draft.pieces)
+  if find_odd_sleeve(garment.pieces) is some(at) {
+    fail FileError {
+      line: draft.pieces[at].line,
+      message: "no other sleeve begins and ends level with \"{garment.pieces[at].piece.name}\", "
+        + "so they wouldn't match. Write both sleeves as one pair",
+    }
+  }
+
   Project {
     swatch,
     preferences: draft.preferences,
@@ -238,4 +246,32 @@ fn DraftPiece.check_count(self, neighbor: Piece) {
         + "so say whether it's a pair or single",
     }
   }
+}
+
+// A single sleeve that no other is level with. A garment may have just one, though.
+fn find_odd_sleeve(pieces: [Placed]) -> Size? {
+  claim if result is none { meaning.sleeves_are_level(pieces) }
+
+  if pieces.count(placed => is_single_sleeve(placed.piece)) < 2 { return none }
+  for at, placed in pieces {
+    if is_single_sleeve(placed.piece) and find_twin(pieces, at) is none { return at }
+  }
+
+  none
+}
+
+fn find_twin(pieces: [Placed], at: Size) -> Size? {
+  require at < pieces.size
+  claim if result is not none { meaning.has_twin(pieces, at) }
+
+  for twin, other in pieces {
+    is_level = other.bottom == pieces[at].bottom and other.piece.rows() == pieces[at].piece.rows()
+    if twin != at and is_level and is_single_sleeve(other.piece) { return twin }
+  }
+
+  none
+}
+
+fn is_single_sleeve(piece: Piece) -> Bool {
+  not piece.is_pair and spelling.names_a_sleeve(piece.name)
 }
