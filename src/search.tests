@@ -99,3 +99,12 @@ test "a whole cardigan is designed from barely more yarn than one design of it u
   for at in 0..tight.balls.size { tight.balls[at].weight = known.remainder(at).used + 0.2 }
   expect design(tight, each(2..=4)).colors.size == 160
 }
+
+test "a flat piece that's short of yarn isn't blamed on its edges" {
+  // Stripes of one row would save blue, but leave red at the wrong edge.
+  project = project_with([
+    "stripes 1 to 2 rows\nball 90 g red\nball 0.05 g blue",
+    "piece body: flat\n60 rows of 100\n30 rows of 10",
+  ])
+  expect design(project, each(1..=3)) fails Failure.not_found(Trouble { wrong_edges: 0, .. })
+}
