@@ -1,6 +1,7 @@
 import ./project { Preferences }
 import ./project_file
 import ./samples { Sample }
+import ./written { WrittenBall }
 
 const cardigan: Str = embed "../examples/cardigan.txt"
 
@@ -107,4 +108,22 @@ test "a flat piece that's short of yarn isn't blamed on its edges" {
     "piece body: flat\n60 rows of 100\n30 rows of 10",
   ])
   expect design(project, each(1..=3)) fails Failure.not_found(Trouble { wrong_edges: 0, .. })
+}
+
+test "edges are blamed only if two colors have just one odd height to choose from" (
+  sample: Sample,
+  seed: u8,
+) {
+  // There's plenty of one color, and scraps of the rest. Most rows are long.
+  var written = sample.written()
+  written.balls[0] = WrittenBall { hue: :moss, weight: 1_000_000 }
+  written.balls.truncate(each(2, 3))
+  written.pieces[0].is_flat = true
+  written.pieces[0].row_lines = [:repeated(60, 100), :repeated(30, 10)]
+  project = project_file.read(written.text())
+  _ = design(project, seed, effort: 10) catch failure {
+    is_one_odd_height = written.shortest() == written.tallest() and written.tallest() % 2 == 1
+    :not_found(closest) = failure else panic("there's enough yarn in all")
+    expect (closest.wrong_edges > 0) == (project.colors.size == 2 and is_one_odd_height)
+  }
 }
