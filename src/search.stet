@@ -112,10 +112,13 @@ fn Search.find_workable(edit self) -> List<Stripe> {
     attempts.push(best.trouble)
   }
 
-  closest = attempts.min_by(trouble => (trouble.wrong_edges, trouble.shortfall))
-    else panic("there was an attempt")
+  closest = attempts.min_by(trouble => distance(trouble)) else panic("there was an attempt")
   fail Failure.not_found(closest)
 }
+
+// Stripes that only lack yarn are closer than any with a wrong edge, so that the knitter is told
+// about edges only if more yarn wouldn't help.
+fn distance(trouble: Trouble) -> (Int, Int) { (trouble.wrong_edges, trouble.shortfall) }
 
 fn Search.draft_height(self, wanted: Int, is_flat: Bool) -> Int {
   heights = @project.preferences.heights
@@ -125,7 +128,7 @@ fn Search.draft_height(self, wanted: Int, is_flat: Bool) -> Int {
   if is_flat and wanted % 2 == 1 { heights.beside(wanted) } else { wanted }
 }
 
-// Returns the first design that has no trouble, or else the one with the least.
+// Returns the first design that has no trouble, or else the closest.
 fn Search.repair(edit self, take draft: List<Stripe>, heat: F64) -> Design {
   var current = Design { trouble: @allotter.assess(draft), stripes: draft }
   var best = current
@@ -134,10 +137,9 @@ fn Search.repair(edit self, take draft: List<Stripe>, heat: F64) -> Design {
     if best.trouble.is_none() { break }
     stripes = @changed(current.stripes) else continue
     trouble = @allotter.assess(stripes)
+    if distance(trouble) < distance(best.trouble) { best = Design { stripes, trouble } }
     allowed = @severity(current.trouble) + @tolerance(heat, F64(step) / F64(tries))
-    if @severity(trouble) > allowed { continue }
-    current = Design { stripes, trouble }
-    if @severity(trouble) < @severity(best.trouble) { best = current }
+    if @severity(trouble) <= allowed { current = Design { stripes, trouble } }
   }
 
   best
