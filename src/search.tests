@@ -4,6 +4,7 @@ import ./samples { Sample }
 import ./written { WrittenBall }
 
 const cardigan: Str = embed "../examples/cardigan.txt"
+const yoke: Str = embed "../examples/yoke.txt"
 
 // A stitch weighs 0.01 g, and nothing is held back.
 fn project_with(lines: [Str]) -> Project {
@@ -126,4 +127,17 @@ test "edges are blamed only if two colors have just one odd height to choose fro
     :not_found(closest) = failure else panic("there's enough yarn in all")
     expect (closest.wrong_edges > 0) == (project.colors.size == 2 and is_one_odd_height)
   }
+}
+
+test "a yoke is knitted from mini skeins, with a larger ball kept for casting it on" {
+  // There's 700 g for a sweater of about 400 g. No mini skein can cast on the yoke and knit a row.
+  project = project_file.read("""
+    swatch 30 stitches, 40 rows, 9.6 g
+    stripes 4 to 8 rows
+    ball 50 g red
+    ball 50 g blue
+    {"ball 5 g red\nball 5 g blue\n".repeat(60)}
+    {yoke.split_text("\n\n").list()[2..].join("\n")}
+    """)
+  expect design(project, 1, effort: 10).colors.size == 172
 }
