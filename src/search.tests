@@ -141,3 +141,29 @@ test "a yoke is knitted from mini skeins, with a larger ball kept for casting it
     """)
   expect design(project, 1, effort: 10).colors.size == 172
 }
+
+type Rows = Int where 1 <= it <= 30
+
+test "a design is found if scraps cover the short rows and one ball the long ones" (
+  before: Rows,
+  after: Rows,
+  is_flat: Bool,
+  is_pair: Bool,
+  is_downward: Bool,
+  seed: u8,
+) {
+  // In each color, a scrap can knit any one row of 10, and there's a scrap for each. The large ball
+  // has just enough for the row of 100.
+  copies = if is_pair { 2 } else { 1 }
+  scraps = "ball 0.2 g red\nball 0.2 g blue\n".repeat(copies * (before + after))
+  traits = [
+    if is_flat { "flat" } else { "round" },
+    if is_pair { "pair" } else { "single" },
+    if is_downward { "down" } else { "up" },
+  ]
+  project = project_with([
+    "stripes 4 to 8 rows\nball {copies} g red\nball {copies} g blue\n{scraps}",
+    "piece part: {traits.join(" ")}\n{before} rows of 10\nrow 100\n{after} rows of 10",
+  ])
+  expect design(project, seed, effort: 10).colors.size == before + 1 + after
+}
