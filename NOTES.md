@@ -38,6 +38,7 @@
 - Pieces are knitted one at a time, and all yarn is cut at the end of each. Casting on and binding
   off are allowed for even where one piece grows out of another.
 - A ball is only changed at the start of a row. A stripe stays on the attached ball if that can
-  finish it, or else takes the smallest ball that can, or else is shared among the fullest.
+  finish it, or else takes the smallest ball that can, or else is shared among the fullest. If no
+  design is found that way, each row takes the smallest ball that can knit it, with more joins.
 - The search tries to use every color, but one that's too small for any stripe is left unused.
 - The same project and seed always give the same design.

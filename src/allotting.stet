@@ -6,7 +6,12 @@ import ./garment { Placed }
 import ./plan { Proposal, Stripe }
 import ./project { Preferences, Project }
 
+// `by_stripe` makes few joins. `by_row` gives each row the smallest ball that can knit it, which
+// makes more, but saves the large balls for the long rows.
+pub type Policy = by_stripe | by_row
+
 pub type Allotter {
+  pub policy: Policy = :by_stripe,
   preferences: Preferences,
   tracks: List<Track>,
   capacities: List<Int>,
@@ -84,9 +89,9 @@ fn Allotter.allot(edit self, stripes: [Stripe], record: fn(Size, Size, Size, Siz
 
         var from = run.from
         while from < run.to {
-          rest = Run { ..run, from }
-          used =
-            draw(edit @room, @balls_by_color[run.color], track.sums, rest, last_use, @preferences)
+          rest = Run { ..run, from, to: if @policy == :by_row { from + 1 } else { run.to } }
+          balls = @balls_by_color[run.color]
+          used = draw(edit @room, balls, track.sums, rest, last_use, @preferences, @policy)
           record(piece, nth, used.next_row - from, used.ball)
           from = used.next_row
           last_use = used
@@ -121,9 +126,9 @@ fn Track.each_run(self, stripes: [Stripe], visit: fn(Run)) {
 
 // Takes yarn from one ball for at least the first row of the run.
 //
-// A ball that can finish the run is best: the attached one, or else the smallest, so that scraps
-// get used up. Failing that, the fullest ball knits the whole rows that it can. If it can't knit
-// even one, it's overdrawn.
+// A ball that can finish the run is best: the attached one if going by stripe, or else the
+// smallest, so that scraps get used up. Failing that, the fullest ball knits the whole rows that it
+// can. If it can't knit even one, it's overdrawn.
 fn draw(
   edit room: [Int],
   balls: [Size],
@@ -131,13 +136,14 @@ fn draw(
   run: Run,
   last_use: Use?,
   preferences: Preferences,
+  policy: Policy,
 ) -> Use {
   needed = sums[run.to] - sums[run.from]
   var best = balls[0], best_spare = Int.min_value()
   for ball in balls {
     idle_rows = idle_rows_if_attached(ball, run.from, last_use, preferences)
     spare = room[ball] - (idle_rows else (2 * preferences.tail)) - needed
-    is_kept_on = spare >= 0 and idle_rows is not none
+    is_kept_on = policy == :by_stripe and spare >= 0 and idle_rows is not none
     if is_kept_on or (if best_spare < 0 { spare > best_spare } else { 0 <= spare < best_spare }) {
       best = ball
       best_spare = spare

@@ -50,7 +50,11 @@ test "a stripe stays on the attached ball, however far it may be carried" {
   }
 }
 
-test "the allotter's accounts agree with the plan's" (sample: Sample, picks: [u8; 24]) {
+test "the allotter's accounts agree with the plan's" (
+  sample: Sample,
+  picks: [u8; 24],
+  policy: Policy,
+) {
   project = sample.project()
   heights = project.preferences.heights
   if project.colors.size < 2 { return }
@@ -65,6 +69,7 @@ test "the allotter's accounts agree with the plan's" (sample: Sample, picks: [u8
   }
 
   var allotter = Allotter(project)
+  allotter.policy = policy
   proposal = allotter.propose(stripes)
   trouble = allotter.assess(stripes)
   if trouble.wrong_edges > 0 {

@@ -1,6 +1,6 @@
 // Looks for stripes by simulated annealing: first any that can be knitted, and then better ones.
 import random { Rng }
-import ./allotting { Allotter, Trouble }
+import ./allotting { Allotter, Policy, Trouble }
 import ./changes
 import ./plan { Plan, Stripe }
 import ./project { Project }
@@ -94,18 +94,21 @@ fn Search.new(project: Project, widths: [Int], seed: Int, effort: Size) -> Searc
 }
 
 // Tall stripes need fewer tails and short ones suit small scraps, so this starts from each in turn.
+// It leaves the allotter with the policy that worked.
 fn Search.find_workable(edit self) -> List<Stripe> {
   heights = @project.preferences.heights
   is_flat = @project.garment.pieces.any(placed => placed.piece.is_flat)
   supplies = @project.supplies()
   middle = (heights.shortest + heights.tallest) / 2
   var attempts = List<Trouble>()
-  for (height, heat) in [
-    (middle, 0.3),
-    (heights.tallest, 0.05),
-    (heights.shortest, 1.0),
-    (middle, 2.0),
+  for (height, heat, policy) in [
+    (middle, 0.3, Policy.by_stripe),
+    (heights.tallest, 0.05, Policy.by_stripe),
+    (heights.shortest, 1.0, Policy.by_stripe),
+    (middle, 2.0, Policy.by_stripe),
+    (middle, 0.3, Policy.by_row),
   ] {
+    @allotter.policy = policy
     rows = @draft_height(height, is_flat)
     best = @repair(changes.first_draft(@widths, supplies, rows, is_flat), heat)
     if best.trouble.is_none() { return best.stripes }
@@ -174,7 +177,8 @@ fn Search.polish(edit self, workable: [Stripe], heat: F64, strictness: F64) -> L
 fn Search.tries(self, stripes: [Stripe]) -> Int {
   copies = @project.garment.pieces.sum(placed => placed.piece.copies())
   balls_per_color = @project.balls.size / @project.colors.size
-  visits = copies * (stripes.size * balls_per_color + @project.colors.size) + @project.balls.size
+  draws = if @allotter.policy == :by_row { @widths.size } else { stripes.size }
+  visits = copies * (draws * balls_per_color + @project.colors.size) + @project.balls.size
   min(@effort * (stripes.size + 10), visits_per_pass / visits)
 }
 
