@@ -78,3 +78,9 @@ test "mistakes are explained" {
 }
 
 test "no line makes the reader panic" (words: List<Text>) { _ = complaint(words.join(" ")) }
+
+test "a name that has a weight or a percentage in it is kept as it was typed" {
+  expect read("ball 50g 100% wool") == :ball(50, Color { name: "100% wool" })
+  expect read("above panel 4g")
+    == :link(Link { row: :bottom, relation: :above, other: "panel 4g", other_row: :top })
+}
