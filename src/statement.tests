@@ -84,3 +84,17 @@ test "a name that has a weight or a percentage in it is kept as it was typed" {
   expect read("above panel 4g")
     == :link(Link { row: :bottom, relation: :above, other: "panel 4g", other_row: :top })
 }
+
+test "a name is the same in every kind of line, even if its words look like amounts" (
+  words: List<(u8, u8)>,
+) {
+  endings = ["", "g", "%", ".5g", "ply"]
+  name = ["red"] + words.map(((number, pick)) => "{number}{endings[Int(pick) % endings.size]}")
+  for typed in [name.join(" "), name.reversed().join(" ")] {
+    expect read("ball {each("5 g", "5g")} {typed}") == :ball(5, Color { name: typed })
+    expect read("piece {typed}: flat") is some(:piece(heading)) and heading.name == typed
+    for join in ["above", "below", "match top to top of"] {
+      expect read("{join} {typed}") is some(:link(link)) and link.other == typed
+    }
+  }
+}
