@@ -33,6 +33,7 @@
 - Any kind of space separates words. Two colors whose names differ only by a space, a hyphen, an
   underscore or a hidden character are refused, and so is a `#` inside a color's name.
 - A comment is a line that starts with `#`, or what follows a `#` that stands by itself.
+- A comma at the end of a word is dropped, even in a name.
 - `N rows from A to B` spreads the shaping evenly, and rounds each row's count up.
 - A row's length, when placing scarce colors, is the total over all the pieces at that height.
 - Pieces are knitted one at a time, and all yarn is cut at the end of each. Casting on and binding

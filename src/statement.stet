@@ -73,13 +73,15 @@ pub fn read(line: Str) -> Statement? {
   }
 }
 
-// Drops any comment, and a comma at the end of a word. "50g" and "10%" each become two words.
+// Drops any comment, and a comma at the end of a word. "50g" and "10%" each become two words where
+// an amount belongs, and stay whole in a name.
 fn split_words(line: Str) -> List<Str> {
   var words = List<Str>()
   for written in unicode.words(line) {
     if written == "#" or (words.is_empty() and written.starts_with("#")) { break }
     word = written.trim_suffix(",")
-    if (word.ends_with("g") or word.ends_with("%"))
+    if words is ["ball" | "margin"] | ["swatch", ..]
+        and (word.ends_with("g") or word.ends_with("%"))
         and word[..word.size - 1].to_float() is not none {
       words.push(word[..word.size - 1])
       words.push(word[word.size - 1..])

@@ -9,7 +9,7 @@ test "blank lines and comments say nothing" {
 }
 
 test "yarn and preferences" {
-  expect read("swatch 30 stitches, 40 rows, 9.6 g")
+  expect read("swatch 30 stitches, 40 rows, {each("9.6 g", "9.6g")}")
     == :swatch(Swatch { stitches: 30, rows: 40, weight: 9.6 })
   expect read(each("ball 35.5 g moss green", "ball  35.50g moss   green"))
     == :ball(35.5, Color { name: "moss green" })
