@@ -31,7 +31,13 @@ pub data Project {
   garment: Garment,
 } where every ball in balls { ball.color < colors.size }
 
-pub fn Project.capacity(self, ball: Ball) -> Int { ball.capacity(@swatch, @preferences.margin) }
+// A plan's rules and "not enough yarn" both go by this, so it mustn't be too high or too low.
+pub fn Project.capacity(self, ball: Ball) -> Int {
+  claim yarn.covers(@swatch, ball.usable(@preferences.margin).units, result)
+  claim not yarn.covers(@swatch, ball.usable(@preferences.margin).units, result + 1)
+
+  ball.capacity(@swatch, @preferences.margin)
+}
 
 // How many stitches each color can knit, to compare one with another.
 pub fn Project.supplies(self) -> List<F64> {
