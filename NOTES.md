@@ -10,6 +10,16 @@
   alike are kept apart where the yarn allows, but that is no reason to refuse a sweater.
 - **What is the safety margin a share of?** We hold back a percentage of each ball, which is at least
   as safe as holding it back from each color.
+- **Should every piece have to say `pair` or `single`?** We only ask of sleeves and of what continues
+  a pair. A cardigan's `front`, an `arm`, or a cuff that comes first and that the sleeves `match`,
+  is knitted once if it doesn't say. Asking of all would be safer, but every file would need it.
+- **Should a sweater that's knitted from cuff to cuff get mirrored stripes?** We don't mirror, so its
+  two sleeves are refused. It can be written as two halves that meet in the middle, each a `pair`.
+- **Is `#815` after a color's name a shade, or the maker's number for it?** We take 3, 4, 6 or 8 hex
+  digits as a shade, and leave it out of the name. We could accept only six.
+- **Which matters more, using every color or the average stripe's height?** We aim for the middle of
+  the allowed heights, so with `stripes 2 to 100 rows` there may be too few stripes for all of a
+  dozen colors.
 
 ## Rules that must always hold
 1. I never run out: no ball is asked for more than it holds, after tails and my safety margin.
@@ -17,7 +27,7 @@
 3. My two sleeves match, row for row.
 4. Stripes line up where my pieces join.
 5. On a flat piece, I'm never told to use a color that's waiting at the other edge.
-6. Neighboring stripes are different colors, and are as tall as I asked.
+6. Neighboring stripes are different colors, and all but the top one are as tall as I asked.
 7. What I'm told will be left of a ball is its weight less what the instructions take from it.
 8. These rules hold for the project as I wrote it.
 9. I'm only told that I haven't enough yarn, or enough colors, if no design could work.
@@ -41,5 +51,7 @@
 - A ball is only changed at the start of a row. A stripe stays on the attached ball if that can
   finish it, or else takes the smallest ball that can, or else is shared among the fullest. If no
   design is found that way, each row takes the smallest ball that can knit it, with more joins.
-- The search tries to use every color, but one that's too small for any stripe is left unused.
+- The search tries to use every color, but one is left unused if it's too small for any stripe, or if
+  there are too few stripes.
+- A refusal blames a flat piece's edges only if there are two colors and a single odd stripe height.
 - The same project and seed always give the same design.

@@ -9,7 +9,8 @@ and prints the stripes, what will be left of each ball, and a line of instructio
     tmp/main examples/cardigan.txt --seed 2   # another seed gives another design
 
 With no file, it reads standard input. It exits with 1 if it finds no design, and says why.
-It exits with 2 for a mistake in the input, and with 3 if the output couldn't be written.
+It exits with 2 for a mistake in the input, and with 3 if the output couldn't be written, or 141 if
+a pipe was closed.
 
 ## Describing a project
 
@@ -39,7 +40,9 @@ that look alike are kept apart if their shades are known, from a code such as `#
 web color name such as navy or dark green.
 
 **A piece** is `flat` or `round`. Add `pair` if you knit two of it, and `down` if you knit it from
-the top. Each piece after the first says where it meets one earlier piece:
+the top. A sleeve has to say `pair` or `single`, and so does a piece that continues a pair, such as a
+cuff. Two `single` sleeves have to begin and end level. Each piece after the first says where it
+meets one earlier piece:
 
 | Line | Meaning |
 |-|-|
@@ -80,17 +83,21 @@ Proved of the refusals:
 
 Checked on every run, by a check that's proved to enforce them and that no plan can skip:
 - Every ball keeps its margin, and each row's ball is of that row's color.
+- If there are several `single` sleeves, each begins and ends level with another.
 - On a flat piece, a color only comes back at the edge where it was left.
-- Neighboring stripes are different colors, and within the heights you asked for.
+- Neighboring stripes are different colors, and within the heights you asked for, except that the
+  top one may be shorter.
 
 Only tested:
 - Reading the words of a line, and that a valid project is accepted. Generated projects are written
   out and read back, with numbers from the whole of their ranges.
+- Telling a sleeve by its name, asking whether a piece is a pair, and refusing one color that's typed
+  in two ways.
 - The printed text. A model knitter, who knows only what they wrote and what was printed, follows
   the instructions for generated projects, checks every rule, and weighs what's left.
 - That the search finds a design, and that the check accepts it. The search doesn't try everything,
-  so with very little to spare, or dozens of scraps that each make just a row or two, it may miss
-  one. It then says "found no stripes", which isn't certain.
+  so with only a few percent to spare, above all from dozens of small balls, it may miss one. It
+  then says "found no stripes", which isn't certain.
 - That scarce colors go on short rows, and that colors which look alike are kept apart.
 
 The proofs say nothing of a run that crashes, or of whether your yarn knits up like your swatch.
