@@ -31,7 +31,12 @@ fn can_finish(edit allotter: Allotter, project: Project, stripes: [Stripe], left
 test "a small project gets a plan whenever trying all stripes would find one" (sample: Sample) {
   project = sample.project(max_rows: 3)
   var allotter = Allotter(project)
-  is_possible = can_finish(edit allotter, project, [], project.garment.levels())
+  var is_possible = false
+  for policy in Policy.all {
+    allotter.policy = policy
+    if can_finish(edit allotter, project, [], project.garment.levels()) { is_possible = true }
+  }
+
   was_found = {
     _ = design(project, 1)
     true
