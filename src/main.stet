@@ -60,10 +60,12 @@ fn main() -> u8 {
     return complain(no_design, explain(failure, project))
   }
 
-  io.with_stdout(print => print(report.write(plan))) catch e {
+  instructions = report.write(plan)
+  io.with_stdout(print => print(instructions)) catch e {
     return complain(lost_output, "the instructions are incomplete: {e}")
   }
 
+  prove io.printed() == instructions.bytes
   0
 }
 
