@@ -72,9 +72,9 @@ Proved, for every plan that's printed:
 - Rows at the same height have the same color, and joined rows are at the heights their join gives.
 - A ball's "Used" is what its rows, tails and carries take, at the swatch's weight per stitch and
   rounded up to 0.01 g. "Left" is the rest.
-- The search is given the seed you asked for. If a design is found, the tool exits with 0 only after
-  printing all the text that was made from it. These proofs stop at the plan's numbers and colors,
-  and don't cover how that text shows them.
+- The search is given the seed you asked for. Apart from `--help`, the tool exits with 0 only after
+  finding a design and printing all the text that was made from it. These proofs stop at the plan's
+  numbers and colors, and don't cover how that text shows them.
 
 Proved of the refusals:
 - "Not enough yarn" and "stripes need at least two colors" are only given if no plan could keep the

@@ -38,7 +38,8 @@ fn main() -> u8 {
     any search.design(_, _, _) returned plan { identical(plan, written) }
   }
 
-  // Success means that they were printed in full.
+  // Success means that there's a design, and that its instructions were printed in full.
+  claim if result == 0 { search.design returned _ }
   claim if result == 0 {
     after search.design(_, _, _) returned _ {
       any report.write(_) returned text { io.printed() == text.bytes }
