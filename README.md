@@ -23,14 +23,14 @@ a pipe was closed.
     ball 8 g gold
 
     # Give each piece's rows in the order you'll knit them.
-    piece body: round
+    piece body: round, single
     96 rows of 200
 
     piece sleeve: round, pair
     match top to top of body
     110 rows from 40 to 68
 
-    piece yoke: round
+    piece yoke: round, single
     above body
     20 rows of 296
     rows 222 222 222 222 148 148 148 148 96 96 96 96

@@ -13,7 +13,7 @@ ball 14 g tan
 ball 9 g orange red
 ball 5 g turquoise
 
-piece back: flat
+piece back: flat, single
 90 rows of 96
 rows 91 86 84 84 82 82
 49 rows of 80

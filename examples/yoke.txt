@@ -11,7 +11,7 @@ ball 47 g firebrick
 ball 12 g gold
 ball 6.5 g hot pink
 
-piece body: round
+piece body: round, single
 12 rows of 180
 84 rows of 200
 
@@ -20,7 +20,7 @@ match top to top of body
 12 rows of 40
 108 rows from 44 to 68
 
-piece yoke: round
+piece yoke: round, single
 above body
 20 rows of 296
 14 rows of 222

@@ -10,7 +10,7 @@ fn red_balls(weights: [Str]) -> (List<Size>, Int) {
     margin 0%
     tail 1 stitch
     {balls}
-    piece body: round
+    piece body: round, single
     6 rows of 10
     """))
   stripes = [Stripe { color: 0, rows: 6 }]
@@ -36,7 +36,7 @@ test "a stripe stays on the attached ball, however far it may be carried" {
       ball 5 g red
       ball 0.25 g red
       ball 5 g blue
-      piece body: round
+      piece body: round, single
       23 rows of 10
       """))
 

@@ -11,7 +11,7 @@ const tiny = """
   stripes 2 to 2 rows
   ball 2 g red
   ball 0.5 g blue
-  piece back: flat
+  piece back: flat, single
   6 rows of 10
   piece sleeve: round, pair, down
   match top to top of back

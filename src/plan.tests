@@ -10,7 +10,7 @@ fn small_project(blue_weight: Str = "1") -> Project {
     ball 5 g red
     ball {blue_weight} g blue
     ball 1 g red
-    piece back: flat
+    piece back: flat, single
     6 rows of 10
     piece sleeve: round, pair
     match top to top of back

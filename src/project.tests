@@ -18,7 +18,7 @@ test "a color's supply is all of its balls, less the margin" {
     ball 5 g red
     ball 2 g blue
     ball 1 g red
-    piece body: round
+    piece body: round, single
     row 1
     """)
   expect project.supplies() == [540.0, 180.0]

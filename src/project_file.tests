@@ -2,7 +2,7 @@ import unicode
 import ./written { Hue, Written }
 
 const yarn_lines = "swatch 10 stitches, 10 rows, 1 g\nball 50 g red\n"
-const body_lines = "piece body: round\n4 rows of 20\n"
+const body_lines = "piece body: round, single\n4 rows of 20\n"
 
 fn complaint(text: Str) -> Text {
   _ = read(text) catch e { return "{e.line else 0}: {e.message}" }
@@ -44,10 +44,10 @@ test "the largest numbers are read in full" {
     carry 10000 rows
     stripes 10000 to 10000 rows
     ball 10000 g red
-    piece body: flat
+    piece body: flat, single
     10000 rows of 10000
     10000 rows from 1 to 10000
-    piece collar: flat
+    piece collar: flat, single
     match row 1 to row 20000 of body
     row 10000
     """)
@@ -94,7 +94,7 @@ test "each kind of join puts the piece at the right height" {
     ("round", "match row 1 to row 1 of body", 0),
     ("round, down", "match row 1 to row 1 of body", -2),
   ] {
-    project = read("{yarn_lines}{body_lines}piece part: {heading}\n{join}\nrows 5 6\nrow 7")
+    project = read("{yarn_lines}{body_lines}piece part: {heading}, single\n{join}\nrows 5 6\nrow 7")
     expect project.garment.pieces[1].piece.stitches == [5, 6, 7]
     expect project.garment.pieces[1].bottom == bottom
   }
@@ -104,17 +104,17 @@ test "what's missing is named" {
   expect complaint("") == "0: there's no swatch"
   expect complaint("swatch 1 stitch, 1 row, 1 g") == "0: there's no ball of yarn"
   expect complaint(yarn_lines) == "0: there's no piece to knit"
-  expect complaint("{yarn_lines}piece body: flat") == `3: "body" has no rows`
+  expect complaint("{yarn_lines}piece body: flat, single") == `3: "body" has no rows`
 }
 
 test "a mistake is given with its line" {
   start = "{yarn_lines}{body_lines}"
-  cuff = "{start}piece cuff: flat\nrows 8 8\n"
+  cuff = "{start}piece cuff: flat, single\nrows 8 8\n"
   expect complaint("\n\nmargin x") == "3: expected a line like: margin 10%"
   expect complaint("margin 1%\nmargin 2%") == "2: there's already a margin line"
   expect complaint("rows 4") == "1: rows have to follow a piece line"
   expect complaint("above body") == "1: a join has to follow a piece line"
-  expect complaint("{start}piece BODY: flat") == `5: there's already a piece named "BODY"`
+  expect complaint("{start}piece BODY: flat, single") == `5: there's already a piece named "BODY"`
   expect complaint("{start}above body") == "5: the first piece has no earlier piece to join"
   expect complaint(cuff) == `5: say where "cuff" joins an earlier piece, with match, above or below`
   expect complaint("{cuff}above cuff") == `7: no earlier piece is named "cuff"`
@@ -190,7 +190,7 @@ test "two single sleeves that would get different stripes are refused" {
   sideways = """
     piece left sleeve: flat, single
     6 rows of 10
-    piece body: flat
+    piece body: flat, single
     above left sleeve
     10 rows of 20
     piece right sleeve: flat, single

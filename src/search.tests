@@ -50,14 +50,14 @@ test "a small project gets a plan whenever trying all stripes would find one" (s
 test "yarn that's only just enough is used to the last stitch" {
   project = project_with([
     "carry 0 rows\nball 1.5 g red\nball 0.7 g blue\nball 1 g gold",
-    "piece body: round\n30 rows of 10",
+    "piece body: round, single\n30 rows of 10",
   ])
   plan = design(project, each(1..=5))
   expect [0, 1, 2].all(ball => plan.remainder(ball).left == 0)
 }
 
 test "three colors can be knitted flat in stripes of one row, and two can't" {
-  two = "stripes 1 to 1 rows\nball 9 g red\nball 9 g blue\npiece back: flat\n30 rows of 10"
+  two = "stripes 1 to 1 rows\nball 9 g red\nball 9 g blue\npiece back: flat, single\n30 rows of 10"
   expect design(project_with([two, "ball 9 g gold"]), 1, effort: 20).stripes.size == 30
   expect design(project_with([two]), 1, effort: 20) fails Failure.not_found(Trouble {
     shortfall: 0,
@@ -66,10 +66,12 @@ test "three colors can be knitted flat in stripes of one row, and two can't" {
 }
 
 test "one color is enough only for one stripe" {
-  expect design(project_with(["ball 9 g red\npiece body: round\n8 rows of 10"]), 1).stripes.size
-    == 1
   expect design(
-    project_with(["ball 9 g red\npiece body: round\n9 rows of 10"]),
+    project_with(["ball 9 g red\npiece body: round, single\n8 rows of 10"]),
+    1,
+  ).stripes.size == 1
+  expect design(
+    project_with(["ball 9 g red\npiece body: round, single\n9 rows of 10"]),
     1,
   ) fails Failure.one_color
 }
@@ -81,7 +83,7 @@ test "the second sleeve counts toward the yarn that's needed" {
 
 test "there's not enough yarn only if the rows alone take more than there is" {
   // The row takes 3 stitches' worth, with casting on and binding off.
-  one_stitch = "piece dot: round\nrow 1"
+  one_stitch = "piece dot: round, single\nrow 1"
   expect design(project_with(["ball 0.03 g red", one_stitch]), 1).remainder(0).left == 0
   expect design(project_with(["ball 0.01 g red", one_stitch]), 1) fails Failure.not_found(Trouble {
     shortfall: 2,
@@ -89,13 +91,14 @@ test "there's not enough yarn only if the rows alone take more than there is" {
   })
 
   expect design(
-    project_with(["ball 0.01 g red\npiece dash: round\nrow 2"]),
+    project_with(["ball 0.01 g red\npiece dash: round, single\nrow 2"]),
     1,
   ) fails Failure.too_little_yarn(1)
 }
 
 test "there may be yarn enough in all, but too little to keep neighbors distinct" {
-  project = project_with(["ball 90 g red\nball 0.05 g blue\npiece body: round\n12 rows of 10"])
+  project =
+    project_with(["ball 90 g red\nball 0.05 g blue\npiece body: round, single\n12 rows of 10"])
   expect design(project, 1) fails Failure.not_found(Trouble { shortfall: 15, wrong_edges: 0 })
 }
 
@@ -111,7 +114,7 @@ test "a flat piece that's short of yarn isn't blamed on its edges" {
   // Stripes of one row would save blue, but leave red at the wrong edge.
   project = project_with([
     "stripes 1 to 2 rows\nball 90 g red\nball 0.05 g blue",
-    "piece body: flat\n60 rows of 100\n30 rows of 10",
+    "piece body: flat, single\n60 rows of 100\n30 rows of 10",
   ])
   expect design(project, each(1..=3)) fails Failure.not_found(Trouble { wrong_edges: 0, .. })
 }

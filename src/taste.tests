@@ -41,7 +41,7 @@ test "colors that look alike are kept apart" {
     ball 50 g ink #101070
     ball 50 g ivory
     ball 50 g cream #fdf6e3
-    piece body: {each("flat", "round")}
+    piece body: {each("flat", "round")}, single
     100 rows of 50
     """
   stripes = design(text, each(1..=3)).stripes
@@ -51,8 +51,7 @@ test "colors that look alike are kept apart" {
 }
 
 test "colors that look alike may touch if there are no others" {
-  text =
-    "swatch 9 stitches 9 rows 1 g\nball 50 g gray\nball 50 g grey\npiece body: round\n40 rows of 9"
+  text = "swatch 9 stitches 9 rows 1 g\nball 50 g gray\nball 50 g grey\npiece body: round, single\n40 rows of 9"
   expect design(text, 1).stripes.size >= 5
 }
 

@@ -6,7 +6,7 @@ set -eu
 {
   echo 'swatch 10000 stitches, 10000 rows, 100 g'
   for ball in $(seq 200); do echo "ball 10000 g color $((ball % 50))"; done
-  printf '%s\n' 'piece back: flat' '10000 rows of 10000'
+  printf '%s\n' 'piece back: flat, single' '10000 rows of 10000'
   printf '%s\n' 'piece sleeve: flat, pair, down' 'match top to top of back'
   echo '10000 rows from 1 to 10000'
 } > large
