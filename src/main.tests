@@ -142,3 +142,82 @@ test "a reader that goes away ends the tool with 141" with scenarios {
     expect process.wait_for_exit(1m) == 141
   })
 }
+
+// A stitch weighs 0.01 g, and no yarn goes to tails or a margin.
+const exact_settings = """
+  swatch 10 stitches, 10 rows, 1 g
+  margin 0%
+  tail 0 stitches
+  stripes 2 to 2 rows
+  """
+
+test "a piece that says neither pair nor single gets a question, and no plan" with scenarios {
+  with_tool(() => {
+    for (pieces, line, name) in [
+      (
+        "piece back: flat, single\nrows 10 10 20 20\n"
+          + "piece front: flat\nmatch bottom to bottom of back\nrows 5 5 10 10\n",
+        9,
+        "front",
+      ),
+      (
+        "piece cuff: round\n2 rows of 5\n"
+          + "piece sleeve: round, pair\nmatch bottom to top of cuff\n3 rows of 10\n"
+          + "piece yoke: round\nabove sleeve\n2 rows of 20\n",
+        7,
+        "cuff",
+      ),
+      ("piece cowl: round\nrows 20 20 10 10\n", 7, "cowl"),
+    ] {
+      expect run_command("", input: "{exact_settings}\nball 10 g red\nball 0.6 g blue\n{pieces}")
+        == refusal(2, "line {line}: say whether \"{name}\" is a pair or single")
+    }
+  })
+}
+
+test "a pair of fronts gets yarn and instructions for both" with scenarios {
+  input = """
+    {exact_settings}
+    ball 10 g red
+    ball 0.6 g blue
+    piece back: flat, single
+    rows 10 10 20 20
+    piece front: flat, pair
+    match bottom to bottom of back
+    rows 5 5 10 10
+    """
+  stdout = """
+    Stripes, from the bottom up
+    Stripe  Rows  Color
+         1     2  blue
+         2     2  red
+
+    Yarn, with at least 0% of each ball to spare
+    Ball  Color   Weight    Used    Left
+       1  red    10.00 g  1.20 g  8.80 g
+       2  blue    0.60 g  0.60 g  0.00 g
+
+    Knit back: bottom up, flat, with odd rows starting at the right edge
+    Row  Stitches  Color  Ball  Before the row      After it
+      1        10  blue      2  join at right edge
+      2        10  blue      2                      cut
+      3        20  red       1  join at right edge
+      4        20  red       1                      cut
+
+    Knit front 1 of 2: bottom up, flat, with odd rows starting at the right edge
+    Row  Stitches  Color  Ball  Before the row      After it
+      1         5  blue      2  join at right edge
+      2         5  blue      2                      cut
+      3        10  red       1  join at right edge
+      4        10  red       1                      cut
+
+    Knit front 2 of 2: bottom up, flat, with odd rows starting at the right edge
+    Row  Stitches  Color  Ball  Before the row      After it
+      1         5  blue      2  join at right edge
+      2         5  blue      2                      cut
+      3        10  red       1  join at right edge
+      4        10  red       1                      cut
+
+    """
+  with_tool(() => { expect run_command("", input) == CommandResult { stdout } })
+}
