@@ -87,7 +87,7 @@ pub spec fn has_pieces(pieces: [Placed], written: [WrittenPiece]) -> Bool {
 pub spec fn is_piece(piece: Piece, heading: Heading, stitches: [Count]) -> Bool {
   piece.name == heading.name
     and piece.is_flat == heading.is_flat
-    and piece.is_pair == (heading.is_pair == true)
+    and piece.is_pair == heading.is_pair
     and piece.is_downward == heading.is_downward
     and piece.stitches == stitches
 }

@@ -133,15 +133,21 @@ test "a cuff on a pair of sleeves isn't taken to be knitted once" {
   expect complaint("{yarn_lines}{cuff}{sleeve}above cuff") == "3: {question}"
 }
 
-test "a piece may leave out pair or single just if it doesn't continue a pair" (written: Written) {
-  for at, piece in written.pieces {
-    heading = "piece part {at}: {if piece.is_flat { "flat" } else { "round" }}"
-    said = complaint(written.text().replace("{heading}, single", heading))
-    if written.continues_a_pair(at) and not piece.is_pair {
-      expect said.contains("\"part {at}\" joins") and said.ends_with("a pair or single")
-    } else {
-      expect said == "none"
+test "the first piece that says neither pair nor single is reported, whatever its joins" (
+  written: Written,
+  later_ones_say: [Bool; 8],
+) {
+  for first in 0..written.pieces.size {
+    var lines = written.text().lines().map(line => "{line}"), asked = List<Text>()
+    for at in first..written.pieces.size {
+      if at > first and later_ones_say[at] { continue }
+      index =
+        lines.find_where(line => line.starts_with("piece part {at}:")) else panic("it's there")
+      lines[index] = lines[index].replace(", pair", "").replace(", single", "")
+      asked.push("{index + 1}: say whether \"part {at}\" is a pair or single")
     }
+
+    expect complaint(lines.join("\n")) == asked[0]
   }
 }
 
@@ -207,10 +213,7 @@ test "two single sleeves are accepted just if they begin and end level" (written
   for right in 1..written.pieces.size {
     for left in 0..right {
       var both = written
-      for at in [left, right] {
-        both.pieces[at].is_pair = false
-        both.pieces[at].spells_out_defaults = true
-      }
+      for at in [left, right] { both.pieces[at].is_pair = false }
 
       if is_made_level {
         both.pieces[right].row_lines = both.pieces[left].row_lines

@@ -143,6 +143,12 @@ fn read_heights(words: [Str]) -> Heights {
 }
 
 fn read_heading(words: [Str]) -> Heading {
+  // A piece is only knitted once, or twice, if its line says so after the name.
+  claim if succeeds {
+    words.join(" ").cut_last(':').1 is some(traits)
+      and traits.words().list().has(if result.is_pair == true { "pair" } else { "single" })
+  }
+
   (written, some(traits)) =
     words.join(" ").cut_last(':') else fail expected("piece sleeve: flat, pair")
   name = written.trim()

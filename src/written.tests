@@ -128,19 +128,6 @@ pub fn Written.height(self) -> Int {
   height
 }
 
-// Whether the knitter could mean a piece to be on both of a pair: it's joined to one, or one grows
-// out of it.
-pub fn Written.continues_a_pair(self, at: Int) -> Bool {
-  for later in 1..@pieces.size {
-    piece = @pieces[later]
-    other = piece.other % later
-    if later == at and @pieces[other].is_pair { return true }
-    if other == at and piece.is_pair and piece.place is :above | :below { return true }
-  }
-
-  false
-}
-
 pub fn Written.text(self) -> Text {
   var text = "swatch {@swatch_stitches} stitches, {@swatch_rows} rows, {in_grams(@swatch_weight)}\n"
   if @given_margin is some(margin) { text.add("margin {margin}%\n") }
@@ -149,7 +136,7 @@ pub fn Written.text(self) -> Text {
   if @given_heights is not none { text.add("stripes {@shortest()} to {@tallest()} rows\n") }
   for ball in @balls { text.add("ball {in_grams(ball.weight)} {ball.color()}\n") }
   for at, piece in @pieces {
-    text.add("piece part {at}: {piece.traits(must_count: @continues_a_pair(at))}\n")
+    text.add("piece part {at}: {piece.traits()}\n")
     if at > 0 { text.add("{@join_line(piece, piece.other % at)}\n") }
     for line in piece.row_lines { text.add("{line.as_written()}\n") }
   }
@@ -157,14 +144,9 @@ pub fn Written.text(self) -> Text {
   text
 }
 
-fn WrittenPiece.traits(self, must_count: Bool) -> Text {
+fn WrittenPiece.traits(self) -> Text {
   var traits: List<Text> = [if @is_flat { "flat" } else { "round" }]
-  if @is_pair {
-    traits.push("pair")
-  } else if @spells_out_defaults or must_count {
-    traits.push("single")
-  }
-
+  traits.push(if @is_pair { "pair" } else { "single" })
   if @is_downward { traits.push("down") } else if @spells_out_defaults { traits.push("up") }
   traits.join(", ")
 }
