@@ -10,9 +10,6 @@
   alike are kept apart where the yarn allows, but that is no reason to refuse a sweater.
 - **What is the safety margin a share of?** We hold back a percentage of each ball, which is at least
   as safe as holding it back from each color.
-- **Should every piece have to say `pair` or `single`?** We only ask of sleeves and of what continues
-  a pair. A cardigan's `front`, an `arm`, or a cuff that comes first and that the sleeves `match`,
-  is knitted once if it doesn't say. Asking of all would be safer, but every file would need it.
 - **Should a sweater that's knitted from cuff to cuff get mirrored stripes?** We don't mirror, so its
   two sleeves are refused. It can be written as two halves that meet in the middle, each a `pair`.
 - **Is `#815` after a color's name a shade, or the maker's number for it?** We take 3, 4, 6 or 8 hex
@@ -31,12 +28,11 @@
 7. What I'm told will be left of a ball is its weight less what the instructions take from it.
 8. These rules hold for the project as I wrote it.
 9. I'm only told that I haven't enough yarn, or enough colors, if no design could work.
+10. No piece is knitted once, or twice, unless I said so.
 
 ## Other rules
 - No count or weight in a project may be above 10,000, and weights have at most two decimals.
-- A piece with "sleeve" in its name must say `pair` or `single`, so a second sleeve isn't forgotten.
-  So must a piece whose join names a pair, and one that a pair is `above` or `below`, such as a cuff
-  or a yoke. Any other piece is knitted once unless it says `pair`.
+- If several pieces say neither `pair` nor `single`, the first is reported, by its line and name.
 - If several `single` pieces have "sleeve" in their names, each must begin and end level with another
   of them, or the project is refused. "Sleeveless" doesn't count.
 - Names of colors and pieces are compared without regard to case. One color can't have two shades.

@@ -39,10 +39,9 @@ a pipe was closed.
 that look alike are kept apart if their shades are known, from a code such as `#d8cbb0` or from a
 web color name such as navy or dark green.
 
-**A piece** is `flat` or `round`. Add `pair` if you knit two of it, and `down` if you knit it from
-the top. A sleeve has to say `pair` or `single`, and so does a piece that continues a pair, such as a
-cuff. Two `single` sleeves have to begin and end level. Each piece after the first says where it
-meets one earlier piece:
+**A piece** is `flat` or `round`. Every piece also says `pair`, if you knit two of it, or `single`.
+Add `down` if you knit it from the top. Several `single` sleeves have to begin and end level. Each
+piece after the first says where it meets one earlier piece:
 
 | Line | Meaning |
 |-|-|

@@ -43,7 +43,6 @@ pub fn read(text: Str) -> Project {
   }
 
   garment = assemble(draft.pieces)
-  check_pairs(garment.pieces, draft.pieces)
   if find_odd_sleeve(garment.pieces) is some(at) {
     fail FileError {
       line: draft.pieces[at].line,
@@ -206,7 +205,7 @@ fn DraftPiece.finish(self) -> Piece {
     fail FileError { line: @line, message: "\"{name}\" has no rows" }
   }
 
-  Piece { name, stitches: @stitches, is_flat, is_pair: is_pair else false, is_downward }
+  Piece { name, stitches: @stitches, is_flat, is_pair, is_downward }
 }
 
 fn resolve(link: Link, piece: Piece, garment: Garment) -> Join {
@@ -224,26 +223,6 @@ fn find_row(piece: Piece, name: RowName) -> Size {
     :numbered(number) if 1 <= number <= piece.rows() => number - 1
     :numbered(number) => fail Mistake {
       message: "\"{piece.name}\" has rows 1 to {piece.rows()}, so it has no row {number}",
-    }
-  }
-}
-
-// A cuff on a pair of sleeves is knitted twice and a yoke once, and only the knitter knows which a
-// piece is. A body that a pair is merely matched to needn't say.
-fn check_pairs(pieces: [Placed], drafts: [DraftPiece]) {
-  for at, placed in pieces {
-    join = placed.join else continue
-    drafts[at].check_count(neighbor: pieces[join.other].piece)
-    if join.relation != :beside { drafts[join.other].check_count(neighbor: placed.piece) }
-  }
-}
-
-fn DraftPiece.check_count(self, neighbor: Piece) {
-  if neighbor.is_pair and @heading.is_pair is none {
-    fail FileError {
-      line: @line,
-      message: "\"{@heading.name}\" joins \"{neighbor.name}\", which is a pair, "
-        + "so say whether it's a pair or single",
     }
   }
 }

@@ -128,7 +128,7 @@ test "a mistake is given with its line" {
 test "a cuff on a pair of sleeves isn't taken to be knitted once" {
   sleeve = "piece sleeve: round, pair\n6 rows of 10\n"
   cuff = "piece cuff: round\n4 rows of 10\n"
-  question = `"cuff" joins "sleeve", which is a pair, so say whether it's a pair or single`
+  question = `say whether "cuff" is a pair or single`
   expect complaint("{yarn_lines}{sleeve}{cuff}below sleeve") == "5: {question}"
   expect complaint("{yarn_lines}{cuff}{sleeve}above cuff") == "3: {question}"
 }
@@ -184,10 +184,15 @@ test "names make two colors just if they differ by more than a slip" (a: Hue, b:
   }
 }
 
-test "a slip in a sleeve's name doesn't excuse it from saying pair or single" (at: u8) {
+test "a slip in a sleeve's name doesn't excuse it from any rule about sleeves" (at: u8) {
   for slip in slips.chars {
-    expect complaint("piece {with_slip("Sleeve", at, slip)}: flat")
-      == "1: say whether the sleeve is a pair or single"
+    name = unicode.words(with_slip("Sleeve", at, slip)).join(" ")
+    heading = "piece {with_slip("Sleeve", at, slip)}: flat"
+    expect complaint(heading) == "1: say whether \"{name}\" is a pair or single"
+
+    longer = "piece left sleeve: flat, single\n6 rows of 10\n"
+    shorter = "{heading}, single\nmatch top to top of left sleeve\n5 rows of 10\n"
+    expect complaint("{yarn_lines}{longer}{shorter}").contains("they wouldn't match")
   }
 }
 

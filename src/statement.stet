@@ -3,7 +3,6 @@ import colors
 import unicode
 import ./garment { Relation }
 import ./project { Color, Heights }
-import ./spelling
 import ./yarn { Count, CountOrZero, Grams, Percent, Swatch, Weight, largest_number }
 
 pub type Statement =
@@ -17,8 +16,7 @@ pub type Statement =
   | rows(List<Count>)
   | link(Link)
 
-// `is_pair` is none if the line says neither pair nor single.
-pub data Heading { name: Text, is_flat: Bool, is_pair: Bool?, is_downward: Bool }
+pub data Heading { name: Text, is_flat: Bool, is_pair: Bool, is_downward: Bool }
 
 // A join as it's written, before its names and numbers have been looked up.
 pub data Link { row: RowName, relation: Relation, other: Text, other_row: RowName }
@@ -146,7 +144,7 @@ fn read_heading(words: [Str]) -> Heading {
   // A piece is only knitted once, or twice, if its line says so after the name.
   claim if succeeds {
     words.join(" ").cut_last(':').1 is some(traits)
-      and traits.words().list().has(if result.is_pair == true { "pair" } else { "single" })
+      and traits.words().list().has(if result.is_pair { "pair" } else { "single" })
   }
 
   (written, some(traits)) =
@@ -163,12 +161,7 @@ fn read_heading(words: [Str]) -> Heading {
 
   is_flat = choose(said, "flat", "round") else fail Mistake { message: "say flat or round" }
   is_pair = choose(said, "pair", "single")
-
-  // A forgotten "pair" would leave no yarn for the second sleeve.
-  if is_pair is none and spelling.bare(name).contains("sleeve") {
-    fail Mistake { message: "say whether the sleeve is a pair or single" }
-  }
-
+    else fail Mistake { message: "say whether \"{name}\" is a pair or single" }
   is_downward = choose(said, "down", "up") else false
   Heading { name, is_flat, is_pair, is_downward }
 }

@@ -28,8 +28,8 @@ test "rows are listed, repeated or shaped" {
 }
 
 test "pieces and joins" {
-  expect read("piece left front: flat")
-    == :piece(Heading { name: "left front", is_flat: true, is_pair: none, is_downward: false })
+  expect read("piece left front: flat, single")
+    == :piece(Heading { name: "left front", is_flat: true, is_pair: false, is_downward: false })
   expect read("piece sleeve: round, pair, down")
     == :piece(Heading { name: "sleeve", is_flat: false, is_pair: true, is_downward: true })
   expect read("match top to row 9 of back of coat")
@@ -45,14 +45,14 @@ test "a name is kept whole, whatever words are in it" {
     == :ball(2, Color { name: "moss green", given_shade: colors.rgb(0x8a, 0x9a, 0x5b) })
   expect read("match top to bottom of cuff to elbow")
     == :link(Link { row: :top, relation: :beside, other: "cuff to elbow", other_row: :bottom })
-  expect read("piece flat pair: round")
-    == :piece(Heading { name: "flat pair", is_flat: false, is_pair: none, is_downward: false })
+  expect read("piece flat pair: round, single")
+    == :piece(Heading { name: "flat pair", is_flat: false, is_pair: false, is_downward: false })
 }
 
-test "a sleeve has to say whether it's a pair, wherever the word is in its name" {
-  name = each("sleeve", "upper SLEEVES", "oversleeve cuff")
-  expect complaint("piece {name}: {each("flat", "round", "flat, down")}")
-    == "say whether the sleeve is a pair or single"
+test "a piece has to say whether it's a pair, whatever its name" {
+  name = each("sleeve", "upper SLEEVES", "oversleeve cuff", "arm", "pair of fronts", "yoke: single")
+  expect complaint("piece {name}: {each("flat", "round", "flat, down", "flat # pair")}")
+    == "say whether \"{name}\" is a pair or single"
 }
 
 test "mistakes are explained" {
@@ -70,9 +70,10 @@ test "mistakes are explained" {
   expect complaint("1 rows from 4 to 8") == `"1" isn't a whole number from 2 to 10000`
   expect complaint("piece body:") == "say flat or round"
   expect complaint("piece body: flat round") == "a piece can't be both flat and round"
+  expect complaint("piece body: flat, pair, single") == "a piece can't be both pair and single"
   expect complaint("piece body: flat, twice")
     == `"twice" isn't flat, round, pair, single, up or down`
-  expect complaint("piece Sleeves: flat") == "say whether the sleeve is a pair or single"
+  expect complaint("piece Sleeves: flat") == `say whether "Sleeves" is a pair or single`
   expect complaint("match of to top") == "expected a line like: match top to row 96 of back"
   expect complaint("ball 5 g \u{1b}[31m") == "the line has a control character in it"
 }
@@ -92,7 +93,7 @@ test "a name is the same in every kind of line, even if its words look like amou
   name = ["red"] + words.map(((number, pick)) => "{number}{endings[Int(pick) % endings.size]}")
   for typed in [name.join(" "), name.reversed().join(" ")] {
     expect read("ball {each("5 g", "5g")} {typed}") == :ball(5, Color { name: typed })
-    expect read("piece {typed}: flat") is some(:piece(heading)) and heading.name == typed
+    expect read("piece {typed}: flat, single") is some(:piece(heading)) and heading.name == typed
     for join in ["above", "below", "match top to top of"] {
       expect read("{join} {typed}") is some(:link(link)) and link.other == typed
     }
