@@ -221,3 +221,52 @@ test "a pair of fronts gets yarn and instructions for both" with scenarios {
     """
   with_tool(() => { expect run_command("", input) == CommandResult { stdout } })
 }
+
+test "a maker's number after a # is refused, and isn't dropped from the name" with scenarios {
+  hat = "piece hat: round, single\n4 rows of 10\n"
+  sleeves = "piece sleeve: round, pair\n4 rows of 10\n"
+  with_tool(() => {
+    for (rest, line, word) in [
+      ("ball 0.3 g red #815\nball 0.3 g red\nball 0.6 g blue\n{sleeves}", 5, "#815"),
+      ("ball 10 g red\nball 10 g blue #8555\n{hat}", 6, "#8555"),
+      ("ball 10 g red\nball 10 g blue #000080ff\n{hat}", 6, "#000080ff"),
+    ] {
+      expect run_command("", input: "{exact_settings}\n{rest}") == refusal(
+        2,
+        "line {line}: can't take \"{word}\" as a shade: "
+          + "expected a line like: ball 35.5 g moss green #8a9a5b. "
+          + "A shade has six digits, and a maker's number is written without the #",
+      )
+    }
+  })
+}
+
+test "makers' numbers without a # make two colors, and are printed" with scenarios {
+  input = """
+    {exact_settings}
+    ball 10 g red 815 #a01020
+    ball 0.3 g red 816 #FF6070 # from a hat
+    piece hat: round, single
+    rows 20 20 10 10
+    """
+  stdout = """
+    Stripes, from the bottom up
+    Stripe  Rows  Color
+         1     2  red 815
+         2     2  red 816
+
+    Yarn, with at least 0% of each ball to spare
+    Ball  Color     Weight    Used    Left
+       1  red 815  10.00 g  0.60 g  9.40 g
+       2  red 816   0.30 g  0.30 g  0.00 g
+
+    Knit hat: bottom up, in the round
+    Row  Stitches  Color    Ball  Before the row  After it
+      1        20  red 815     1  join
+      2        20  red 815     1                  cut
+      3        10  red 816     2  join
+      4        10  red 816     2                  cut
+
+    """
+  with_tool(() => { expect run_command("", input) == CommandResult { stdout } })
+}
