@@ -113,6 +113,14 @@ fn read_weight(word: Str) -> Weight {
 }
 
 fn read_color(words: [Str]) -> Color {
+  // Every word is in the name, except a last one that's # and six hex digits.
+  claim if succeeds {
+    result.name == words.join(" ")
+      or (words.last() is some(last)
+        and is_six_digit_code(last)
+        and result.name == words[..words.size - 1].join(" "))
+  }
+
   at = words.find_where(word => word.has('#')) else return Color { name: words.join(" ") }
   if at == 0 or at != words.size - 1 or not words[at].starts_with("#") {
     fail expected("ball 35.5 g moss green #8a9a5b")
@@ -121,6 +129,12 @@ fn read_color(words: [Str]) -> Color {
   given_shade = colors.parse(words[at])
     else fail Mistake { message: "\"{words[at]}\" isn't a shade like #8a9a5b" }
   Color { name: words[..at].join(" "), given_shade }
+}
+
+spec fn is_six_digit_code(word: Str) -> Bool {
+  word.size == 7
+    and word[0] == '#'
+    and every at in 1..7 { word[at] is '0'..='9' | 'a'..='f' | 'A'..='F' }
 }
 
 fn read_swatch(words: [Str]) -> Swatch {

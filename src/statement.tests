@@ -99,3 +99,49 @@ test "a name is the same in every kind of line, even if its words look like amou
     }
   }
 }
+
+const shade_advice = "A shade has six digits, and a maker's number is written without the #"
+
+// What a ball band might give after the color's name. `digits` picks from 0-9, a-f and A-F.
+data Code { form: CodeForm, length: CodeLength, digits: [u8; 9] }
+type CodeForm = plain | marked | attached | misspelled
+type CodeLength = Int where 1 <= it <= 9
+
+fn Code.word(self) -> Text {
+  hex = "0123456789abcdefABCDEF".char_list()
+  digits = @digits[..@length].map(pick => "{hex[Int(pick) % hex.size]}").join("")
+  match @form {
+    :plain => digits
+    :marked => "#{digits}"
+    :attached => "no#{digits}"
+    :misspelled => "#{digits[1..]}o"
+  }
+}
+
+fn Code.is_shade(self) -> Bool { @form == :marked and @length == 6 }
+
+test "a ball's words are all in its name but for a six-digit shade, or else it's refused" (
+  earlier: Code?,
+  digits: [u8; 9],
+  has_comma: Bool,
+  has_comment: Bool,
+) {
+  last = Code { form: each(CodeForm.all), length: each(1..=9), digits }
+  codes: List<Code> = if earlier is some(code) { [code, last] } else { [last] }
+  words = ["red"] + codes.map(code => code.word())
+  line = "ball 5 g {words.join(if has_comma { ", " } else { " " })}"
+    + if has_comment { " # not #815" } else { "" }
+
+  if codes.all(code => code.form == :plain) {
+    expect read(line) == :ball(5, Color { name: words.join(" ") })
+  } else if last.is_shade() and earlier?.form is none | some(:plain) {
+    expect read(line) is some(:ball(_, color))
+      and color.name == words[..words.size - 1].join(" ")
+      and color.given_shade?.text() == last.word().lower_ascii()
+  } else {
+    // If each could be a shade, then the first is out of place.
+    refused = codes.first_where(code => code.form != :plain and not code.is_shade()) else codes[0]
+    said = complaint(line)
+    expect said.contains("\"{refused.word()}\"") and said.ends_with(shade_advice)
+  }
+}
