@@ -12,8 +12,6 @@
   as safe as holding it back from each color.
 - **Should a sweater that's knitted from cuff to cuff get mirrored stripes?** We don't mirror, so its
   two sleeves are refused. It can be written as two halves that meet in the middle, each a `pair`.
-- **Is `#815` after a color's name a shade, or the maker's number for it?** We take 3, 4, 6 or 8 hex
-  digits as a shade, and leave it out of the name. We could accept only six.
 - **Which matters more, using every color or the average stripe's height?** We aim for the middle of
   the allowed heights, so with `stripes 2 to 100 rows` there may be too few stripes for all of a
   dozen colors.
@@ -29,6 +27,8 @@
 8. These rules hold for the project as I wrote it.
 9. I'm only told that I haven't enough yarn, or enough colors, if no design could work.
 10. No piece is knitted once, or twice, unless I said so.
+11. Nothing that I write after a ball's weight is dropped from its color's name, except a six-digit
+    shade, a comment, or the spaces and commas that the rules below ignore.
 
 ## Other rules
 - No count or weight in a project may be above 10,000, and weights have at most two decimals.
@@ -38,6 +38,9 @@
 - Names of colors and pieces are compared without regard to case. One color can't have two shades.
 - Any kind of space separates words. Two colors whose names differ only by a space, a hyphen, an
   underscore or a hidden character are refused, and so is a `#` inside a color's name.
+- Whenever a shade is refused, the message gives its line and the word, and says that a shade has six
+  digits and that a maker's number is written without the `#`. That includes a shade that's out of
+  place, and a color's second shade, which is shown in lower case.
 - A comment is a line that starts with `#`, or what follows a `#` that stands by itself.
 - A comma at the end of a word is dropped, even in a name.
 - `N rows from A to B` spreads the shaping evenly, and rounds each row's count up.

@@ -39,6 +39,11 @@ a pipe was closed.
 that look alike are kept apart if their shades are known, from a code such as `#d8cbb0` or from a
 web color name such as navy or dark green.
 
+A shade is `#` and exactly six hex digits, in either case, and comes after the name. Write a maker's
+number without the `#`: `red 815` and `red 816` are two colors, and `red #815` is refused. A maker's
+number of six digits after a `#` is read as a shade, so it's no part of the name, and one after a `#`
+and a space is a comment.
+
 **A piece** is `flat` or `round`. Every piece also says `pair`, if you knit two of it, or `single`.
 Add `down` if you knit it from the top. Several `single` sleeves have to begin and end level. Each
 piece after the first says where it meets one earlier piece:

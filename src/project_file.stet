@@ -145,9 +145,10 @@ fn Draft.find_or_add_color(edit self, color: Color) -> Size {
   if color.given_shade is some(shade) {
     edit known = @colors[at]
     if known.given_shade is some(earlier) and earlier != shade {
-      fail Mistake {
-        message: "\"{known.name}\" already has another shade, so give this one its own name",
-      }
+      fail statement.refused_shade(
+        shade.text(),
+        "\"{known.name}\" already has another shade, so give this one its own name",
+      )
     }
 
     known.given_shade = shade

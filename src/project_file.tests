@@ -3,6 +3,7 @@ import ./written { Hue, Written }
 
 const yarn_lines = "swatch 10 stitches, 10 rows, 1 g\nball 50 g red\n"
 const body_lines = "piece body: round, single\n4 rows of 20\n"
+const shade_advice = "A shade has six digits, and a maker's number is written without the #"
 
 fn complaint(text: Str) -> Text {
   _ = read(text) catch e { return "{e.line else 0}: {e.message}" }
@@ -71,7 +72,9 @@ test "a color's shade is the one that any of its balls gives, or else comes from
   shades = read("{yarn_lines}{balls}{body_lines}").colors.map(color => color.shade()?.rgba)
   expect shades == [0x800000ff, 0x006400ff, none]
   expect complaint("{balls}ball 1 g red #ff0000")
-    == `5: "red" already has another shade, so give this one its own name`
+    == `5: can't take "#ff0000" as a shade: `
+      + `"red" already has another shade, so give this one its own name. `
+      + shade_advice
 }
 
 test "preferences have defaults" {
@@ -156,8 +159,12 @@ test "one color that's typed in two ways isn't taken for two colors" {
   expect complaint("{with_ball} dark-green")
     == `6: "dark-green" differs from "dark green" only by a space, a hyphen or a hidden character. `
       + "Type one color the same way each time, and give two colors clearly different names"
-  expect complaint("{with_ball} dark green{each("#006400", "# from Ann")}")
-    == "6: expected a line like: ball 35.5 g moss green #8a9a5b"
+  for (typed, word) in [("green#006400", "green#006400"), ("green# from Ann", "green#")] {
+    expect complaint("{with_ball} dark {typed}")
+      == "6: can't take \"{word}\" as a shade: "
+        + "expected a line like: ball 35.5 g moss green #8a9a5b. {shade_advice}"
+  }
+
   expect read("{with_ball} dark\u{a0}green\u{a0}# from Ann").colors.size == 2
 }
 

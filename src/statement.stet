@@ -26,6 +26,13 @@ pub data Mistake { message: Text }
 
 fn expected(example: Str) -> Mistake { Mistake { message: "expected a line like: {example}" } }
 
+pub fn refused_shade(word: Str, reason: Str) -> Mistake {
+  Mistake {
+    message: "can't take \"{word}\" as a shade: {reason}. "
+      + "A shade has six digits, and a maker's number is written without the #",
+  }
+}
+
 // Returns none for a blank line or a comment.
 pub fn read(line: Str) -> Statement? {
   if line.chars.any(c => c != '\t' and c.is_unsafe_to_print()) {
@@ -122,13 +129,18 @@ fn read_color(words: [Str]) -> Color {
   }
 
   at = words.find_where(word => word.has('#')) else return Color { name: words.join(" ") }
-  if at == 0 or at != words.size - 1 or not words[at].starts_with("#") {
-    fail expected("ball 35.5 g moss green #8a9a5b")
+  if at > 0 and at == words.size - 1 and read_shade(words[at]) is some(given_shade) {
+    return Color { name: words[..at].join(" "), given_shade }
   }
 
-  given_shade = colors.parse(words[at])
-    else fail Mistake { message: "\"{words[at]}\" isn't a shade like #8a9a5b" }
-  Color { name: words[..at].join(" "), given_shade }
+  // If each word with a # could be a shade, then the first is out of place.
+  refused = words.first_where(word => word.has('#') and read_shade(word) is none) else words[at]
+  fail refused_shade(refused, expected("ball 35.5 g moss green #8a9a5b").message)
+}
+
+// CSS also allows three, four or eight digits, but those could be a maker's number for the color.
+fn read_shade(word: Str) -> colors.Color? {
+  if word.starts_with("#") and word.size == "#8a9a5b".size { colors.parse(word) } else { none }
 }
 
 spec fn is_six_digit_code(word: Str) -> Bool {

@@ -61,9 +61,6 @@ test "mistakes are explained" {
     == "expected a line like: ball 35.5 g moss green"
   expect complaint("ball {each("0", "-1", "1.005", "10001", "1,5")} g red")
     .contains("isn't a weight")
-  expect complaint("ball 5 g red #12") == `"#12" isn't a shade like #8a9a5b`
-  expect complaint(each("ball 5 g #123456", "ball 5 g red #123456 wool"))
-    == "expected a line like: ball 35.5 g moss green #8a9a5b"
   expect complaint("rows 1,200") == `"1,200" isn't a whole number from 1 to 10000`
   expect complaint("margin 100%") == `"100" isn't a whole number from 0 to 99`
   expect complaint("stripes 4 to 2 rows") == `"2" isn't a whole number from 4 to 10000`
@@ -101,6 +98,28 @@ test "a name is the same in every kind of line, even if its words look like amou
 }
 
 const shade_advice = "A shade has six digits, and a maker's number is written without the #"
+
+test "a shade that's malformed or out of place is named" {
+  for (color, word) in [
+    ("red #12", "#12"),
+    ("red #+12345", "#+12345"),
+    ("red #écru1", "#écru1"),
+    ("red #,", "#"),
+    ("#815", "#815"),
+    ("#123456", "#123456"),
+    ("red #123456 wool", "#123456"),
+    ("red #815 #a01020", "#815"),
+    ("red #a01020 #815", "#815"),
+  ] {
+    expect complaint("ball 5 g {color}")
+      == "can't take \"{word}\" as a shade: "
+        + "expected a line like: ball 35.5 g moss green #8a9a5b. {shade_advice}"
+  }
+}
+
+test "a name of seven characters isn't taken for a shade" {
+  expect read("ball 5 g dark magenta") == :ball(5, Color { name: "dark magenta" })
+}
 
 // What a ball band might give after the color's name. `digits` picks from 0-9, a-f and A-F.
 data Code { form: CodeForm, length: CodeLength, digits: [u8; 9] }
