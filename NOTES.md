@@ -1,20 +1,7 @@
 # Notes
 
 ## Open questions about the spec
-- **Is all the yarn of one thickness?** The spec has one swatch, so every ball is taken to weigh the
-  same per stitch. With mixed yarns, knit the swatch in the heaviest.
-- **May a flat piece cut a color and rejoin it at the other edge?** We say no. A color always comes
-  back at the edge where it was left, even if it was cut. Only its first stripe in a piece may
-  start at either edge.
-- **How distinct must neighbors be?** They are always different colors. Colors that merely look
-  alike are kept apart where the yarn allows, but that is no reason to refuse a sweater.
-- **What is the safety margin a share of?** We hold back a percentage of each ball, which is at least
-  as safe as holding it back from each color.
-- **Should a sweater that's knitted from cuff to cuff get mirrored stripes?** We don't mirror, so its
-  two sleeves are refused. It can be written as two halves that meet in the middle, each a `pair`.
-- **Which matters more, using every color or the average stripe's height?** We aim for the middle of
-  the allowed heights, so with `stripes 2 to 100 rows` there may be too few stripes for all of a
-  dozen colors.
+None.
 
 ## Rules that must always hold
 1. I never run out: no ball is asked for more than it holds, after tails and my safety margin.
@@ -31,6 +18,13 @@
     shade, a comment, or the spaces and commas that the rules below ignore.
 
 ## Other rules
+- For now, one swatch stands for all the yarn: every ball is taken to weigh the same per stitch.
+- On a flat piece, a color comes back at the edge where it was left, even if it was cut. Only its
+  first stripe in a piece may start at either edge.
+- Neighbors are always different colors. Colors that look alike are kept apart where the yarn allows,
+  but that is no reason to refuse a sweater.
+- The safety margin is a share of each ball, and not of each color.
+- Stripes aren't mirrored, so a sweater that's knitted from cuff to cuff is written as two halves.
 - No count or weight in a project may be above 10,000, and weights have at most two decimals.
 - If several pieces say neither `pair` nor `single`, the first is reported, by its line and name.
 - If several `single` pieces have "sleeve" in their names, each must begin and end level with another
@@ -50,7 +44,7 @@
 - A ball is only changed at the start of a row. A stripe stays on the attached ball if that can
   finish it, or else takes the smallest ball that can, or else is shared among the fullest. If no
   design is found that way, each row takes the smallest ball that can knit it, with more joins.
-- The search tries to use every color, but one is left unused if it's too small for any stripe, or if
-  there are too few stripes.
+- The search aims for the middle of the allowed heights, and tries to use every color. One is left
+  unused if it's too small for any stripe, or if that average height gives too few stripes.
 - A refusal blames a flat piece's edges only if there are two colors and a single odd stripe height.
 - The same project and seed always give the same design.

@@ -35,9 +35,12 @@ a pipe was closed.
     20 rows of 296
     rows 222 222 222 222 148 148 148 148 96 96 96 96
 
-**Balls** with the same color name are one color, and are numbered in the order you list them. Colors
-that look alike are kept apart if their shades are known, from a code such as `#d8cbb0` or from a
-web color name such as navy or dark green.
+**The swatch** stands for all the yarn, so if your yarns differ, knit it in the heaviest.
+
+**Balls** with the same color name are one color, and are numbered in the order you list them. Spell
+a color the same way each time: "gray" and "grey" are two colors. Colors that look alike are kept
+apart if their shades are known, from a code such as `#d8cbb0` or from a web color name such as navy
+or dark green.
 
 A shade is `#` and exactly six hex digits, in either case, and comes after the name. Write a maker's
 number without the `#`: `red 815` and `red 816` are two colors, and `red #815` is refused. A maker's
@@ -53,6 +56,16 @@ piece after the first says where it meets one earlier piece:
 | `match row 105 to row 90 of back` | Those rows are level. Either can also be `top` or `bottom`, as the garment is worn. |
 | `above body` | Its bottom row lies just above the body's top row. |
 | `below yoke` | Its top row lies just below the yoke's bottom row. |
+
+Stripes aren't mirrored, so write a sweater that's knitted from cuff to cuff as two halves. Knit each
+from its cuff to the middle, where the last stripes of the two meet and look like one:
+
+    piece sleeve: flat, pair
+    110 rows from 40 to 68
+
+    piece half body: flat, pair
+    above sleeve
+    60 rows of 200
 
 **Preferences** are optional, and these are the defaults:
 
@@ -71,6 +84,9 @@ Proved, for every plan that's printed:
 - The plan is for the project you wrote: your swatch, preferences, balls, pieces, rows and joins,
   with the defaults above for what you left out. This proof starts from what each line was taken to
   say, and leaves out shades.
+- A piece is only taken for a `pair`, or for `single`, if its line has that word after the colon. No
+  word is dropped from a color's name, except a last one that's `#` and six hex digits. Finding those
+  words in the line, without its spaces, commas and comment, is only tested.
 - Every row of every piece has one color, which is that of the stripe at its height. Both of a
   `pair` have the same colors.
 - Rows at the same height have the same color, and joined rows are at the heights their join gives.
@@ -95,8 +111,8 @@ Checked on every run, by a check that's proved to enforce them and that no plan 
 Only tested:
 - Reading the words of a line, and that a valid project is accepted. Generated projects are written
   out and read back, with numbers from the whole of their ranges.
-- Telling a sleeve by its name, asking whether a piece is a pair, and refusing one color that's typed
-  in two ways.
+- Telling a sleeve by its name, refusing one color that's typed in two ways, and what a message
+  about a mistake says.
 - The printed text. A model knitter, who knows only what they wrote and what was printed, follows
   the instructions for generated projects, checks every rule, and weighs what's left.
 - That the search finds a design, and that the check accepts it. The search doesn't try everything,
