@@ -4,7 +4,8 @@
 None.
 
 ## Rules that must always hold
-1. I never run out: no ball is asked for more than it holds, after tails and my safety margin.
+1. I never run out: no ball is asked for more than it holds, after tails and my safety margin,
+   weighed as the yarn that I said it is.
 2. Every row of every piece is in my instructions, with exactly one color, from a ball of that color.
 3. My two sleeves match, row for row.
 4. Stripes line up where my pieces join.
@@ -16,9 +17,15 @@ None.
 10. No piece is knitted once, or twice, unless I said so.
 11. Nothing that I write after a ball's weight is dropped from its color's name, except a six-digit
     shade, a comment, or the spaces and commas that the rules below ignore.
+12. Each `yarn` line counts for its color and no other, or the project is refused.
 
 ## Other rules
-- For now, one swatch stands for all the yarn: every ball is taken to weigh the same per stitch.
+- A `yarn` line's color is all that comes before its last colon. A shade on that line is refused.
+- Only the main swatch's line may end with a band, and only a `yarn` line with `held double`.
+- A color is spelled and listed as its first ball has it, wherever its `yarn` line is.
+- A shortage is counted in stitches, each ball in its own yarn. Its grams are what that many stitches
+  of the main swatch weigh.
+- A color is scarce by the stitches that it can knit, and not by its grams.
 - On a flat piece, a color comes back at the edge where it was left, even if it was cut. Only its
   first stripe in a piece may start at either edge.
 - Neighbors are always different colors. Colors that look alike are kept apart where the yarn allows,
