@@ -155,17 +155,18 @@ pub data Remainder { used: Grams, left: Grams }
 pub fn Plan.remainder(self, ball: Size) -> Remainder {
   require ball < @project.balls.size
   spec weight = @project.balls[ball].weight.units
+  spec stitch = @project.yarns[@project.balls[ball].color].stitch
   spec taken = yarn_taken(@pieces, ball)
 
-  // What's used is what the rows take, rounded up to a hundredth of a gram.
-  claim yarn.covers(@project.swatch, result.used.units, taken)
-  claim not yarn.covers(@project.swatch, result.used.units - 1, taken)
+  // What's used is what the rows take of this color's yarn, rounded up to a hundredth of a gram.
+  claim yarn.covers(stitch, result.used.units, taken)
+  claim not yarn.covers(stitch, result.used.units - 1, taken)
   claim result.used.units + result.left.units == weight
 
   // No ball runs out, or even dips into its margin.
   claim result.left.units >= 0 and result.left.units * 100 >= weight * @project.preferences.margin
 
-  used = @project.swatch.weigh(add_up_yarn(@pieces, ball))
+  used = @project.yarns[@project.balls[ball].color].stitch.weigh(add_up_yarn(@pieces, ball))
   Remainder { used, left: @project.balls[ball].weight - used }
 }
 

@@ -1,7 +1,7 @@
 // All that a knitter tells us.
 import colors
 import ./garment { Garment, Placed }
-import ./yarn { Ball, Count, CountOrZero, Percent, Swatch }
+import ./yarn { Ball, Count, CountOrZero, Percent, Swatch, Yarn }
 
 pub data Color { name: Text, given_shade: colors.Color? = none }
 
@@ -27,16 +27,22 @@ pub data Project {
   swatch: Swatch,
   preferences: Preferences,
   colors: List<Color>,
+  yarns: List<Yarn>,  // One for each color.
   balls: List<Ball>,
   garment: Garment,
-} where every ball in balls { ball.color < colors.size }
+} where yarns.size == colors.size and every ball in balls { ball.color < colors.size }
 
 // A plan's rules and "not enough yarn" both go by this, so it mustn't be too high or too low.
 pub fn Project.capacity(self, ball: Ball) -> Int {
-  claim yarn.covers(@swatch, ball.usable(@preferences.margin).units, result)
-  claim not yarn.covers(@swatch, ball.usable(@preferences.margin).units, result + 1)
+  require ball.color < @yarns.size
+  claim yarn.covers(@yarns[ball.color].stitch, ball.usable(@preferences.margin).units, result)
+  claim not yarn.covers(
+    @yarns[ball.color].stitch,
+    ball.usable(@preferences.margin).units,
+    result + 1,
+  )
 
-  ball.capacity(@swatch, @preferences.margin)
+  ball.capacity(@yarns[ball.color].stitch, @preferences.margin)
 }
 
 // How many stitches each color can knit, to compare one with another.

@@ -6,7 +6,7 @@ import ./meaning { WrittenPiece }
 import ./project { Color, Preferences, Project }
 import ./spelling
 import ./statement { Heading, Link, Mistake, RowName, Statement }
-import ./yarn { Ball, Count, Swatch }
+import ./yarn { Ball, Count, Swatch, Yarn }
 
 // `line` is none if the fault is something that the file lacks.
 pub data FileError { line: Int?, message: Text }
@@ -42,6 +42,7 @@ pub fn read(text: Str) -> Project {
     fail FileError { line: none, message: "there's no ball of yarn" }
   }
 
+  yarns = List.filled(draft.colors.size, Yarn { stitch: swatch.stitch() })
   garment = assemble(draft.pieces)
   if find_odd_sleeve(garment.pieces) is some(at) {
     fail FileError {
@@ -55,6 +56,7 @@ pub fn read(text: Str) -> Project {
     swatch,
     preferences: draft.preferences,
     colors: draft.colors,
+    yarns,
     balls: draft.balls,
     garment,
   }
