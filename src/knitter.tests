@@ -137,8 +137,7 @@ fn weigh_leftovers(written: Written, section: Str, taken: [Int]) {
   lines = cells(section)
   expect lines.size == written.balls.size
   for at, ball in written.balls {
-    used =
-      (taken[at] * written.swatch_weight).ceil_div(written.swatch_stitches * written.swatch_rows)
+    used = written.stitch_of(ball.hue).weigh(taken[at])
     left = ball.weight - used
     expect left * 100 >= ball.weight * written.margin()
     expect lines[at].join("|")

@@ -25,7 +25,7 @@ pub spec fn has_settings(swatch: Swatch?, preferences: Preferences, said: [State
     :tail(given) => tail == given
     :carry(given) => carry == given
     :stripes(given) => heights == given
-    :ball(_, _) | :piece(_) | :rows(_) | :link(_) => true
+    :ball(_, _) | :yarn(_) | :piece(_) | :rows(_) | :link(_) => true
   })
     and (margin == 10 or said.any(line => line is :margin(_)))
     and (tail == 12 or said.any(line => line is :tail(_)))

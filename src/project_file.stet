@@ -5,7 +5,7 @@ import ./garment { Garment, Join, Piece, Placed }
 import ./meaning { WrittenPiece }
 import ./project { Color, Preferences, Project }
 import ./spelling
-import ./statement { Heading, Link, Mistake, RowName, Statement }
+import ./statement { Heading, Link, Mistake, RowName, Statement, YarnLine }
 import ./yarn { Ball, Count, Swatch, Yarn }
 
 // `line` is none if the fault is something that the file lacks.
@@ -42,7 +42,7 @@ pub fn read(text: Str) -> Project {
     fail FileError { line: none, message: "there's no ball of yarn" }
   }
 
-  yarns = List.filled(draft.colors.size, Yarn { stitch: swatch.stitch() })
+  yarns = assign_yarns(draft.yarns, draft.colors, swatch)
   garment = assemble(draft.pieces)
   if find_odd_sleeve(garment.pieces) is some(at) {
     fail FileError {
@@ -76,9 +76,11 @@ type Draft {
   settings_given: Set<Text> = Set(),
   colors: List<Color> = [],
   balls: List<Ball> = [],
+  yarns: List<DraftYarn> = [],
   pieces: List<DraftPiece> = [],
 }
 
+type DraftYarn { line: Int, said: YarnLine }
 type DraftPiece { line: Int, heading: Heading, stitches: List<Count> = [], link: DraftLink? = none }
 type DraftLink { line: Int, link: Link }
 
@@ -112,6 +114,7 @@ fn Draft.add(edit self, said: Statement, line: Int) {
       color = @find_or_add_color(written)
       @balls.push(Ball { color, weight })
     }
+    :yarn(written) => @yarns.push(DraftYarn { line, said: written })
     :piece(heading) => {
       if @pieces.any(piece => spelling.is_same(piece.heading.name, heading.name)) {
         fail Mistake { message: "there's already a piece named \"{heading.name}\"" }
@@ -169,6 +172,28 @@ fn check_new_name(colors: [Color], name: Str) {
         + "Type one color the same way each time, and give two colors clearly different names",
     }
   }
+}
+
+// A yarn line may come before its balls or the swatch, so this waits until all have been read.
+fn assign_yarns(drafts: [DraftYarn], colors: [Color], swatch: Swatch) -> List<Yarn> {
+  var yarns = List.filled(colors.size, Yarn { stitch: swatch.stitch() })
+  for draft in drafts {
+    YarnLine { color, description } = draft.said
+    at = colors.find_where(known => spelling.is_same(known.name, color))
+      else fail FileError { line: draft.line, message: "no ball has the color \"{color}\"" }
+    if yarns[at].description is not none {
+      fail FileError { line: draft.line, message: "there's already a yarn line for \"{color}\"" }
+    }
+
+    yarns[at] = Yarn.described(description, swatch) catch misfit {
+      fail FileError {
+        line: draft.line,
+        message: "check the yarn for \"{color}\": {misfit.reason}",
+      }
+    }
+  }
+
+  yarns
 }
 
 // Each piece is joined to just one earlier piece, so no two joins can contradict each other.

@@ -1,5 +1,6 @@
+import big
 import unicode
-import ./written { Hue, Written }
+import ./written { Hue, Written, WrittenYarn }
 
 const yarn_lines = "swatch 10 stitches, 10 rows, 1 g\nball 50 g red\n"
 const body_lines = "piece body: round, single\n4 rows of 20\n"
@@ -8,6 +9,10 @@ const shade_advice = "A shade has six digits, and a maker's number is written wi
 fn complaint(text: Str) -> Text {
   _ = read(text) catch e { return "{e.line else 0}: {e.message}" }
   "none"
+}
+
+fn product(a: i128, b: i128) -> big.Integer {
+  big.Integer.from_i128(a).mul(big.Integer.from_i128(b))
 }
 
 test "a project is read as it was written" (written: Written) {
@@ -25,6 +30,10 @@ test "a project is read as it was written" (written: Written) {
   for at, ball in project.balls {
     expect ball.weight.units == written.balls[at].weight
     expect project.colors[ball.color].name == written.color_of(at)
+
+    stitch = project.yarns[ball.color].stitch
+    meant = written.stitch_of(written.balls[at].hue)
+    expect product(stitch.hundredths, meant.below) == product(meant.above, stitch.stitches)
   }
 
   expect project.garment.pieces.size == written.pieces.size
@@ -242,5 +251,56 @@ test "two single sleeves are accepted just if they begin and end level" (written
       // With just one sleeve, there's nothing to match.
       expect complaint(one.replace("part {right}", "sleeveless vest")) == "none"
     }
+  }
+}
+
+// What 1,000 stitches of each color weigh.
+fn thousands(text: Str) -> List<Text> { read(text).yarns.map(own => "{own.stitch.weigh(1000)}") }
+
+test "a yarn line counts for every ball of its color and no other, wherever it stands" {
+  var lines =
+    "{yarn_lines}ball 5 g Écru #f0e0c0\nball 5 g écru 2\nball 5 g écru\n{body_lines}row 5".lines()
+      .map(line => "{line}")
+  lines.insert(each(0..=lines.size), "yarn ÉCRU: swatch 10 stitches, 20 rows, 3 g")
+  expect thousands(lines.join("\n")) == ["10.00", "15.00", "10.00"]
+
+  project = read(lines.join("\n"))
+  expect project.colors.map(color => color.name) == ["red", "Écru", "écru 2"]
+  expect project.balls.map(ball => project.capacity(ball)) == [4500, 300, 450, 300]
+  expect project.garment.levels() == 5
+}
+
+test "a yarn line needs a ball of its color, and can't be given twice" {
+  start = "{yarn_lines}ball 5 g dark gray\n{body_lines}"
+  own = "swatch 10 stitches, 10 rows, 1 g\n"
+  typed = each("dark grey", "dark-gray", "darkgray", "gray", "dark", "body")
+  expect complaint("{start}yarn {typed}: {own}") == "6: no ball has the color \"{typed}\""
+  expect complaint("yarn red: {own}{start}yarn Red: {own}")
+    == `7: there's already a yarn line for "Red"`
+}
+
+test "a stitch may weigh from a third to three times the main swatch's" {
+  start = "{yarn_lines}{body_lines}yarn red: swatch"
+  expect thousands("{start} 100 stitches, 100 rows, 300 g") == ["30.00"]
+  expect thousands("{start} 300 stitches, 100 rows, 100 g") == ["3.34"]
+  expect complaint("{start} 100 stitches, 100 rows, 300.01 g")
+    == `5: check the yarn for "red": a stitch of it would weigh more than three times the main swatch's`
+  expect complaint("{start} 300 stitches, 100 rows, 99.99 g")
+    == `5: check the yarn for "red": a stitch of it would weigh less than a third of the main swatch's`
+}
+
+test "a yarn line near the limits is refused just if it's a mistake, with its line and color" (
+  written: Written,
+  any_yarn: WrittenYarn,
+) {
+  (times, over) = each((3, 1), (1, 3))
+  weight = min(written.weight_for(any_yarn, times, over) + each(0, 1), 1_000_000)
+  added = WrittenYarn { ..any_yarn, heft: :weighed(weight) }
+  said = complaint(written.text() + written.yarn_line(added))
+  if written.allows(added) and written.yarn_of(added.hue) is none {
+    expect said == "none"
+  } else {
+    expect said.starts_with("{written.text().lines().size + 1}: ")
+    expect said.contains("\"{added.color()}\"")
   }
 }

@@ -2,7 +2,7 @@ import ./knitter
 import ./project_file
 import ./samples { Sample }
 import ./search
-import ./written { Hue, Hundredths, Number, Written, WrittenBall, WrittenPiece }
+import ./written { Hue, Hundredths, Number, Written, WrittenBall, WrittenPiece, Yarns }
 
 fn instructions(written: Written, seed: Int) -> Text {
   project = project_file.read(written.text()) catch e { panic("it was refused: {e.message}") }
@@ -11,9 +11,10 @@ fn instructions(written: Written, seed: Int) -> Text {
 
 test "a knitter who follows the instructions gets the stripes, and has what they say left" (
   sample: Sample,
+  yarns: Yarns,
   seed: u8,
 ) {
-  written = sample.written()
+  written = Written { ..sample.written(), yarns: if each(false, true) { yarns } else { [] } }
   text = instructions(written, seed) catch _ { return }
   knitter.knit(written, text)
 }
@@ -26,7 +27,8 @@ fn with_plenty(take written: Written) -> Written {
   })
 
   loop {
-    usable = (most * written.swatch_weight).ceil_div(written.swatch_stitches * written.swatch_rows)
+    usable =
+      Hue.all.map(hue => written.stitch_of(hue).weigh(most)).max() else panic("there are hues")
     if Hundredths.of((usable * 100).ceil_div(100 - written.margin())) is some(enough) {
       var seen = Set<Text>()
       for edit ball in written.balls {

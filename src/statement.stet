@@ -3,7 +3,9 @@ import colors
 import unicode
 import ./garment { Relation }
 import ./project { Color, Heights }
-import ./yarn { Count, CountOrZero, Grams, Percent, Swatch, Weight, largest_number }
+import ./yarn {
+  Count, CountOrZero, Description, Grams, Measure, Percent, Swatch, Weight, largest_number,
+}
 
 pub type Statement =
   | swatch(Swatch)
@@ -12,9 +14,12 @@ pub type Statement =
   | carry(CountOrZero)
   | stripes(Heights)
   | ball(weight: Weight, color: Color)
+  | yarn(YarnLine)
   | piece(Heading)
   | rows(List<Count>)
   | link(Link)
+
+pub data YarnLine { color: Text, description: Description }
 
 pub data Heading { name: Text, is_flat: Bool, is_pair: Bool, is_downward: Bool }
 
@@ -58,6 +63,14 @@ pub fn read(line: Str) -> Statement? {
       [weight, "g", _, ..] = rest else fail expected("ball 35.5 g moss green")
       :ball(read_weight(weight), read_color(rest[2..]))
     }
+    "yarn" => {
+      // Quoting the line names its color, even if there's no telling where the name ends.
+      said = read_yarn(rest) catch mistake {
+        fail Mistake { message: "in \"{words.join(" ")}\", {mistake.message}" }
+      }
+
+      :yarn(said)
+    }
     "piece" => :piece(read_heading(rest))
     "rows" | "row" => {
       if rest.is_empty() { fail expected("rows 48 48 50") }
@@ -85,17 +98,26 @@ fn split_words(line: Str) -> List<Str> {
   for written in unicode.words(line) {
     if written == "#" or (words.is_empty() and written.starts_with("#")) { break }
     word = written.trim_suffix(",")
-    if words is ["ball" | "margin"] | ["swatch", ..]
-        and (word.ends_with("g") or word.ends_with("%"))
-        and word[..word.size - 1].to_float() is not none {
-      words.push(word[..word.size - 1])
-      words.push(word[word.size - 1..])
-    } else if not word.is_empty() {
+    if word.is_empty() { continue }
+    if words is ["ball" | "margin"] | ["swatch", ..] {
+      words.append(split_unit(word, ["g", "%"]))
+    } else {
       words.push(word)
     }
   }
 
   words
+}
+
+// Parts a number from one of these units, and leaves any other word whole.
+fn split_unit(word: Str, units: [Str]) -> List<Str> {
+  for unit in units {
+    if word.strip_suffix(unit) is some(number) and number.to_float() is not none {
+      return [number, word[number.size..]]
+    }
+  }
+
+  [word]
 }
 
 fn read_number(word: Str, low: Int, high: Int) -> Int {
@@ -153,6 +175,26 @@ fn read_swatch(words: [Str]) -> Swatch {
   [stitches, "stitches" | "stitch", rows, "rows" | "row", weight, "g"] =
     words else fail expected("swatch 30 stitches, 40 rows, 9.6 g")
   Swatch { stitches: read_count(stitches), rows: read_count(rows), weight: read_weight(weight) }
+}
+
+fn read_yarn(words: [Str]) -> YarnLine {
+  if words.first_where(word => word.has('#')) is some(word) {
+    fail refused_shade(word.trim_suffix(":"), "a yarn line names its color without one")
+  }
+
+  (name, some(said)) = words.join(" ").cut_last(':') else fail expected(yarn_example)
+  if name.is_blank() { fail expected(yarn_example) }
+
+  amounts = said.words().list().flat_map(word => split_unit(word, ["g"]))
+  YarnLine { color: name.trim(), description: Description { measure: read_measure(amounts) } }
+}
+
+const yarn_example = "yarn moss green: swatch 30 stitches, 40 rows, 11.2 g"
+
+fn read_measure(words: [Str]) -> Measure {
+  ["swatch", _, "stitches" | "stitch", _, "rows" | "row", _, "g"] =
+    words else fail expected(yarn_example)
+  :swatch(read_swatch(words[1..]))
 }
 
 fn read_margin(words: [Str]) -> Percent {

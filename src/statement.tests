@@ -91,6 +91,8 @@ test "a name is the same in every kind of line, even if its words look like amou
   for typed in [name.join(" "), name.reversed().join(" ")] {
     expect read("ball {each("5 g", "5g")} {typed}") == :ball(5, Color { name: typed })
     expect read("piece {typed}: flat, single") is some(:piece(heading)) and heading.name == typed
+    expect read("yarn {typed}: swatch 1 stitch, 1 row, 1g") is some(:yarn(said))
+      and said.color == typed
     for join in ["above", "below", "match top to top of"] {
       expect read("{join} {typed}") is some(:link(link)) and link.other == typed
     }
@@ -163,4 +165,40 @@ test "a ball's words are all in its name but for a six-digit shade, or else it's
     said = complaint(line)
     expect said.contains("\"{refused.word()}\"") and said.ends_with(shade_advice)
   }
+}
+
+test "a yarn line gives a color its own swatch" {
+  name = each("rust", "pale pink", "red: dark", "swatch")
+  description = Description { measure: :swatch(Swatch { stitches: 30, rows: 40, weight: 11.2 }) }
+  expect read(
+    "yarn {name}{each(": ", " : ", ":")}swatch 30 stitches, 40 rows, {each("11.2 g", "11.2g # a: b")}"
+  ) == :yarn(YarnLine { color: name, description })
+}
+
+test "a yarn line that can't be read is quoted, so that its color is named" {
+  for line in [
+    "yarn",
+    "yarn rust",
+    "yarn rust:",
+    "yarn rust swatch 3 stitches 4 rows 1 g",
+    "yarn : swatch 3 stitches 4 rows 1 g",
+    "yarn rust: 3 stitches 4 rows 1 g",
+    "yarn rust: swatch 3 stitches 4 rows",
+    "yarn rust: swatch 3 stitches 4 rows 1 oz",
+    "yarn rust: swatch 3 stitches 4 rows 1 g or so",
+  ] {
+    expect complaint(line) == "in \"{line}\", expected a line like: {yarn_example}"
+  }
+
+  expect complaint("yarn rust: swatch 0 stitches 4 rows 1 g")
+    == `in "yarn rust: swatch 0 stitches 4 rows 1 g", "0" isn't a whole number from 1 to 10000`
+}
+
+test "a shade or a maker's number with a # is refused on a yarn line, and isn't dropped" {
+  word = each("#a01020", "#815")
+  own = "swatch 3 stitches 4 rows 1 g"
+  line = each("yarn red {word}: {own}", "yarn red: {own} {word}")
+  expect complaint(line)
+    == "in \"{line}\", can't take \"{word}\" as a shade: "
+      + "a yarn line names its color without one. {shade_advice}"
 }

@@ -20,10 +20,12 @@ pub data Written {
   given_carry: Length?,
   given_heights: (Number, Number)?,  // In either order.
   balls: Balls,
+  yarns: Yarns = [],  // Any that would be a mistake is left out of the file.
   pieces: Pieces,
 }
 
 type Balls = List<WrittenBall> where 1 <= it.size <= 24
+pub type Yarns = List<WrittenYarn> where it.size <= 8
 type Pieces = List<WrittenPiece> where 1 <= it.size <= 8
 type RowLines = List<RowLine> where 1 <= it.size <= 3
 type Listed = List<Number> where 1 <= it.size <= 150
@@ -36,6 +38,26 @@ pub table Hue | words: Str {
 }
 
 pub data WrittenBall { hue: Hue, weight: Hundredths, is_in_capitals: Bool = false }
+
+pub data WrittenYarn {
+  hue: Hue,
+  amount: Amount,
+  heft: Heft,  // What that amount weighs.
+  is_in_capitals: Bool = false,
+  comes_first: Bool = false,  // It's at the top of the file, and not after the balls.
+}
+
+pub type Amount = | knitted(stitches: Number, rows: Number)
+
+// Few weights that are picked blindly are allowed, so one can also be picked to make a stitch weigh
+// about some percentage of the main swatch's.
+pub type Heft = weighed(Hundredths) | about(Percentage)
+type Percentage = Int where 34 <= it <= 300
+
+// The weight of one stitch, in hundredths of a gram.
+pub data Fraction { above: i128, below: i128 }
+
+pub fn Fraction.weigh(self, stitches: Int) -> Int { Int(-(-@above * stitches).floor_div(@below)) }
 
 pub data WrittenPiece {
   is_flat: Bool,
@@ -71,6 +93,63 @@ pub fn Written.color_of(self, ball: Int) -> Text {
 
 fn WrittenBall.color(self) -> Text {
   if @is_in_capitals { @hue.words.upper_ascii() } else { "{@hue.words}" }
+}
+
+fn Written.main_stitch(self) -> Fraction {
+  Fraction { above: @swatch_weight, below: @swatch_stitches * @swatch_rows }
+}
+
+// What a stitch of the yarn would weigh, if its amount had this weight.
+fn Written.stitch_at(self, yarn: WrittenYarn, weight: Int) -> Fraction {
+  match yarn.amount {
+    :knitted(stitches, rows) => Fraction { above: weight, below: stitches * rows }
+  }
+}
+
+// The greatest weight, within the limits, at which a stitch is at most `times / over` of the main
+// swatch's.
+pub fn Written.weight_for(self, yarn: WrittenYarn, times: Int, over: Int) -> Int {
+  main = @main_stitch()
+  least = @stitch_at(yarn, 1)
+  Int((main.above * times * least.below / (main.below * over * least.above)).clamp(1, 1_000_000))
+}
+
+fn Written.weight_of(self, yarn: WrittenYarn) -> Int {
+  match yarn.heft {
+    :weighed(weight) => weight
+    :about(percentage) => @weight_for(yarn, percentage, 100)
+  }
+}
+
+// Whether the yarn's line would be allowed, if it were the only one.
+pub fn Written.allows(self, yarn: WrittenYarn) -> Bool {
+  main = @main_stitch()
+  own = @stitch_at(yarn, @weight_of(yarn))
+  @balls.any(ball => ball.hue == yarn.hue)
+    and own.above * main.below <= 3 * main.above * own.below
+    and main.above * own.below <= 3 * own.above * main.below
+}
+
+pub fn Written.yarn_of(self, hue: Hue) -> WrittenYarn? {
+  @yarns.first_where(yarn => yarn.hue == hue and @allows(yarn))
+}
+
+pub fn Written.stitch_of(self, hue: Hue) -> Fraction {
+  yarn = @yarn_of(hue) else return @main_stitch()
+  @stitch_at(yarn, @weight_of(yarn))
+}
+
+pub fn WrittenYarn.color(self) -> Text {
+  if @is_in_capitals { @hue.words.upper_ascii() } else { "{@hue.words}" }
+}
+
+pub fn Written.yarn_line(self, yarn: WrittenYarn) -> Text {
+  weight = in_grams(@weight_of(yarn))
+  measure = match yarn.amount {
+    :knitted(stitches, rows) => "swatch {stitches} stitches, {rows} rows, {weight}"
+  }
+
+  "yarn {yarn.color()}: {measure}\n"
 }
 
 pub fn WrittenPiece.copies(self) -> Int {
@@ -135,6 +214,10 @@ pub fn Written.text(self) -> Text {
   if @given_carry is some(carry) { text.add("carry {carry} rows\n") }
   if @given_heights is not none { text.add("stripes {@shortest()} to {@tallest()} rows\n") }
   for ball in @balls { text.add("ball {in_grams(ball.weight)} {ball.color()}\n") }
+  for yarn in Hue.all.filter_map(hue => @yarn_of(hue)) {
+    text.insert(if yarn.comes_first { 0 } else { text.size }, @yarn_line(yarn))
+  }
+
   for at, piece in @pieces {
     text.add("piece part {at}: {piece.traits()}\n")
     if at > 0 { text.add("{@join_line(piece, piece.other % at)}\n") }

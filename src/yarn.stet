@@ -26,8 +26,34 @@ pub data StitchWeight { hundredths: Numerator, stitches: Denominator }
 type Numerator = i128 where 1 <= it <= 200_000_000_000_000_000_000
 type Denominator = i128 where 1 <= it <= 10_000_000_000_000_000_000_000
 
-// What all the balls of one color are made of.
-pub data Yarn { stitch: StitchWeight }
+// What a `yarn` line says of its color.
+pub data Description { measure: Measure }
+pub type Measure = | swatch(Swatch)
+
+// What all the balls of one color are made of. With no description, it's the main swatch's yarn.
+pub data Yarn { stitch: StitchWeight, description: Description? = none }
+
+pub table Misfit | reason: Str {
+  too_heavy      | "a stitch of it would weigh more than three times the main swatch's"
+  too_light      | "a stitch of it would weigh less than a third of the main swatch's"
+}
+
+pub fn Yarn.described(description: Description, main: Swatch) -> Yarn {
+  // Its stitch weighs `times / over` as much as the main swatch's.
+  (times, over) = match description.measure {
+    :swatch(own) =>
+      (own.weight.units * main.stitches * main.rows, main.weight.units * own.stitches * own.rows)
+  }
+
+  if times > 3 * over { fail Misfit.too_heavy }
+  if 3 * times < over { fail Misfit.too_light }
+  stitch = StitchWeight {
+    hundredths: i128(times) * main.weight.units,
+    stitches: i128(over) * (main.stitches * main.rows),
+  }
+
+  Yarn { stitch, description }
+}
 
 pub fn Swatch.stitch(self) -> StitchWeight {
   StitchWeight { hundredths: @weight.units, stitches: @stitches * @rows }
