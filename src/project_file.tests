@@ -304,3 +304,35 @@ test "a yarn line near the limits is refused just if it's a mistake, with its li
     expect said.contains("\"{added.color()}\"")
   }
 }
+
+const banded_lines = "swatch 10 stitches, 10 rows, 1 g, 200 m per 100 g\nball 50 g red\n"
+
+test "a banded stitch takes the same length as the main swatch's" {
+  for (band, weight) in [
+    ("100 m per 50 g", "10.00"),
+    ("100 m per 100 g", "20.00"),
+    ("250 yd per 50 g", "4.38"),
+    ("1250 yd per 571.5 g", "10.00"),  // That's exactly 1,143 m.
+    ("1250 yd per 571.51 g", "10.01"),
+    ("100 m per 150 g", "30.00"),
+    ("600 m per 100 g", "3.34"),
+  ] {
+    expect thousands("{banded_lines}{body_lines}yarn red: {band}") == [weight]
+  }
+}
+
+test "a band needs one on the main swatch, and has to be within three times of it" {
+  expect complaint("{yarn_lines}{body_lines}yarn red: 200 m per 100 g")
+    == `5: check the yarn for "red": a band can't be used until the main swatch's line ends with its own`
+  expect complaint("{banded_lines}yarn red: 100 m per 150.01 g").contains("more than three times")
+  expect complaint("{banded_lines}yarn red: 601 m per 100 g").contains("less than a third")
+}
+
+test "the largest and smallest numbers in bands are worked with exactly" {
+  swatch = each("1 stitch 1 row 10000 g", "10000 stitches 10000 rows {each("0.01", "10000")} g")
+  band = "{each("1 yd", "10000 m")} per {each("0.01", "10000")} g"
+  plain = read("swatch {swatch} {band}\nball 10000 g red\n{body_lines}")
+  banded = read("swatch {swatch} {band}\nball 10000 g red\n{body_lines}yarn red: {band}")
+  expect banded.capacity(banded.balls[0]) == plain.capacity(plain.balls[0])
+  expect banded.yarns[0].stitch.weigh(1_000_000_001) == plain.yarns[0].stitch.weigh(1_000_000_001)
+}

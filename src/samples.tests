@@ -1,7 +1,7 @@
 // Small generated projects, for the tests of several modules.
 import ./project { Project }
 import ./project_file
-import ./written { Hue, Number, Written, WrittenBall, WrittenPiece }
+import ./written { Hue, Number, Skein, Written, WrittenBall, WrittenPiece }
 
 type Small = Int where 0 <= it <= 5
 type Width = Int where 1 <= it <= 12
@@ -20,7 +20,7 @@ data Part {
   more_rows: List<Width>,
 }
 
-// A stitch weighs 0.01 g.
+// A stitch weighs 0.01 g. The swatch has a band, so that a test can add any kind of yarn.
 pub data Sample {
   margin: Small,
   tail: Small,
@@ -40,6 +40,7 @@ pub fn Sample.written(self, max_rows: Size = 8) -> Written {
     swatch_stitches: 10,
     swatch_rows: 10,
     swatch_weight: 100,
+    swatch_band: (Skein { length: 200 }, 10_000),
     given_margin: @margin * 5,
     given_tail: @tail,
     given_carry: @carry,

@@ -4,7 +4,8 @@ import unicode
 import ./garment { Relation }
 import ./project { Color, Heights }
 import ./yarn {
-  Count, CountOrZero, Description, Grams, Measure, Percent, Swatch, Weight, largest_number,
+  Band, Count, CountOrZero, Description, Grams, LengthUnit, Measure, Percent, Swatch, Weight,
+  largest_number,
 }
 
 pub type Statement =
@@ -48,7 +49,7 @@ pub fn read(line: Str) -> Statement? {
   keyword = try words.first()
   rest = words[1..]
   match keyword {
-    "swatch" => :swatch(read_swatch(rest))
+    "swatch" => :swatch(read_main_swatch(rest))
     "margin" => :margin(read_margin(rest))
     "tail" => {
       [length, "stitches" | "stitch"] = rest else fail expected("tail 12 stitches")
@@ -171,6 +172,25 @@ spec fn is_six_digit_code(word: Str) -> Bool {
     and every at in 1..7 { word[at] is '0'..='9' | 'a'..='f' | 'A'..='F' }
 }
 
+fn read_main_swatch(words: [Str]) -> Swatch {
+  [_, _, _, _, _, "g", _, ..] = words else return read_swatch(words)
+  swatch = read_swatch(words[..6])
+  band =
+    read_band(words[6..]) else fail expected("swatch 30 stitches, 40 rows, 9.6 g, 240 m per 100 g")
+  Swatch { ..swatch, band }
+}
+
+// Returns none if the words don't have the form of a band.
+fn read_band(words: [Str]) -> Band? {
+  [length, unit, "per", weight, "g"] =
+    words.flat_map(word => split_unit(word, ["m", "yd"])) else return none
+  Band {
+    unit: try LengthUnit.from_name(unit),
+    length: read_count(length),
+    weight: read_weight(weight),
+  }
+}
+
 fn read_swatch(words: [Str]) -> Swatch {
   [stitches, "stitches" | "stitch", rows, "rows" | "row", weight, "g"] =
     words else fail expected("swatch 30 stitches, 40 rows, 9.6 g")
@@ -189,9 +209,11 @@ fn read_yarn(words: [Str]) -> YarnLine {
   YarnLine { color: name.trim(), description: Description { measure: read_measure(amounts) } }
 }
 
-const yarn_example = "yarn moss green: swatch 30 stitches, 40 rows, 11.2 g"
+const yarn_example =
+  "yarn moss green: 225 m per 100 g, " + "or yarn moss green: swatch 30 stitches, 40 rows, 11.2 g"
 
 fn read_measure(words: [Str]) -> Measure {
+  if read_band(words) is some(band) { return :band(band) }
   ["swatch", _, "stitches" | "stitch", _, "rows" | "row", _, "g"] =
     words else fail expected(yarn_example)
   :swatch(read_swatch(words[1..]))

@@ -186,6 +186,11 @@ test "a yarn line that can't be read is quoted, so that its color is named" {
     "yarn rust: swatch 3 stitches 4 rows",
     "yarn rust: swatch 3 stitches 4 rows 1 oz",
     "yarn rust: swatch 3 stitches 4 rows 1 g or so",
+    "yarn rust: swatch 3 stitches 4 rows 1 g 200 m per 100 g",
+    "yarn rust: 200 m",
+    "yarn rust: 200 ft per 100 g",
+    "yarn rust: 100 g per 200 m",
+    "yarn rust: 200 m per 100 g 220 yd per 100 g",
   ] {
     expect complaint(line) == "in \"{line}\", expected a line like: {yarn_example}"
   }
@@ -201,4 +206,24 @@ test "a shade or a maker's number with a # is refused on a yarn line, and isn't 
   expect complaint(line)
     == "in \"{line}\", can't take \"{word}\" as a shade: "
       + "a yarn line names its color without one. {shade_advice}"
+}
+
+test "a band is in meters or yards, on a yarn line or at the end of the main swatch's" {
+  band = Band { length: each(1, 230, 10_000), unit: each(LengthUnit.all), weight: 25.5 }
+  typed = "{band.length}{each(" ", "")}{band.unit.name} per {each("25.5 g", "25.5g")}"
+  expect read("yarn 4m pink: {typed}")
+    == :yarn(YarnLine { color: "4m pink", description: Description { measure: :band(band) } })
+  expect read("swatch 30 stitches, 40 rows, {each("9.6 g", "9.6g")}, {typed}")
+    == :swatch(Swatch { stitches: 30, rows: 40, weight: 9.6, band })
+}
+
+test "a band's mistakes are explained" {
+  start = each("yarn rust:", "swatch 3 stitches 4 rows 1 g")
+  length = each("0", "10001", "22.5", "-1")
+  expect complaint("{start} {length}m per 50 g")
+    .ends_with("\"{length}\" isn't a whole number from 1 to 10000")
+  expect complaint("{start} 200 m per 0 g").contains(`"0" isn't a weight`)
+  expect complaint(
+    "swatch 3 stitches 4 rows 1 g {each("200 m", "200 ft per 50 g", "200 m per 50 g or so")}"
+  ) == "expected a line like: swatch 30 stitches, 40 rows, 9.6 g, 240 m per 100 g"
 }

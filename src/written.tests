@@ -15,6 +15,7 @@ pub data Written {
   swatch_stitches: Number,
   swatch_rows: Number,
   swatch_weight: Hundredths,
+  swatch_band: (Skein, Hundredths)? = none,
   given_margin: Margin?,
   given_tail: Length?,
   given_carry: Length?,
@@ -47,17 +48,38 @@ pub data WrittenYarn {
   comes_first: Bool = false,  // It's at the top of the file, and not after the balls.
 }
 
-pub type Amount = | knitted(stitches: Number, rows: Number)
+pub type Amount = knitted(stitches: Number, rows: Number) | wound(Skein)
+pub data Skein { length: Number, is_in_yards: Bool = false }
 
 // Few weights that are picked blindly are allowed, so one can also be picked to make a stitch weigh
 // about some percentage of the main swatch's.
 pub type Heft = weighed(Hundredths) | about(Percentage)
 type Percentage = Int where 34 <= it <= 300
 
-// The weight of one stitch, in hundredths of a gram.
 pub data Fraction { above: i128, below: i128 }
 
+fn Fraction.times(self, other: Fraction) -> Fraction {
+  Fraction { above: @above * other.above, below: @below * other.below }
+}
+
+fn Fraction.over(self, other: Fraction) -> Fraction {
+  Fraction { above: @above * other.below, below: @below * other.above }
+}
+
+fn whole(number: Int) -> Fraction { Fraction { above: number, below: 1 } }
+
+// Rounds up what these stitches weigh, if one weighs this many hundredths of a gram.
 pub fn Fraction.weigh(self, stitches: Int) -> Int { Int(-(-@above * stitches).floor_div(@below)) }
+
+fn Skein.meters(self) -> Fraction {
+  if @is_in_yards {
+    Fraction { above: @length * 1143, below: 1250 }
+  } else {
+    Fraction { above: @length, below: 1 }
+  }
+}
+
+fn Skein.as_written(self) -> Text { "{@length} {if @is_in_yards { "yd" } else { "m" }}" }
 
 pub data WrittenPiece {
   is_flat: Bool,
@@ -103,6 +125,12 @@ fn Written.main_stitch(self) -> Fraction {
 fn Written.stitch_at(self, yarn: WrittenYarn, weight: Int) -> Fraction {
   match yarn.amount {
     :knitted(stitches, rows) => Fraction { above: weight, below: stitches * rows }
+    :wound(skein) => {
+      // With no band to go by, the line isn't allowed, so any will do.
+      (main_skein, main_weight) = @swatch_band else (skein, 1)
+      meters = @main_stitch().times(main_skein.meters()).over(whole(main_weight))
+      meters.times(whole(weight)).over(skein.meters())
+    }
   }
 }
 
@@ -126,6 +154,7 @@ pub fn Written.allows(self, yarn: WrittenYarn) -> Bool {
   main = @main_stitch()
   own = @stitch_at(yarn, @weight_of(yarn))
   @balls.any(ball => ball.hue == yarn.hue)
+    and (yarn.amount is :knitted(_, _) or @swatch_band is not none)
     and own.above * main.below <= 3 * main.above * own.below
     and main.above * own.below <= 3 * own.above * main.below
 }
@@ -147,6 +176,7 @@ pub fn Written.yarn_line(self, yarn: WrittenYarn) -> Text {
   weight = in_grams(@weight_of(yarn))
   measure = match yarn.amount {
     :knitted(stitches, rows) => "swatch {stitches} stitches, {rows} rows, {weight}"
+    :wound(skein) => "{skein.as_written()} per {weight}"
   }
 
   "yarn {yarn.color()}: {measure}\n"
@@ -208,7 +238,12 @@ pub fn Written.height(self) -> Int {
 }
 
 pub fn Written.text(self) -> Text {
-  var text = "swatch {@swatch_stitches} stitches, {@swatch_rows} rows, {in_grams(@swatch_weight)}\n"
+  var text = "swatch {@swatch_stitches} stitches, {@swatch_rows} rows, {in_grams(@swatch_weight)}"
+  if @swatch_band is some((skein, weight)) {
+    text.add(", {skein.as_written()} per {in_grams(weight)}")
+  }
+
+  text.add("\n")
   if @given_margin is some(margin) { text.add("margin {margin}%\n") }
   if @given_tail is some(tail) { text.add("tail {tail} stitches\n") }
   if @given_carry is some(carry) { text.add("carry {carry} rows\n") }

@@ -12,7 +12,18 @@ pub type Percent = Int where 0 <= it <= 99
 pub type Grams = Decimal(2)
 pub type Weight = Grams where 0 < it <= 10_000
 
-pub data Swatch { stitches: Count, rows: Count, weight: Weight }
+pub table LengthUnit | tenths_of_mm: Count {
+  m                  | 10_000
+  yd                 | 9144
+}
+
+// A ball band says that this length of the yarn has this weight.
+pub data Band { length: Count, unit: LengthUnit, weight: Weight }
+
+fn Band.tenths_of_mm(self) -> Int { @length * @unit.tenths_of_mm }
+
+// Only the main swatch can have a band.
+pub data Swatch { stitches: Count, rows: Count, weight: Weight, band: Band? = none }
 
 // `color` is a position in the project's list of colors.
 pub data Ball { color: Size, weight: Weight }
@@ -28,12 +39,13 @@ type Denominator = i128 where 1 <= it <= 10_000_000_000_000_000_000_000
 
 // What a `yarn` line says of its color.
 pub data Description { measure: Measure }
-pub type Measure = | swatch(Swatch)
+pub type Measure = swatch(Swatch) | band(Band)
 
 // What all the balls of one color are made of. With no description, it's the main swatch's yarn.
 pub data Yarn { stitch: StitchWeight, description: Description? = none }
 
 pub table Misfit | reason: Str {
+  no_main_band   | "a band can't be used until the main swatch's line ends with its own"
   too_heavy      | "a stitch of it would weigh more than three times the main swatch's"
   too_light      | "a stitch of it would weigh less than a third of the main swatch's"
 }
@@ -43,6 +55,11 @@ pub fn Yarn.described(description: Description, main: Swatch) -> Yarn {
   (times, over) = match description.measure {
     :swatch(own) =>
       (own.weight.units * main.stitches * main.rows, main.weight.units * own.stitches * own.rows)
+    :band(own) => {
+      // A stitch takes the same length of any yarn.
+      band = main.band else fail Misfit.no_main_band
+      (own.weight.units * band.tenths_of_mm(), band.weight.units * own.tenths_of_mm())
+    }
   }
 
   if times > 3 * over { fail Misfit.too_heavy }
