@@ -92,7 +92,8 @@ fn follow(written: Written, lines: [Line], is_flat: Bool, edit taken: [Int]) {
     expect written.color_of(line.ball) == line.color
     if left_at.get(line.color) is some(waiting_at) { expect waiting_at == edge }
 
-    if line.before == "join{edge}" {
+    is_double = written.yarn_of(written.balls[line.ball].hue)?.is_double == true
+    if line.before == "{if is_double { "join double" } else { "join" }}{edge}" {
       expect not strands.any(strand => strand.ball == line.ball)
       taken[line.ball] += written.tail()
     } else {

@@ -336,3 +336,13 @@ test "the largest and smallest numbers in bands are worked with exactly" {
   expect banded.capacity(banded.balls[0]) == plain.capacity(plain.balls[0])
   expect banded.yarns[0].stitch.weigh(1_000_000_001) == plain.yarns[0].stitch.weigh(1_000_000_001)
 }
+
+test "holding double doubles a band's weight before the limits apply, and not a swatch's" {
+  start = "{banded_lines}{body_lines}yarn red:"
+  expect thousands("{start} 200 m per 100 g, held double") == ["20.00"]
+  expect thousands("{start} swatch 10 stitches, 10 rows, 2 g, held double") == ["20.00"]
+  expect thousands("{start} 1200 m per 100 g, held double") == ["3.34"]
+  expect thousands("{start} 200 m per 150 g, held double") == ["30.00"]
+  expect complaint("{start} 1201 m per 100 g, held double").contains("less than a third")
+  expect complaint("{start} 199 m per 150 g, held double").contains("more than three times")
+}

@@ -53,8 +53,9 @@ fn rows_table(plan: Plan, piece: Piece, rows: [Row]) -> Text {
   waits = waits_after(rows)
   var lines: List<List<Text>> = [["Row", "Stitches", "Color", "Ball", "Before the row", "After it"]]
   for at, row in rows {
+    join = if plan.project.yarns[row.color].is_double() { "join double" } else { "join" }
     before = match row.start {
-      :joined => "join" + place(piece, knitting.starting_edge(at))
+      :joined => join + place(piece, knitting.starting_edge(at))
       :attached(0) => ""
       :attached(_) => "pick up" + place(piece, knitting.starting_edge(at))
     }

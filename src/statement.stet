@@ -206,11 +206,13 @@ fn read_yarn(words: [Str]) -> YarnLine {
   if name.is_blank() { fail expected(yarn_example) }
 
   amounts = said.words().list().flat_map(word => split_unit(word, ["g"]))
-  YarnLine { color: name.trim(), description: Description { measure: read_measure(amounts) } }
+  is_double = amounts.last_items(2) is ["held", "double"]
+  measure = read_measure(if is_double { amounts[..amounts.size - 2] } else { amounts[..] })
+  YarnLine { color: name.trim(), description: Description { measure, is_double } }
 }
 
-const yarn_example =
-  "yarn moss green: 225 m per 100 g, " + "or yarn moss green: swatch 30 stitches, 40 rows, 11.2 g"
+const yarn_example = "yarn moss green: 225 m per 100 g, "
+  + "or yarn moss green: swatch 30 stitches, 40 rows, 11.2 g. Either may end with held double"
 
 fn read_measure(words: [Str]) -> Measure {
   if read_band(words) is some(band) { return :band(band) }

@@ -187,6 +187,11 @@ test "a yarn line that can't be read is quoted, so that its color is named" {
     "yarn rust: swatch 3 stitches 4 rows 1 oz",
     "yarn rust: swatch 3 stitches 4 rows 1 g or so",
     "yarn rust: swatch 3 stitches 4 rows 1 g 200 m per 100 g",
+    "yarn rust: held double",
+    "yarn rust: held double 200 m per 100 g",
+    "yarn rust: 200 m per 100 g double",
+    "yarn rust: 200 m per 100 g held triple",
+    "yarn rust: 200 m per 100 g held double held double",
     "yarn rust: 200 m",
     "yarn rust: 200 ft per 100 g",
     "yarn rust: 100 g per 200 m",
@@ -224,6 +229,15 @@ test "a band's mistakes are explained" {
     .ends_with("\"{length}\" isn't a whole number from 1 to 10000")
   expect complaint("{start} 200 m per 0 g").contains(`"0" isn't a weight`)
   expect complaint(
-    "swatch 3 stitches 4 rows 1 g {each("200 m", "200 ft per 50 g", "200 m per 50 g or so")}"
+    "swatch 3 stitches 4 rows 1 g {each("200 m", "200 ft per 50 g", "200 m per 50 g held double", "held double")}"
   ) == "expected a line like: swatch 30 stitches, 40 rows, 9.6 g, 240 m per 100 g"
+}
+
+test "either kind of yarn line may end with held double, and a name doesn't count" {
+  measure = each("230 yd per 25g", "swatch 30 stitches, 40 rows, 11.2g")
+  expect read("yarn pink: {measure}{each(",", "")} held double") is some(:yarn(double))
+    and double.description.is_double
+  expect read("yarn pink held double: {measure} # held double") is some(:yarn(single))
+    and single.color == "pink held double"
+    and not single.description.is_double
 }

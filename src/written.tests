@@ -44,6 +44,7 @@ pub data WrittenYarn {
   hue: Hue,
   amount: Amount,
   heft: Heft,  // What that amount weighs.
+  is_double: Bool = false,
   is_in_capitals: Bool = false,
   comes_first: Bool = false,  // It's at the top of the file, and not after the balls.
 }
@@ -129,7 +130,8 @@ fn Written.stitch_at(self, yarn: WrittenYarn, weight: Int) -> Fraction {
       // With no band to go by, the line isn't allowed, so any will do.
       (main_skein, main_weight) = @swatch_band else (skein, 1)
       meters = @main_stitch().times(main_skein.meters()).over(whole(main_weight))
-      meters.times(whole(weight)).over(skein.meters())
+      strand = meters.times(whole(weight)).over(skein.meters())
+      if yarn.is_double { strand.times(whole(2)) } else { strand }
     }
   }
 }
@@ -179,7 +181,7 @@ pub fn Written.yarn_line(self, yarn: WrittenYarn) -> Text {
     :wound(skein) => "{skein.as_written()} per {weight}"
   }
 
-  "yarn {yarn.color()}: {measure}\n"
+  "yarn {yarn.color()}: {measure}{if yarn.is_double { ", held double" } else { "" }}\n"
 }
 
 pub fn WrittenPiece.copies(self) -> Int {

@@ -33,16 +33,18 @@ pub data Ball { color: Size, weight: Weight }
 pub data StitchWeight { hundredths: Numerator, stitches: Denominator }
   where stitches <= hundredths * 3 * largest_number * largest_number
 
-// Each has room for a swatch's numbers times those of two ball bands.
+// Each has room for a swatch's numbers times those of two ball bands, held double.
 type Numerator = i128 where 1 <= it <= 200_000_000_000_000_000_000
 type Denominator = i128 where 1 <= it <= 10_000_000_000_000_000_000_000
 
 // What a `yarn` line says of its color.
-pub data Description { measure: Measure }
+pub data Description { measure: Measure, is_double: Bool = false }
 pub type Measure = swatch(Swatch) | band(Band)
 
 // What all the balls of one color are made of. With no description, it's the main swatch's yarn.
 pub data Yarn { stitch: StitchWeight, description: Description? = none }
+
+pub fn Yarn.is_double(self) -> Bool { @description is some(given) and given.is_double }
 
 pub table Misfit | reason: Str {
   no_main_band   | "a band can't be used until the main swatch's line ends with its own"
@@ -53,12 +55,14 @@ pub table Misfit | reason: Str {
 pub fn Yarn.described(description: Description, main: Swatch) -> Yarn {
   // Its stitch weighs `times / over` as much as the main swatch's.
   (times, over) = match description.measure {
+    // A color that's held double was swatched that way.
     :swatch(own) =>
       (own.weight.units * main.stitches * main.rows, main.weight.units * own.stitches * own.rows)
     :band(own) => {
       // A stitch takes the same length of any yarn.
       band = main.band else fail Misfit.no_main_band
-      (own.weight.units * band.tenths_of_mm(), band.weight.units * own.tenths_of_mm())
+      strands = if description.is_double { 2 } else { 1 }
+      (strands * own.weight.units * band.tenths_of_mm(), band.weight.units * own.tenths_of_mm())
     }
   }
 
