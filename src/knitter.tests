@@ -9,7 +9,8 @@ data Strand { ball: Int, last_row: Int, due_row: Int }
 
 // Knits the garment, and expects every rule in NOTES.md to hold.
 pub fn knit(written: Written, instructions: Str) {
-  sections = instructions.split_text("\n\n").list()
+  var sections = instructions.split_text("\n\n").list()
+  if written.has_yarn_lines() { check_weights(written, sections.remove(1)) }
   stripes = read_stripes(written, sections[0])
   expect stripes.size == written.height()
 
@@ -53,6 +54,26 @@ fn read_stripes(written: Written, section: Str) -> List<Str> {
   }
 
   stripes.flat_map(stripe => List.filled(number(stripe[1]), stripe[2]))
+}
+
+// Every color is listed, in the order of their first balls.
+fn check_weights(written: Written, section: Str) {
+  expect section.lines()[0] == "Weight of 1000 stitches"
+  var expected = List<Text>()
+  for at, ball in written.balls {
+    yarn = written.yarn_of(ball.hue)
+    source = match yarn?.amount {
+      none => "main swatch"
+      some(:knitted(_, _)) => "own swatch"
+      some(:wound(_)) => "band"
+    }
+
+    held = if yarn?.is_double == true { ", held double" } else { "" }
+    weight = in_grams(written.stitch_of(ball.hue).weigh(1000))
+    expected.push_unique("{written.color_of(at)}|{weight}|{source}{held}")
+  }
+
+  expect cells(section).map(line => line.join("|")) == expected
 }
 
 fn heading(piece: WrittenPiece, at: Int, nth: Int) -> Text {

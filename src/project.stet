@@ -32,6 +32,8 @@ pub data Project {
   garment: Garment,
 } where yarns.size == colors.size and every ball in balls { ball.color < colors.size }
 
+pub fn Project.has_yarn_lines(self) -> Bool { @yarns.any(own => own.description is not none) }
+
 // A plan's rules and "not enough yarn" both go by this, so it mustn't be too high or too low.
 pub fn Project.capacity(self, ball: Ball) -> Int {
   require ball.color < @yarns.size

@@ -3,9 +3,12 @@ import unicode
 import ./garment { Piece }
 import ./knitting { Edge, Row }
 import ./plan { Plan }
+import ./yarn { Yarn }
 
 pub fn write(plan: Plan) -> Text {
-  var sections: List<Text> = [stripes_section(plan), yarn_section(plan)]
+  var sections: List<Text> = [stripes_section(plan)]
+  if plan.project.has_yarn_lines() { sections.push(weights_section(plan)) }
+  sections.push(yarn_section(plan))
   for at, copies in plan.pieces {
     piece = plan.project.garment.pieces[at].piece
     for nth, rows in copies {
@@ -23,6 +26,25 @@ fn stripes_section(plan: Plan) -> Text {
   }
 
   "Stripes, from the bottom up\n" + unicode.format_table(lines, [:right, :right])
+}
+
+fn weights_section(plan: Plan) -> Text {
+  var lines: List<List<Text>> = [["Color", "Weight", "From"]]
+  for at, own in plan.project.yarns {
+    lines.push([plan.project.colors[at].name, "{own.stitch.weigh(1000)} g", source(own)])
+  }
+
+  "Weight of 1000 stitches\n" + unicode.format_table(lines, [:left, :right])
+}
+
+fn source(own: Yarn) -> Text {
+  description = own.description else return "main swatch"
+  measure = match description.measure {
+    :swatch(_) => "own swatch"
+    :band(_) => "band"
+  }
+
+  if description.is_double { "{measure}, held double" } else { measure }
 }
 
 fn yarn_section(plan: Plan) -> Text {

@@ -165,6 +165,8 @@ pub fn Written.yarn_of(self, hue: Hue) -> WrittenYarn? {
   @yarns.first_where(yarn => yarn.hue == hue and @allows(yarn))
 }
 
+pub fn Written.has_yarn_lines(self) -> Bool { @yarns.any(yarn => @allows(yarn)) }
+
 pub fn Written.stitch_of(self, hue: Hue) -> Fraction {
   yarn = @yarn_of(hue) else return @main_stitch()
   @stitch_at(yarn, @weight_of(yarn))
