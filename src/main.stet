@@ -74,17 +74,22 @@ fn explain(failure: search.Failure, project: Project) -> Text {
   match failure {
     :one_color => "stripes need at least two colors"
     :too_little_yarn(stitches) => {
-      "not enough yarn: at least {project.swatch.stitch().weigh(stitches)} g short, even before tails"
+      "not enough yarn: at least {shortage(stitches, project)}, even before tails"
     }
     :not_found(closest) if closest.wrong_edges > 0 => {
       "found no stripes that leave each color at the edge where it's next needed. "
         + "Allow stripes of an even height, or add a color"
     }
     :not_found(closest) => {
-      "found no stripes that the yarn covers: the closest were {project.swatch.stitch().weigh(closest.shortfall)} g short. "
+      "found no stripes that the yarn covers: the closest were {shortage(closest.shortfall, project)}. "
         + "Add yarn in a scarce or new color, allow more stripe heights, or try another --seed"
     }
   }
+}
+
+fn shortage(stitches: Size, project: Project) -> Text {
+  which = if project.has_yarn_lines() { " in the main swatch's yarn" } else { "" }
+  "{project.swatch.stitch().weigh(stitches)} g short{which}"
 }
 
 fn complain(exit_code: u8, message: Str) -> u8 {

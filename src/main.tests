@@ -406,3 +406,58 @@ test "a band on the main swatch changes nothing by itself" with scenarios {
     expect run_command("", input) == CommandResult { stdout: tiny_instructions }
   })
 }
+
+const banded_settings = exact_settings.replace("1 g", "1 g, 200 m per 100 g")
+const hat_lines = "piece hat: round, single\nrows 20 20 10 10\n"
+
+test "with a yarn line, a shortage is given in the main swatch's yarn" with scenarios {
+  // A blue stitch weighs 0.02 g. The rows have 60 stitches, and either stripe takes 30 or more.
+  start = "{banded_settings}\nyarn blue: 100 m per 100 g\n"
+  with_tool(() => {
+    expect run_command("", input: "{start}ball 0.3 g red\nball 0.5 g blue\n{hat_lines}") == refusal(
+      1,
+      "not enough yarn: at least 0.05 g short in the main swatch's yarn, even before tails",
+    )
+    expect run_command("", input: "{start}ball 10 g red\nball 0.5 g blue\n{hat_lines}") == refusal(
+      1,
+      "found no stripes that the yarn covers: the closest were 0.05 g short in the main swatch's yarn. "
+        + "Add yarn in a scarce or new color, allow more stripe heights, or try another --seed",
+    )
+  })
+}
+
+test "a mistake in a yarn line exits with 2, and gives the line and the color" with scenarios {
+  teal = "ball 10 g teal\nyarn teal: 180 m per 100 g"
+  with_tool(() => {
+    for (settings, lines, message) in [
+      (
+        "{banded_settings}",
+        "ball 10 g gray\nyarn grey: 180 m per 100 g",
+        `line 7: no ball has the color "grey"`,
+      ),
+      (
+        "{banded_settings}",
+        "{teal}\nyarn teal: swatch 10 stitches, 10 rows, 1.2 g",
+        `line 8: there's already a yarn line for "teal"`,
+      ),
+      (
+        "{exact_settings}",
+        "{teal}",
+        `line 7: check the yarn for "teal": a band can't be used until the main swatch's line ends with its own`,
+      ),
+      (
+        "{banded_settings}",
+        "ball 10 g navy\nyarn navy: 601 m per 100 g",
+        `line 7: check the yarn for "navy": a stitch of it would weigh less than a third of the main swatch's`,
+      ),
+      (
+        "{banded_settings}",
+        "ball 10 g navy\nyarn navy: 0 m per 100 g",
+        `line 7: in "yarn navy: 0 m per 100 g", "0" isn't a whole number from 1 to 10000`,
+      ),
+    ] {
+      expect run_command("", input: "{settings}\nball 10 g red\n{lines}\n{hat_lines}")
+        == refusal(2, message)
+    }
+  })
+}

@@ -1,7 +1,7 @@
 import ./project { Preferences }
 import ./project_file
 import ./samples { Sample }
-import ./written { WrittenBall }
+import ./written { Written, WrittenBall, Yarns }
 
 const cardigan: Str = embed "../examples/cardigan.txt"
 const yoke: Str = embed "../examples/yoke.txt"
@@ -94,6 +94,34 @@ test "there's not enough yarn only if the rows alone take more than there is" {
     project_with(["ball 0.01 g red\npiece dash: round, single\nrow 2"]),
     1,
   ) fails Failure.too_little_yarn(1)
+}
+
+test "there's not enough yarn just if the balls, each in its own yarn, can't knit the rows" (
+  sample: Sample,
+  yarns: Yarns,
+) {
+  var written = Written { ..sample.written(), yarns }
+  for edit ball in written.balls { ball.weight = ball.weight.ceil_div(20) }
+  written.balls[0].hue = :moss  // So there are at least two colors.
+
+  // Each ball is knitted a stitch at a time, until one more would cut into its margin.
+  var short = written.pieces.sum(piece => piece.copies() * piece.stitches().sum())
+  for ball in written.balls {
+    stitch = written.stitch_of(ball.hue)
+    var knitted = 0
+    while (ball.weight - stitch.weigh(knitted + 1)) * 100 >= ball.weight * written.margin() {
+      knitted += 1
+    }
+
+    short -= knitted
+  }
+
+  project = project_file.read(written.text())
+  if short > 0 {
+    expect design(project, 1, effort: 1) fails Failure.too_little_yarn(said) and said == short
+  } else {
+    _ = design(project, 1, effort: 1) catch failure { expect failure is :not_found(_) }
+  }
 }
 
 test "there may be yarn enough in all, but too little to keep neighbors distinct" {
