@@ -3,6 +3,7 @@ import tasks
 import server/scenarios { CommandResult, run_command, start_command }
 
 const yoke: [u8] = embed "../examples/yoke.txt"
+const mixed: [u8] = embed "../examples/mixed.txt"
 
 // A stitch weighs 0.01 g. Only one design fits: red, blue, red.
 const tiny = """
@@ -126,7 +127,7 @@ test "a damaged project is read or refused, without a hang or a panic" (
   position: u16,
   new_byte: u8?,
 ) {
-  var input = copy yoke
+  var input = copy each(yoke, mixed)
   index = Int(position) % input.size
   if new_byte is some(byte) { input[index] = byte } else { input.truncate(index) }
   _ = tasks.isolated(

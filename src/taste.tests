@@ -59,3 +59,23 @@ test "a seed repeats its design, and another seed gives another" {
   expect design(yoke, 1).stripes == design(yoke, 1).stripes
   expect design(yoke, 1).stripes != design(yoke, 2).stripes
 }
+
+test "a color is scarce by the stitches that it can knit, and not by its grams" {
+  // There's more gold than pink by weight, but it knits 2,250 stitches and the pink 13,500.
+  start = """
+    swatch 10 stitches, 10 rows, 1 g, 200 m per 100 g
+    piece body: round, single
+    80 rows of 300
+    40 rows of 50
+    ball 200 g navy
+    ball 200 g ivory
+    """
+  yarns = "yarn pink: 600 m per 100 g\nyarn gold: 100 m per 150 g"
+  seed = each(1..=3)
+  plan = design("{start}\nball 50 g pink\nball 75 g gold\n{yarns}", seed)
+  expect plan.project.supplies() == [18_000.0, 18_000.0, 13_500.0, 2250.0]
+
+  // So the stripes are those for a bag of one yarn whose balls knit as far.
+  expect plan.stripes == design("{start}\nball 150 g pink\nball 25 g gold", seed).stripes
+  expect plan.colors[80..].count(color => color == 3) > plan.colors[..80].count(color => color == 3)
+}

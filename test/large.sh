@@ -19,3 +19,20 @@ code=0
 "$PROGRAM" heavy 2> err || code=$?
 [ "$code" = 1 ]
 grep -q 'not enough yarn: at least 2000100000000.00 g short' err
+
+# Each color has its own yarn, and the bands have the largest numbers that they can.
+{
+  sed 's/^swatch.*/&, 10000 m per 10000 g/' large
+  for color in $(seq 0 49); do
+    echo "yarn color $color: $((10000 - color)) yd per 10000 g, held double"
+  done
+} > mixed
+"$PROGRAM" mixed > out
+[ "$(grep -c '^10000  *10000  color' out)" = 3 ]
+[ "$(grep -c '0.01 g  band, held double$' out)" = 50 ]
+
+sed 's/^swatch[^g]*g/swatch 1 stitch, 1 row, 10000 g/' mixed > heavy
+code=0
+"$PROGRAM" heavy 2> err || code=$?
+[ "$code" = 1 ]
+grep -q "at least 2000100000000.00 g short in the main swatch's yarn" err
