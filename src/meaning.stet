@@ -6,13 +6,14 @@ import unicode
 import ./garment { Piece, Placed }
 import ./project { Color, Preferences, Project }
 import ./spelling
-import ./statement { Heading, Link, RowName, Statement }
-import ./yarn { Ball, Count, Swatch, Weight }
+import ./statement { Heading, Link, RowName, Statement, YarnLine }
+import ./yarn { Ball, Band, Count, Description, StitchWeight, Swatch, Weight, Yarn }
 
 pub spec fn is_as_written(project: Project, said: [Statement]) -> Bool {
   has_settings(project.swatch, project.preferences, said)
     and said.any(line => line is :swatch(_))
     and has_balls(project.balls, project.colors, said)
+    and has_yarns(project.yarns, project.colors, project.swatch, yarns_in(said))
     and has_pieces(project.garment.pieces, pieces_in(said))
 }
 
@@ -55,6 +56,67 @@ pub spec fn are_distinct(colors: [Color]) -> Bool {
   every at, color in colors {
     every earlier in 0..at { not are_alike(colors[earlier].name, color.name) }
   }
+}
+
+pub spec fn yarns_in(said: [Statement]) -> [YarnLine] {
+  said.filter_map(line => if line is :yarn(written) { written } else { none })
+}
+
+// Every yarn line has a color to itself, and a color that has no line goes by the main swatch.
+pub spec fn has_yarns(yarns: [Yarn], colors: [Color], main: Swatch, written: [YarnLine]) -> Bool {
+  yarns.size == colors.size
+    and every at, line in written {
+      colors.any(color => are_alike(color.name, line.color))
+        and every earlier in 0..at { not are_alike(written[earlier].color, line.color) }
+    }
+    and every at, color in colors {
+      every line in written {
+        if are_alike(color.name, line.color) { is_described(yarns[at], line.description, main) }
+      }
+        and (written.any(line => are_alike(color.name, line.color))
+          or (yarns[at].description is none and weighs_as(yarns[at].stitch, main)))
+    }
+}
+
+pub spec fn is_described(own: Yarn, description: Description, main: Swatch) -> Bool {
+  own.description == description and match description.measure {
+    :swatch(swatch) => weighs_as(own.stitch, swatch)
+    :band(band) =>
+      takes_the_same_length(own.stitch, band, if description.is_double { 2 } else { 1 }, main)
+  }
+}
+
+// A swatch weighs what all its stitches do.
+pub spec fn weighs_as(stitch: StitchWeight, swatch: Swatch) -> Bool {
+  stitch.hundredths * (swatch.stitches * swatch.rows) == swatch.weight.units * stitch.stitches
+}
+
+// Each strand of the stitch is as long as the yarn in one stitch of the main swatch. A length is a
+// weight times its band's length per gram, and each side is multiplied by the other's divisors.
+pub spec fn takes_the_same_length(
+  stitch: StitchWeight,
+  band: Band,
+  strands: Int,
+  main: Swatch,
+) -> Bool {
+  main.band is some(main_band)
+    and stitch.hundredths * length_of(band) * (main.stitches * main.rows * main_band.weight.units)
+      == main.weight.units * length_of(main_band) * (stitch.stitches * band.weight.units * strands)
+}
+
+// In ten-thousandths of a meter.
+pub spec fn length_of(band: Band) -> Int {
+  match band.unit {
+    :m => band.length * 10_000
+    :yd => band.length * 9144
+  }
+}
+
+// A stitch weighs from a third to three times the main swatch's.
+pub spec fn is_believable(stitch: StitchWeight, main: Swatch) -> Bool {
+  own = stitch.hundredths * (main.stitches * main.rows)
+  usual = main.weight.units * stitch.stitches
+  own <= 3 * usual and usual <= 3 * own
 }
 
 pub spec data WrittenPiece { heading: Heading, stitches: List<Count>, links: List<Link> }

@@ -21,6 +21,11 @@ pub fn read(text: Str) -> Project {
 
   claim if succeeds { meaning.is_as_written(result, statements(lines)) }
 
+  // A yarn that's surely a slip is never planned with.
+  claim if succeeds {
+    every own in result.yarns { meaning.is_believable(own.stitch, result.swatch) }
+  }
+
   // Sleeves that aren't written as a pair match too.
   claim if succeeds { meaning.sleeves_are_level(result.garment.pieces) }
 
@@ -176,8 +181,16 @@ fn check_new_name(colors: [Color], name: Str) {
 
 // A yarn line may come before its balls or the swatch, so this waits until all have been read.
 fn assign_yarns(drafts: [DraftYarn], colors: [Color], swatch: Swatch) -> List<Yarn> {
+  proved require meaning.are_distinct(colors)
+  claim if succeeds { meaning.has_yarns(result, colors, swatch, lines_of(drafts)) }
+  claim if succeeds {
+    every own in result { meaning.is_believable(own.stitch, swatch) }
+  }
+
   var yarns = List.filled(colors.size, Yarn { stitch: swatch.stitch() })
-  for draft in drafts {
+  for done, draft in drafts {
+    invariant meaning.has_yarns(yarns, colors, swatch, lines_of(drafts)[..done])
+
     YarnLine { color, description } = draft.said
     at = colors.find_where(known => spelling.is_same(known.name, color))
       else fail FileError { line: draft.line, message: "no ball has the color \"{color}\"" }

@@ -2,6 +2,7 @@
 //
 // The rest of the program measures yarn in stitches: 12 means as much yarn as knits 12 stitches.
 // Each color's stitch weight converts between that and grams.
+import ./meaning
 
 // No number in a project is above this. It is far beyond any sweater, and rules out overflow.
 pub const largest_number = 10_000
@@ -53,6 +54,9 @@ pub table Misfit | reason: Str {
 }
 
 pub fn Yarn.described(description: Description, main: Swatch) -> Yarn {
+  claim if succeeds { meaning.is_described(result, description, main) }
+  claim if succeeds { meaning.is_believable(result.stitch, main) }
+
   // Its stitch weighs `times / over` as much as the main swatch's.
   (times, over) = match description.measure {
     // A color that's held double was swatched that way.

@@ -7,6 +7,7 @@ spec fn Draft.is_faithful(self) -> Bool {
     and (@swatch is none or @said.any(line => line is :swatch(_)))
     and are_noted(@settings_given, @said)
     and meaning.has_balls(@balls, @colors, @said)
+    and lines_of(@yarns) == meaning.yarns_in(@said)
     and are_drafts_of(@pieces, meaning.pieces_in(@said))
 }
 
@@ -22,6 +23,8 @@ spec fn are_noted(settings_given: Set<Text>, said: [Statement]) -> Bool {
     }
   }
 }
+
+spec fn lines_of(drafts: [DraftYarn]) -> [YarnLine] { drafts.map(draft => draft.said) }
 
 spec fn are_drafts_of(drafts: [DraftPiece], written: [WrittenPiece]) -> Bool {
   drafts.size == written.size and every at, draft in drafts {
