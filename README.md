@@ -7,6 +7,7 @@ and prints the stripes, what will be left of each ball, and a line of instructio
     stet build                                # writes tmp/main
     tmp/main examples/yoke.txt
     tmp/main examples/cardigan.txt --seed 2   # another seed gives another design
+    tmp/main examples/mixed.txt               # a bag of different yarns
 
 With no file, it reads standard input. It exits with 1 if it finds no design, and says why.
 It exits with 2 for a mistake in the input, and with 3 if the output couldn't be written, or 141 if
@@ -35,7 +36,7 @@ a pipe was closed.
     20 rows of 296
     rows 222 222 222 222 148 148 148 148 96 96 96 96
 
-**The swatch** stands for all the yarn, so if your yarns differ, knit it in the heaviest.
+**The swatch** stands for every color that has no `yarn` line.
 
 **Balls** with the same color name are one color, and are numbered in the order you list them. Spell
 a color the same way each time: "gray" and "grey" are two colors. Colors that look alike are kept
@@ -46,6 +47,29 @@ A shade is `#` and exactly six hex digits, in either case, and comes after the n
 number without the `#`: `red 815` and `red 816` are two colors, and `red #815` is refused. A maker's
 number of six digits after a `#` is read as a shade, so it's no part of the name, and one after a `#`
 and a space is a comment.
+
+**A `yarn` line** describes one color, and all its balls, so two different yarns need two color
+names, such as `navy wool` and `navy cotton`. It gives the ball band, or a swatch of that yarn:
+
+    swatch 30 stitches, 40 rows, 9.6 g, 240 m per 100 g
+    yarn navy: 225 m per 100 g
+    yarn pale pink: 230 yd per 25 g, held double
+    yarn rust: swatch 30 stitches, 40 rows, 11.2 g
+
+It may come before or after its balls, and names the color as they do, in any case, without the
+shade. To use a band, end the main swatch's line with its own, as above: a stitch is taken to use the
+same length of any yarn. A length is a whole number from 1 to 10,000, in `m` or `yd`.
+
+`held double` may end either kind of line, and means two strands from the one ball. With a band, a
+stitch then weighs twice as much. Knit a color's own swatch double too, since its weight stands. The
+instructions say "join double" for that color.
+
+A `yarn` line is refused if no ball has its color, if that color already has one, or if its stitch
+would weigh more than three times the main swatch's, or less than a third, after any doubling.
+
+With any `yarn` line, a table after the stripes gives each color's weight of 1000 stitches and where
+that came from, so you can spot a forgotten yarn. A shortage is then given in grams of the main
+swatch's yarn.
 
 **A piece** is `flat` or `round`. Every piece also says `pair`, if you knit two of it, or `single`.
 Add `down` if you knit it from the top. Several `single` sleeves have to begin and end level. Each
@@ -84,13 +108,16 @@ Proved, for every plan that's printed:
 - The plan is for the project you wrote: your swatch, preferences, balls, pieces, rows and joins,
   with the defaults above for what you left out. This proof starts from what each line was taken to
   say, and leaves out shades.
+- Each `yarn` line counts for its color and no other, and no color has two. A color's stitch weighs
+  exactly what its own swatch or its band gives, held double or not, or else what the main swatch's
+  does. It's from a third to three times that. This too starts from what each line was taken to say.
 - A piece is only taken for a `pair`, or for `single`, if its line has that word after the colon. No
   word is dropped from a color's name, except a last one that's `#` and six hex digits. Finding those
   words in the line, without its spaces, commas and comment, is only tested.
 - Every row of every piece has one color, which is that of the stripe at its height. Both of a
   `pair` have the same colors.
 - Rows at the same height have the same color, and joined rows are at the heights their join gives.
-- A ball's "Used" is what its rows, tails and carries take, at the swatch's weight per stitch and
+- A ball's "Used" is what its rows, tails and carries take, at its own color's weight per stitch and
   rounded up to 0.01 g. "Left" is the rest.
 - The search is given the seed you asked for. Apart from `--help`, the tool exits with 0 only after
   finding a design and printing all the text that was made from it. These proofs stop at the plan's
@@ -99,10 +126,10 @@ Proved, for every plan that's printed:
 Proved of the refusals:
 - "Not enough yarn" and "stripes need at least two colors" are only given if no plan could keep the
   rules. The shortage is the garment's stitches, less the whole stitches that each ball can knit
-  within its margin. Wording it in grams is only tested.
+  of its own yarn, within its margin. Wording it in grams is only tested.
 
 Checked on every run, by a check that's proved to enforce them and that no plan can skip:
-- Every ball keeps its margin, and each row's ball is of that row's color.
+- Every ball keeps its margin, weighed as its own yarn, and each row's ball is of that row's color.
 - If there are several `single` sleeves, each begins and ends level with another.
 - On a flat piece, a color only comes back at the edge where it was left.
 - Neighboring stripes are different colors, and within the heights you asked for, except that the
@@ -113,11 +140,13 @@ Only tested:
   out and read back, with numbers from the whole of their ranges.
 - Telling a sleeve by its name, refusing one color that's typed in two ways, and what a message
   about a mistake says.
-- The printed text. A model knitter, who knows only what they wrote and what was printed, follows
-  the instructions for generated projects, checks every rule, and weighs what's left.
+- The printed text, including the weights of 1000 stitches and "join double". A model knitter, who
+  knows only what they wrote and what was printed, follows the instructions for generated projects,
+  checks every rule, and weighs what's left.
 - That the search finds a design, and that the check accepts it. The search doesn't try everything,
   so with only a few percent to spare, above all from dozens of small balls, it may miss one. It
   then says "found no stripes", which isn't certain.
 - That scarce colors go on short rows, and that colors which look alike are kept apart.
 
-The proofs say nothing of a run that crashes, or of whether your yarn knits up like your swatch.
+The proofs say nothing of a run that crashes, or of whether your yarn knits up as its swatch or
+its band says.
