@@ -10,7 +10,9 @@ None.
 3. My two sleeves match, row for row.
 4. Stripes line up where my pieces join.
 5. On a flat piece, I'm never told to use a color that's waiting at the other edge.
-6. Neighboring stripes are different colors, and all but the top one are as tall as I asked.
+6. Neighboring stripes are different colors. Each is as tall as my `stripes` line says, except that
+   the top one may be shorter, and one whose color I asked for from its bottom to its top may have
+   any height.
 7. What I'm told will be left of a ball is its weight less what the instructions take from it.
 8. These rules hold for the project as I wrote it.
 9. I'm only told that I haven't enough yarn, or enough colors, if no design could work.
@@ -18,8 +20,14 @@ None.
 11. Nothing that I write after a ball's weight is dropped from its color's name, except a six-digit
     shade, a comment, or the spaces and commas that the rules below ignore.
 12. Each `yarn` line counts for its color and no other, or the project is refused.
+13. Every row that I asked for in a color is knitted in that color, or I get no plan.
 
 ## Other rules
+- A color that's asked for on one piece goes to every row at that height, by rule 4. So two colors
+  that are asked for at one height get no plan, with exit code 1.
+- A stripe's color may be asked for on several lines, or on several pieces, that cover it together.
+- A color that's asked for is short if its balls can't knit the rows that name it, along with the
+  rows level with those that name no color. Every such color is named, unless the whole bag is short.
 - A `yarn` line's color is all that comes before its last colon. A shade on that line is refused.
 - Only the main swatch's line may end with a band, and only a `yarn` line with `held double`.
 - A color is spelled and listed as its first ball has it, wherever its `yarn` line is.
@@ -53,5 +61,6 @@ None.
   design is found that way, each row takes the smallest ball that can knit it, with more joins.
 - The search aims for the middle of the allowed heights, and tries to use every color. One is left
   unused if it's too small for any stripe, or if that average height gives too few stripes.
-- A refusal blames a flat piece's edges only if there are two colors and a single odd stripe height.
+- A refusal blames a flat piece's edges only if there are two colors and a single odd stripe height,
+  or if some row's color is asked for.
 - The same project and seed always give the same design.
