@@ -8,10 +8,11 @@ import ./yarn { Count }
 pub data Piece {
   name: Text,
   stitches: List<Count>,  // One count for each row.
+  colors: List<Size?>,    // For each row, which of the project's colors was asked for, if any.
   is_flat: Bool = false,
   is_pair: Bool = false,
   is_downward: Bool = false,
-} where stitches.size > 0
+} where stitches.size > 0 and colors.size == stitches.size
 
 pub fn Piece.rows(self) -> Size { @stitches.size }
 

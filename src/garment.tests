@@ -1,4 +1,6 @@
-fn tube(rows: Size) -> Piece { Piece { name: "tube", stitches: List.filled(rows, 10) } }
+fn tube(rows: Size) -> Piece {
+  Piece { name: "tube", stitches: List.filled(rows, 10), colors: List.filled(rows, none) }
+}
 
 fn Garment.levels_of(self, index: Size) -> List<Int> {
   placed = @pieces[index]

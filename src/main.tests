@@ -462,3 +462,21 @@ test "a mistake in a yarn line exits with 2, and gives the line and the color" w
     }
   })
 }
+
+const navy_and_ivory = "swatch 10 stitches, 10 rows, 1 g\nball 20 g navy\nball 20 g ivory\n"
+
+test "a mistake after in exits with 2, and gives the line and any color" with scenarios {
+  with_tool(() => {
+    for (rows, message) in [
+      ("4 rows of 40 in navy blue\n8 rows of 44", `line 5: no ball has the color "navy blue"`),
+      ("8 rows of 44\nrows 40 40 in", "line 6: expected a line like: 12 rows of 48 in moss green"),
+      (
+        "4 rows of 40 in navy #000080",
+        `line 5: can't take "#000080" as a shade: rows name their color without one, and these are in "navy #000080". A shade has six digits, and a maker's number is written without the #`,
+      ),
+    ] {
+      expect run_command("", input: "{navy_and_ivory}piece body: round, single\n{rows}\n")
+        == refusal(2, message)
+    }
+  })
+}

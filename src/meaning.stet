@@ -26,7 +26,7 @@ pub spec fn has_settings(swatch: Swatch?, preferences: Preferences, said: [State
     :tail(given) => tail == given
     :carry(given) => carry == given
     :stripes(given) => heights == given
-    :ball(_, _) | :yarn(_) | :piece(_) | :rows(_) | :link(_) => true
+    :ball(_, _) | :yarn(_) | :piece(_) | :rows(_, _) | :link(_) => true
   })
     and (margin == 10 or said.any(line => line is :margin(_)))
     and (tail == 12 or said.any(line => line is :tail(_)))
@@ -132,7 +132,7 @@ pub spec fn pieces_in(said: [Statement]) -> [WrittenPiece] {
   piece = pieces.last() else return []
   earlier = pieces[..pieces.size - 1]
   match line {
-    :rows(stitches) => earlier + [WrittenPiece { ..piece, stitches: piece.stitches + stitches }]
+    :rows(stitches, _) => earlier + [WrittenPiece { ..piece, stitches: piece.stitches + stitches }]
     :link(link) => earlier + [WrittenPiece { ..piece, links: piece.links + [link] }]
     else => pieces
   }

@@ -48,7 +48,7 @@ pub fn read(text: Str) -> Project {
   }
 
   yarns = assign_yarns(draft.yarns, draft.colors, swatch)
-  garment = assemble(draft.pieces)
+  garment = assemble(draft.pieces, draft.colors)
   if find_odd_sleeve(garment.pieces) is some(at) {
     fail FileError {
       line: draft.pieces[at].line,
@@ -86,7 +86,16 @@ type Draft {
 }
 
 type DraftYarn { line: Int, said: YarnLine }
-type DraftPiece { line: Int, heading: Heading, stitches: List<Count> = [], link: DraftLink? = none }
+
+type DraftPiece {
+  line: Int,
+  heading: Heading,
+  stitches: List<Count> = [],
+  row_lines: List<DraftRows> = [],
+  link: DraftLink? = none,
+}
+
+type DraftRows { line: Int, rows: Size, color: Text? }
 type DraftLink { line: Int, link: Link }
 
 fn Draft.add(edit self, said: Statement, line: Int) {
@@ -127,9 +136,10 @@ fn Draft.add(edit self, said: Statement, line: Int) {
 
       @pieces.push(DraftPiece { line, heading })
     }
-    :rows(stitches) => {
+    :rows(stitches, color) => {
       edit piece = @pieces.last() else fail Mistake { message: "rows have to follow a piece line" }
       piece.stitches.extend(stitches)
+      piece.row_lines.push(DraftRows { line, rows: stitches.size, color })
     }
     :link(link) => {
       edit piece = @pieces.last() else fail Mistake { message: "a join has to follow a piece line" }
@@ -192,8 +202,7 @@ fn assign_yarns(drafts: [DraftYarn], colors: [Color], swatch: Swatch) -> List<Ya
     invariant meaning.has_yarns(yarns, colors, swatch, lines_of(drafts)[..done])
 
     YarnLine { color, description } = draft.said
-    at = colors.find_where(known => spelling.is_same(known.name, color))
-      else fail FileError { line: draft.line, message: "no ball has the color \"{color}\"" }
+    at = find_color(colors, color, draft.line)
     if yarns[at].description is not none {
       fail FileError { line: draft.line, message: "there's already a yarn line for \"{color}\"" }
     }
@@ -209,8 +218,13 @@ fn assign_yarns(drafts: [DraftYarn], colors: [Color], swatch: Swatch) -> List<Ya
   yarns
 }
 
+fn find_color(colors: [Color], name: Str, line: Int) -> Size {
+  colors.find_where(known => spelling.is_same(known.name, name))
+    else fail FileError { line, message: "no ball has the color \"{name}\"" }
+}
+
 // Each piece is joined to just one earlier piece, so no two joins can contradict each other.
-fn assemble(drafts: [DraftPiece]) -> Garment {
+fn assemble(drafts: [DraftPiece], colors: [Color]) -> Garment {
   claim if succeeds {
     result.pieces.size == drafts.size and are_assembled(result.pieces, drafts)
   }
@@ -220,11 +234,11 @@ fn assemble(drafts: [DraftPiece]) -> Garment {
     fail FileError { line: written.line, message: "the first piece has no earlier piece to join" }
   }
 
-  var garment = Garment(first.finish())
+  var garment = Garment(first.finish(colors))
   for at, draft in drafts[1..] {
     invariant garment.pieces.size == at + 1 and are_assembled(garment.pieces, drafts)
 
-    piece = draft.finish()
+    piece = draft.finish(colors)
     written = draft.link else fail FileError {
       line: draft.line,
       message: "say where \"{piece.name}\" joins an earlier piece, with match, above or below",
@@ -240,13 +254,23 @@ fn assemble(drafts: [DraftPiece]) -> Garment {
   garment
 }
 
-fn DraftPiece.finish(self) -> Piece {
+fn DraftPiece.finish(self, colors: [Color]) -> Piece {
   Heading { name, is_flat, is_pair, is_downward } = @heading
   if @stitches.is_empty() {
     fail FileError { line: @line, message: "\"{name}\" has no rows" }
   }
 
-  Piece { name, stitches: @stitches, is_flat, is_pair, is_downward }
+  asked = find_row_colors(@row_lines, colors)
+  Piece { name, stitches: @stitches, colors: asked, is_flat, is_pair, is_downward }
+}
+
+fn find_row_colors(row_lines: [DraftRows], colors: [Color]) -> List<Size?> {
+  var asked = List<Size?>()
+  for written in row_lines {
+    asked.grow_by(written.rows, written.color.map(name => find_color(colors, name, written.line)))
+  }
+
+  asked
 }
 
 fn resolve(link: Link, piece: Piece, garment: Garment) -> Join {

@@ -38,9 +38,11 @@ test "a project is read as it was written" (written: Written) {
 
   expect project.garment.pieces.size == written.pieces.size
   for at, placed in project.garment.pieces {
-    Piece { name, stitches, is_flat, is_pair, is_downward } = placed.piece
+    Piece { name, stitches, colors, is_flat, is_pair, is_downward } = placed.piece
     meant = written.pieces[at]
     expect name == "part {at}" and stitches == meant.stitches()
+    expect colors.map(asked => asked.map(color => "{project.colors[color].name}"))
+      == written.asked_of(meant)
     expect (is_flat, is_pair, is_downward) == (meant.is_flat, meant.is_pair, meant.is_downward)
     expect placed.bottom - project.garment.bottom == written.bottoms()[at]
   }
@@ -345,4 +347,16 @@ test "holding double doubles a band's weight before the limits apply, and not a 
   expect thousands("{start} 200 m per 150 g, held double") == ["30.00"]
   expect complaint("{start} 1201 m per 100 g, held double").contains("less than a third")
   expect complaint("{start} 199 m per 150 g, held double").contains("more than three times")
+}
+
+test "rows are in the color that their own line names, whose ball may come later" {
+  project =
+    read("{yarn_lines}{body_lines}rows 9 9 in ÉCRU\nrow 8\nrow 7 in red\nball 5 g Écru #f0e0c0")
+  expect project.garment.pieces[0].piece.colors == [none, none, none, none, 1, 1, none, 0]
+}
+
+test "rows can't be in a color that no ball has" {
+  typed = each("dark grey", "dark-gray", "darkgray", "gray", "dark", "body")
+  expect complaint("{yarn_lines}ball 5 g dark gray\n{body_lines}row 5 in {typed}\nrow 5")
+    == "6: no ball has the color \"{typed}\""
 }

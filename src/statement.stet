@@ -17,7 +17,7 @@ pub type Statement =
   | ball(weight: Weight, color: Color)
   | yarn(YarnLine)
   | piece(Heading)
-  | rows(List<Count>)
+  | rows(stitches: List<Count>, color: Text?)
   | link(Link)
 
 pub data YarnLine { color: Text, description: Description }
@@ -73,10 +73,7 @@ pub fn read(line: Str) -> Statement? {
       :yarn(said)
     }
     "piece" => :piece(read_heading(rest))
-    "rows" | "row" => {
-      if rest.is_empty() { fail expected("rows 48 48 50") }
-      :rows(rest.map(word => read_count(word)))
-    }
+    "rows" | "row" => read_rows(words)
     "match" => :link(read_match(rest))
     "above" =>
       :link(Link { row: :bottom, relation: :above, other: rest.join(" "), other_row: :top })
@@ -87,7 +84,7 @@ pub fn read(line: Str) -> Statement? {
         fail Mistake { message: "a line can't begin with \"{keyword}\"" }
       }
 
-      :rows(read_repeated_rows(words))
+      read_rows(words)
     }
   }
 }
@@ -267,8 +264,22 @@ fn choose(said: [Str], yes: Str, no: Str) -> Bool? {
   }
 }
 
-fn read_repeated_rows(words: [Str]) -> List<Count> {
+fn read_rows(words: [Str]) -> Statement {
+  at = words.find("in") else return :rows(read_stitches(words), none)
+  name = words[at + 1..]
+  color = name.join(" ")
+  if name.is_empty() { fail expected("12 rows of 48 in moss green") }
+  if name.first_where(word => word.has('#')) is some(word) {
+    fail refused_shade(word, "rows name their color without one, and these are in \"{color}\"")
+  }
+
+  :rows(read_stitches(words[..at]), color)
+}
+
+fn read_stitches(words: [Str]) -> List<Count> {
   match words {
+    ["rows" | "row"] => fail expected("rows 48 48 50")
+    ["rows" | "row", ..] => words[1..].map(word => read_count(word))
     [rows, "rows" | "row", "of", stitches] => List.filled(read_count(rows), read_count(stitches))
     [rows, "rows", "from", first, "to", last] => {
       shaped_rows(read_number(rows, 2, largest_number), read_count(first), read_count(last))

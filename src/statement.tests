@@ -21,10 +21,10 @@ test "yarn and preferences" {
 }
 
 test "rows are listed, repeated or shaped" {
-  expect read("rows 48, 50 52") == :rows([48, 50, 52])
-  expect read("3 rows of 7") == :rows([7, 7, 7])
-  expect read("4 rows from 10 to 14") == :rows([10, 12, 13, 14])
-  expect read("4 rows from 14 to 10") == :rows([14, 13, 12, 10])
+  expect read("rows 48, 50 52") == :rows([48, 50, 52], none)
+  expect read("3 rows of 7") == :rows([7, 7, 7], none)
+  expect read("4 rows from 10 to 14") == :rows([10, 12, 13, 14], none)
+  expect read("4 rows from 14 to 10") == :rows([14, 13, 12, 10], none)
 }
 
 test "pieces and joins" {
@@ -93,6 +93,7 @@ test "a name is the same in every kind of line, even if its words look like amou
     expect read("piece {typed}: flat, single") is some(:piece(heading)) and heading.name == typed
     expect read("yarn {typed}: swatch 1 stitch, 1 row, 1g") is some(:yarn(said))
       and said.color == typed
+    expect read("row 5 in {typed}") == :rows([5], typed)
     for join in ["above", "below", "match top to top of"] {
       expect read("{join} {typed}") is some(:link(link)) and link.other == typed
     }
@@ -240,4 +241,27 @@ test "either kind of yarn line may end with held double, and a name doesn't coun
   expect read("yarn pink held double: {measure} # held double") is some(:yarn(single))
     and single.color == "pink held double"
     and not single.description.is_double
+}
+
+test "any line of rows may end with a color, which is all that follows the first in" {
+  rows = each("rows 7 7", "2 rows of 7", "2 rows from 7 to 7")
+  color = each("navy", "Pale PINK", "lost in space", "in", "815", "red: dark", "2 rows of 7")
+  expect read("{rows}{each("", ",")} in {color}{each("", " # in #815")}") == :rows([7, 7], color)
+  expect read("{rows} # in {color}") == :rows([7, 7], none)
+}
+
+test "an in needs rows before it and a color after it" {
+  expect complaint("{each("rows 7 7", "2 rows of 7")} in{each("", ",", " # navy")}")
+    == "expected a line like: 12 rows of 48 in moss green"
+  expect complaint("rows{each("", " in navy")}") == "expected a line like: rows 48 48 50"
+  expect complaint("2 rows in navy")
+    == "expected a line like: 12 rows of 48, or 90 rows from 48 to 72"
+}
+
+test "a shade is refused after in, and the color is named" {
+  word = each("#000080", "#815", "navy#000080")
+  color = each("{word}", "dark blue {word}", "{word} wool")
+  expect complaint("2 rows of 7 in {color}")
+    == "can't take \"{word}\" as a shade: "
+      + "rows name their color without one, and these are in \"{color}\". {shade_advice}"
 }

@@ -29,6 +29,7 @@ type Balls = List<WrittenBall> where 1 <= it.size <= 24
 pub type Yarns = List<WrittenYarn> where it.size <= 8
 type Pieces = List<WrittenPiece> where 1 <= it.size <= 8
 type RowLines = List<RowLine> where 1 <= it.size <= 3
+pub type Requests = List<Request?> where it.size <= 8
 type Listed = List<Number> where 1 <= it.size <= 150
 
 pub table Hue | words: Str {
@@ -88,7 +89,8 @@ pub data WrittenPiece {
   is_downward: Bool,
   spells_out_defaults: Bool = true,
   row_lines: RowLines,
-  other: Pick,  // The earlier piece that it joins, unless it's the first.
+  requests: Requests = [],  // For the first lines of rows, the color that each asks for, if any.
+  other: Pick,              // The earlier piece that it joins, unless it's the first.
   place: Place,
 }
 
@@ -96,6 +98,8 @@ pub type RowLine =
   | listed(Listed)
   | repeated(rows: RowCount, stitches: Number)
   | shaped(steps: RowCount, first: Number, last: Number)
+
+pub data Request { ball: Pick, is_in_capitals: Bool = false }  // It asks for that ball's color.
 
 pub type Place = above | below | level(own: Mark, other: Mark)
 pub type Mark = top | bottom | row(Pick)
@@ -190,19 +194,36 @@ pub fn WrittenPiece.copies(self) -> Int {
   if @is_pair { 2 } else { 1 }
 }
 
-pub fn WrittenPiece.stitches(self) -> List<Int> {
+pub fn WrittenPiece.stitches(self) -> List<Int> { @row_lines.flat_map(line => line.stitches()) }
+
+fn RowLine.stitches(self) -> List<Int> {
   var counts = List<Int>()
-  for line in @row_lines {
-    match line {
-      :listed(listed) => for count in listed { counts.push(count) }
-      :repeated(rows, stitches) => counts.grow_by(rows, stitches)
-      :shaped(steps, first, last) => for step in 0..=steps {
-        counts.push((first * (steps - step) + last * step + steps - 1) / steps)
-      }
+  match self {
+    :listed(listed) => for count in listed { counts.push(count) }
+    :repeated(rows, stitches) => counts.grow_by(rows, stitches)
+    :shaped(steps, first, last) => for step in 0..=steps {
+      counts.push((first * (steps - step) + last * step + steps - 1) / steps)
     }
   }
 
   counts
+}
+
+fn WrittenPiece.request(self, line: Int) -> Request? { try @requests.get(line) }
+
+// The color that each of the piece's rows is asked for in, if any.
+pub fn Written.asked_of(self, piece: WrittenPiece) -> List<Text?> {
+  var asked = List<Text?>()
+  for at, line in piece.row_lines {
+    color = piece.request(at).map(request => @color_of(request.ball % @balls.size))
+    asked.grow_by(line.stitches().size, color)
+  }
+
+  asked
+}
+
+pub fn Written.without_requests(self) -> Written {
+  Written { ..self, pieces: @pieces.map(piece => WrittenPiece { ..piece, requests: [] }) }
 }
 
 // How many rows the mark is above the piece's bottom row.
@@ -260,10 +281,17 @@ pub fn Written.text(self) -> Text {
   for at, piece in @pieces {
     text.add("piece part {at}: {piece.traits()}\n")
     if at > 0 { text.add("{@join_line(piece, piece.other % at)}\n") }
-    for line in piece.row_lines { text.add("{line.as_written()}\n") }
+    for nth, line in piece.row_lines {
+      text.add("{line.as_written()}{@ending(piece.request(nth))}\n")
+    }
   }
 
   text
+}
+
+fn Written.ending(self, request: Request?) -> Text {
+  Request { ball, is_in_capitals } = request else return ""
+  " in {WrittenBall { ..@balls[ball % @balls.size], is_in_capitals }.color()}"
 }
 
 fn WrittenPiece.traits(self) -> Text {
