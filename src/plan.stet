@@ -4,14 +4,17 @@ part proofs/plan
 import ./garment { Join, Placed }
 import ./knitting { Choice, Row }
 import ./project { Heights, Project, stitches_in }
-import ./yarn { Count, Grams }
+import ./yarn { Grams }
 
-pub data Stripe { color: Size, rows: Count }
+// Several lines of rows may ask for one color, so a stripe can be taller than any number in a
+// project.
+pub type Height = Size where it >= 1
+pub data Stripe { color: Size, rows: Height }
 
 // The stripes from the bottom up, and the ball for each row of each copy of each piece.
 pub data Proposal { stripes: List<Stripe>, balls: List<List<List<Size>>> }
 
-pub type Fault = bad_stripes | missing_rows | wrong_ball | wrong_edge | runs_out
+pub type Fault = bad_stripes | missing_rows | wrong_color | wrong_ball | wrong_edge | runs_out
 
 pub type Plan {
   pub readonly project: Project,
@@ -19,7 +22,7 @@ pub type Plan {
   pub readonly colors: List<Size>,             // One for each level.
   pub readonly pieces: List<List<List<Row>>>,  // The rows of each copy of each piece.
 }
-  claim are_good_stripes(@stripes, @project.preferences.heights)
+  claim are_good_stripes(@stripes, @project.preferences.heights, @project.asked_colors())
   claim @colors == colors_by_level(@stripes) and @colors.size == @project.garment.levels()
   claim @pieces.size == @project.garment.pieces.size
   claim every at, copies in @pieces {
@@ -28,14 +31,18 @@ pub type Plan {
   claim every at, ball in @project.balls { yarn_taken(@pieces, at) <= @project.capacity(ball) }
 
 // The top stripe may be short, so that any number of rows can be filled.
-spec fn are_good_stripes(stripes: [Stripe], heights: Heights) -> Bool {
+spec fn are_good_stripes(stripes: [Stripe], heights: Heights, asked: [Size?]) -> Bool {
   every at, stripe in stripes {
-    stripe.rows <= heights.tallest
-      and if at + 1 < stripes.size {
-        stripe.rows >= heights.shortest and stripe.color != stripes[at + 1].color
-      } else {
-        true
-      }
+    is_top = at + 1 == stripes.size
+    is_in_range = stripe.rows <= heights.tallest and (is_top or stripe.rows >= heights.shortest)
+    (is_top or stripe.color != stripes[at + 1].color)
+      and (is_in_range or is_all_asked_for(stripe, stripes[..at].sum(lower => lower.rows), asked))
+  }
+}
+
+spec fn is_all_asked_for(stripe: Stripe, bottom: Int, asked: [Size?]) -> Bool {
+  every level in bottom..bottom + stripe.rows {
+    0 <= level < asked.size and asked[level] == stripe.color
   }
 }
 
@@ -51,6 +58,7 @@ spec fn is_one_copy(project: Project, colors: [Size], placed: Placed, rows: [Row
     and every at, row in rows {
       row.stitches == placed.piece.stitches[at]
         and colors.get(project.garment.level(placed, at)) == row.color
+        and (placed.piece.colors[at] is none or placed.piece.colors[at] == row.color)
         and row.ball < project.balls.size
         and project.balls[row.ball].color == row.color
     }
@@ -88,7 +96,7 @@ fn colors_by_level(stripes: [Stripe]) -> List<Size> {
 pub fn Plan.of(take project: Project, proposal: Proposal) -> Plan {
   claim if succeeds { identical(result.project, old project) }
 
-  check_stripes(proposal.stripes, project.preferences.heights)
+  check_stripes(proposal.stripes, project.preferences.heights, project.asked_colors())
   colors = colors_by_level(proposal.stripes)
   if colors.size != project.garment.levels() { fail Fault.missing_rows }
   if proposal.balls.size != project.garment.pieces.size { fail Fault.missing_rows }
@@ -105,15 +113,21 @@ pub fn Plan.of(take project: Project, proposal: Proposal) -> Plan {
   Plan { project, stripes: proposal.stripes, colors, pieces }
 }
 
-fn check_stripes(stripes: [Stripe], heights: Heights) {
-  claim succeeds == are_good_stripes(stripes, heights)
+fn check_stripes(stripes: [Stripe], heights: Heights, asked: [Size?]) {
+  claim succeeds == are_good_stripes(stripes, heights, asked)
 
+  var bottom = 0
   for at, stripe in stripes {
-    if stripe.rows > heights.tallest { fail Fault.bad_stripes }
-    if stripes.get(at + 1) is some(next)
-        and (stripe.rows < heights.shortest or stripe.color == next.color) {
-      fail Fault.bad_stripes
+    next = stripes.get(at + 1)
+    if next?.color == stripe.color { fail Fault.bad_stripes }
+    top = bottom + stripe.rows
+    if stripe.rows > heights.tallest or (next is not none and stripe.rows < heights.shortest) {
+      if top > asked.size or asked[bottom..top].any(color => color != stripe.color) {
+        fail Fault.bad_stripes
+      }
     }
+
+    bottom = top
   }
 }
 
@@ -140,6 +154,10 @@ fn knit_copy(project: Project, colors: [Size], placed: Placed, balls: [Size]) ->
     color: colors[project.garment.level(placed, at)],
     ball: balls[at],
   })
+
+  for at, asked in placed.piece.colors {
+    if asked is some(color) and choices[at].color != color { fail Fault.wrong_color }
+  }
 
   if choices.any(choice => project.balls.get(choice.ball)?.color != choice.color) {
     fail Fault.wrong_ball

@@ -18,7 +18,7 @@ fn small_project(blue_weight: Str = "1") -> Project {
     """)
 }
 
-fn stripes_of(pairs: [(Size, Count)]) -> List<Stripe> {
+fn stripes_of(pairs: [(Size, Height)]) -> List<Stripe> {
   pairs.map(((color, rows)) => Stripe { color, rows })
 }
 
@@ -80,4 +80,52 @@ test "a color that's waiting at the other edge is refused" {
   }
 
   expect Plan.of(small_project("5"), proposal) fails Fault.wrong_edge
+}
+
+// Knits these stripes from a ball of red (0) and one of blue (1). A sleeve hangs from the body's
+// top.
+fn plan_for(body: Str, sleeve: Str, pairs: [(Size, Height)]) -> Plan {
+  project = project_file.read("""
+    swatch 10 stitches, 10 rows, 1 g
+    stripes 2 to 3 rows
+    ball 500 g red
+    ball 500 g blue
+    piece body: round, single
+    {body}
+    piece sleeve: round, pair, down
+    match top to top of body
+    {sleeve}
+    """)
+  stripes = stripes_of(pairs)
+  colors = colors_by_level(stripes)
+  hanging = colors.reversed()
+  hanging_rows = copy hanging[..project.garment.pieces[1].piece.rows()]
+  Plan.of(project, Proposal { stripes, balls: [[colors], [hanging_rows, hanging_rows]] })
+}
+
+test "a row that isn't in the color that was asked for is refused" {
+  stripes: List<(Size, Height)> = [(0, 2), (1, 2)]
+  expect plan_for("row 1 in red\nrows 1 1 1", "row 1 in blue\nrows 1 1", stripes).colors
+    == [0, 0, 1, 1]
+  expect plan_for("row 1 in blue\nrows 1 1 1", "row 1", stripes) fails Fault.wrong_color
+  expect plan_for("4 rows of 1", "rows 1 1\nrow 1 in blue", stripes) fails Fault.wrong_color
+  expect plan_for("rows 1 1\nrows 1 1 in blue", "row 1 in red", stripes) fails Fault.wrong_color
+}
+
+test "a stripe may have any height just if its color is asked for all the way up it" {
+  ribbed = "4 rows of 1 in red\n4 rows of 1"
+  expect plan_for(ribbed, "row 1", [(0, 4), (1, 2), (0, 2)]).stripes.size == 3
+  expect plan_for(ribbed, "row 1", [(0, 5), (1, 3)]) fails Fault.bad_stripes
+  expect plan_for(ribbed, "row 1", [(0, 4), (1, 4)]) fails Fault.bad_stripes
+  expect plan_for(ribbed, "row 1", [(0, 4), (1, 1), (0, 3)]) fails Fault.bad_stripes
+  expect plan_for(ribbed, "row 1", [(0, 2), (0, 2), (1, 2), (0, 2)]) fails Fault.bad_stripes
+
+  // The sleeve asks for the fifth row, or for a trim there.
+  expect plan_for(ribbed, "rows 1 1 1\nrow 1 in red", [(0, 5), (1, 3)]).stripes.size == 2
+  expect plan_for(ribbed, "rows 1 1 1\nrow 1 in blue", [(0, 4), (1, 1), (0, 3)]).stripes.size == 3
+}
+
+test "a stripe that's asked for may be taller than any number in a project" {
+  body = "10000 rows of 1 in red\nrow 1 in red\nrow 1"
+  expect plan_for(body, "row 1", [(0, 10_001), (1, 1)]).colors.size == 10_002
 }

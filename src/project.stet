@@ -81,3 +81,17 @@ pub fn Project.widths(self) -> List<Int> {
 
   widths
 }
+
+// The color that's asked for at each level, if any. Where rows that are level ask for different
+// ones, it's that of the first piece.
+pub fn Project.asked_colors(self) -> List<Size?> {
+  var asked: List<Size?> = List.filled(@garment.levels(), none)
+  for placed in @garment.pieces {
+    for row, color in placed.piece.colors {
+      level = @garment.level(placed, row)
+      if asked[level] is none { asked[level] = color }
+    }
+  }
+
+  asked
+}

@@ -48,7 +48,7 @@ test "a knitter with plenty of yarn gets instructions that work, for any swatch,
   any_project: Written,
   seed: u8,
 ) {
-  written = with_plenty(any_project)
+  written = with_plenty(any_project.without_requests())
   text = instructions(written, seed) catch failure {
     if written.balls.all(ball => ball.hue == written.balls[0].hue) {
       expect failure == :one_color and written.height() > written.tallest()
