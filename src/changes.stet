@@ -1,10 +1,11 @@
 // A first draft of the stripes, and the small random changes that the search tries on it.
 //
-// Both keep the stripes' heights in range and their total equal to the garment's height, and
-// neither puts a color beside itself. Whether there's enough yarn is left to the search.
+// Both keep to the heights that are allowed, keep the stripes' total equal to the garment's height,
+// and never put a color beside itself. Whether there's enough yarn is left to the search.
 import random { Rng }
 import ./plan { Stripe }
 import ./project { Heights }
+import ./requests { Block, Requests }
 
 // Fills the garment with stripes of one height. Each goes to the color that it leaves with the
 // largest share of its yarn. If `is_flat`, it prefers a color that's waiting at the right edge.
@@ -40,9 +41,60 @@ type Change = recolor | trade_colors | trade_everywhere | move | resize | insert
 pub fn try_change(
   edit stripes: List<Stripe>,
   colors: Size,
-  heights: Heights,
+  requests: Requests,
   edit rng: Rng,
 ) -> Bool {
+  heights = requests.heights
+  if requests.blocks.is_empty() {
+    return alter(edit stripes, colors, heights, edit rng) and is_in_order(stripes, heights)
+  }
+
+  // Stripes can't slide past a block, so it takes another kind of change to split or join them.
+  if rng.below(4) == 0 {
+    levels = stripes.sum(stripe => stripe.rows)
+    from = rng.below(levels)
+    to = min(from + rng.between(1, heights.tallest), levels)
+    stripes = painted(stripes, [Block { color: rng.below(colors), from, to }])
+  } else if not alter(edit stripes, colors, heights, edit rng) {
+    return false
+  }
+
+  stripes = painted(stripes, requests.blocks)
+  requests.allow(stripes)
+}
+
+// Lays the blocks, which are in order, over the stripes. Neighbors of one color become one stripe.
+fn painted(stripes: [Stripe], blocks: [Block]) -> List<Stripe> {
+  var result = List<Stripe>(), level = 0, top = 0, next_block = 0
+  for stripe in stripes {
+    top += stripe.rows
+    while level < top {
+      var color = stripe.color, to = top
+      if blocks.get(next_block) is some(block) {
+        if block.from == level {
+          color = block.color
+          to = block.to
+          next_block += 1
+        } else {
+          to = min(top, block.from)
+        }
+      }
+
+      if edit result.last() is some(last) and last.color == color {
+        last.rows += to - level
+      } else {
+        result.push(Stripe { color, rows: to - level })
+      }
+
+      level = to
+    }
+  }
+
+  result
+}
+
+// Returns false if the stripes no longer fill the garment.
+fn alter(edit stripes: List<Stripe>, colors: Size, heights: Heights, edit rng: Rng) -> Bool {
   levels = stripes.sum(stripe => stripe.rows)
   at = rng.below(stripes.size)
   other = rng.below(stripes.size)
@@ -77,7 +129,6 @@ pub fn try_change(
   // Usually the nearest stripes make up the difference, so that the rest stay where they are.
   start = if rng.below(4) == 0 { other } else { at + 1 }
   refit(edit stripes, levels, heights, start, is_forward: rng.below(2) == 0)
-    and is_in_order(stripes, heights)
 }
 
 // Stretches or shrinks stripes in turn, starting at `start`, until they add up to `levels`.

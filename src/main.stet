@@ -4,7 +4,7 @@
 import cli
 import io
 import system
-import ./project { Project }
+import ./project { Project, RowAt }
 import ./project_file
 import ./report
 import ./search
@@ -76,6 +76,16 @@ fn explain(failure: search.Failure, project: Project) -> Text {
     :too_little_yarn(stitches) => {
       "not enough yarn: at least {shortage(stitches, project)}, even before tails"
     }
+    :clash(clash) => {
+      "{request(clash.first, project)} is level with {request(clash.second, project)}. "
+        + "Rows at one height have one color, so that the stripes line up"
+    }
+    :misfit(level) => {
+      heights = project.preferences.heights
+      "found no stripes of {heights.shortest} to {heights.tallest} rows that fit around the colors you asked for, "
+        + "near {row_name(project.row_at(level), project)}. "
+        + "Ask for a color on more or fewer rows, allow more stripe heights, or add a color"
+    }
     :not_found(closest) if closest.wrong_edges > 0 => {
       "found no stripes that leave each color at the edge where it's next needed. "
         + "Allow stripes of an even height, or add a color"
@@ -85,6 +95,15 @@ fn explain(failure: search.Failure, project: Project) -> Text {
         + "Add yarn in a scarce or new color, allow more stripe heights, or try another --seed"
     }
   }
+}
+
+fn row_name(at: RowAt, project: Project) -> Text {
+  "row {at.row + 1} of \"{project.garment.pieces[at.piece].piece.name}\""
+}
+
+fn request(at: RowAt, project: Project) -> Text {
+  color = project.asked_of(at) else panic("the row asks for a color")
+  "{row_name(at, project)} in \"{project.colors[color].name}\""
 }
 
 fn shortage(stitches: Size, project: Project) -> Text {

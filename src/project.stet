@@ -95,3 +95,37 @@ pub fn Project.asked_colors(self) -> List<Size?> {
 
   asked
 }
+
+// A row of one of the garment's pieces.
+pub data RowAt { piece: Size, row: Size }
+
+// Two rows at one height that ask for different colors.
+pub data Clash { first: RowAt, second: RowAt }
+
+pub fn Project.find_clash(self) -> Clash? {
+  var askers: List<RowAt?> = List.filled(@garment.levels(), none)
+  for piece, placed in @garment.pieces {
+    for row, color in placed.piece.colors {
+      if color is none { continue }
+      level = @garment.level(placed, row)
+      first = askers[level] else RowAt { piece, row }
+      if @asked_of(first) != color { return Clash { first, second: RowAt { piece, row } } }
+      askers[level] = first
+    }
+  }
+
+  none
+}
+
+pub fn Project.asked_of(self, at: RowAt) -> Size? { @garment.pieces[at.piece].piece.colors[at.row] }
+
+// The first piece's row that lies at this level.
+pub fn Project.row_at(self, level: Size) -> RowAt {
+  for piece, placed in @garment.pieces {
+    for row in 0..placed.piece.rows() {
+      if @garment.level(placed, row) == level { return RowAt { piece, row } }
+    }
+  }
+
+  panic("there's no gap between the pieces")
+}

@@ -1,7 +1,7 @@
 // What the colors that were asked for mean for the search: which stripes can lie where.
 //
 // Yarn and edges are left to the search, and `Plan.of` checks all of this again.
-import ./plan { Stripe }
+import ./plan { Height, Stripe }
 import ./project { Heights, Project }
 
 // The levels `from..to`, all in one color.
@@ -96,6 +96,28 @@ pub fn Requests.fits(self, level: Size, stripe: Stripe) -> Bool {
   stripe.rows <= @room(level, stripe.color)
     and (is_in_range or stripe.rows <= @asked_rows(level))
     and (is_top or @openers[top].any(color => color != stripe.color))
+}
+
+// The heights that a stripe might have at this level: first that of any block that begins there,
+// and then the rest, from the nearest to `wanted`.
+pub fn Requests.heights_to_try(self, level: Size, wanted: Int) -> List<Height> {
+  left = @ahead.size - level
+  var heights = List<Height>()
+  for rows in min(@heights.shortest, left)..=min(@heights.tallest, left) { heights.push(rows) }
+  heights.sort_by(rows => (rows - wanted).abs())
+  if @asked_rows(level) > 0 { heights.insert(0, @asked_rows(level)) }
+  heights
+}
+
+// Whether stripes that fill the garment have the colors that were asked for, and allowed heights.
+pub fn Requests.allow(self, stripes: [Stripe]) -> Bool {
+  var level = 0
+  for stripe in stripes {
+    if not @fits(level, stripe) { return false }
+    level += stripe.rows
+  }
+
+  true
 }
 
 // Returns none if some stripes fit the whole garment. If none do, it's the level just below as

@@ -2,14 +2,19 @@
 import random { Rng }
 import ./allotting { Allotter, Policy, Trouble }
 import ./changes
+import ./drafting
 import ./plan { Plan, Stripe }
-import ./project { Project }
+import ./project { Clash, Project }
+import ./requests { Requests }
 import ./taste { Taste }
 
 pub type Failure =
   | one_color
   | too_little_yarn(stitches: Int)  // Certain: the rows alone take this much more than there is.
-  | not_found(closest: Trouble)     // Not certain, since the search doesn't try everything.
+  | clash(Clash)
+  // No stripes of the allowed heights fit around the rows that were asked for.
+  | misfit(level: Size)
+  | not_found(closest: Trouble)  // Not certain, since the search doesn't try everything.
 
 // How many changes one pass tries for each stripe.
 const full_effort = 3000
@@ -49,7 +54,9 @@ pub fn design(project: Project, seed: Int, effort: Size = full_effort) -> Plan {
     }
   }
 
-  if project.colors.size == 1 and project.garment.levels() > project.preferences.heights.tallest {
+  if project.colors.size == 1
+      and project.garment.levels() > project.preferences.heights.tallest
+      and project.asked_colors().has(none) {
     fail Failure.one_color
   }
 
@@ -57,7 +64,10 @@ pub fn design(project: Project, seed: Int, effort: Size = full_effort) -> Plan {
   shortfall = i128(widths.sum()) - project.balls.sum(ball => i128(project.capacity(ball)))
   if shortfall > 0 { fail Failure.too_little_yarn(Int(shortfall)) }
 
+  if project.find_clash() is some(clash) { fail Failure.clash(clash) }
+
   var search = Search(project, widths, seed, effort)
+  if search.requests.find_misfit() is some(level) { fail Failure.misfit(level) }
   workable = search.find_workable()
 
   // The first pass roams freely. With little yarn to spare it may never come back to a workable
@@ -74,6 +84,7 @@ type Search {
   widths: [Int],
   mean_width: F64,
   effort: Size,
+  requests: Requests,
   allotter: Allotter,
   taste: Taste,
   rng: Rng,
@@ -87,6 +98,7 @@ fn Search.new(project: Project, widths: [Int], seed: Int, effort: Size) -> Searc
     widths,
     mean_width: F64(widths.sum()) / F64(widths.size),
     effort,
+    requests: Requests(project),
     allotter: Allotter(project),
     taste: Taste(project),
     rng: random.new(seed),
@@ -110,7 +122,13 @@ fn Search.find_workable(edit self) -> List<Stripe> {
   ] {
     @allotter.policy = policy
     rows = @draft_height(height, is_flat)
-    best = @repair(changes.first_draft(@widths, supplies, rows, is_flat), heat)
+    draft = if @requests.blocks.is_empty() {
+      changes.first_draft(@widths, supplies, rows, is_flat)
+    } else {
+      drafting.draft(@requests, @widths, supplies, rows)
+    }
+
+    best = @repair(draft, heat)
     if best.trouble.is_none() { return best.stripes }
     attempts.push(best.trouble)
   }
@@ -179,13 +197,12 @@ fn Search.tries(self, stripes: [Stripe]) -> Int {
   balls_per_color = @project.balls.size / @project.colors.size
   draws = if @allotter.policy == :by_row { @widths.size } else { stripes.size }
   visits = copies * (draws * balls_per_color + @project.colors.size) + @project.balls.size
-  min(@effort * (stripes.size + 10), visits_per_pass / visits)
+  min(@effort * (stripes.size + 10), visits_per_pass / (visits + @requests.blocks.size))
 }
 
 fn Search.changed(edit self, stripes: [Stripe]) -> List<Stripe>? {
   var result = copy stripes
-  heights = @project.preferences.heights
-  if changes.try_change(edit result, @project.colors.size, heights, edit @rng) {
+  if changes.try_change(edit result, @project.colors.size, @requests, edit @rng) {
     result
   } else {
     none

@@ -203,3 +203,10 @@ test "a design is found if scraps cover the short rows and one ball the long one
   ])
   expect design(project, seed, effort: 10).colors.size == before + 1 + after
 }
+
+test "one color is enough for a tall garment just if every row of it is asked for" {
+  start = "ball 900 g red\npiece body: round, single\n10000 rows of 1 in red"
+  expect design(project_with([start, "row 1 in red"]), 1, effort: 1).stripes
+    == [Stripe { color: 0, rows: 10_001 }]
+  expect design(project_with([start, "row 1"]), 1) fails Failure.one_color
+}
