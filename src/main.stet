@@ -76,6 +76,10 @@ fn explain(failure: search.Failure, project: Project) -> Text {
     :too_little_yarn(stitches) => {
       "not enough yarn: at least {shortage(stitches, project)}, even before tails"
     }
+    :too_little_of(shortages) => {
+      "not enough yarn for the rows you asked for, and any that are level with them, even before tails: "
+        + shortages.map(short => color_shortage(short, project)).join(", and ")
+    }
     :clash(clash) => {
       "{request(clash.first, project)} is level with {request(clash.second, project)}. "
         + "Rows at one height have one color, so that the stripes line up"
@@ -109,6 +113,11 @@ fn request(at: RowAt, project: Project) -> Text {
 fn shortage(stitches: Size, project: Project) -> Text {
   which = if project.has_yarn_lines() { " in the main swatch's yarn" } else { "" }
   "{project.swatch.stitch().weigh(stitches)} g short{which}"
+}
+
+fn color_shortage(short: search.Shortage, project: Project) -> Text {
+  weight = project.yarns[short.color].stitch.weigh(short.stitches)
+  "\"{project.colors[short.color].name}\" is at least {weight} g short"
 }
 
 fn complain(exit_code: u8, message: Str) -> u8 {

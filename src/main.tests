@@ -710,3 +710,26 @@ test "colors that can't be given as they were asked for exit with 1, and say whe
     )
   })
 }
+
+test "each color that's too little for the rows that ask for it is named" with scenarios {
+  // The gold can knit 270 stitches, or 135 as a heavier yarn.
+  start =
+    "{navy_and_ivory}ball 3 g gold\npiece sleeve: round, pair\n6 rows of 40 in gold\n8 rows of 44\n"
+  lacking = "not enough yarn for the rows you asked for, and any that are level with them, even before tails:"
+  with_tool(() => {
+    for (more, message) in [
+      ("", "{lacking} \"gold\" is at least 2.10 g short"),
+      (
+        "yarn gold: swatch 10 stitches, 10 rows, 2 g",
+        "{lacking} \"gold\" is at least 6.90 g short",
+      ),
+      (
+        "row 901 in navy",
+        "{lacking} \"navy\" is at least 0.02 g short, and \"gold\" is at least 2.10 g short",
+      ),
+      ("row 2000", "not enough yarn: at least 13.14 g short, even before tails"),
+    ] {
+      expect run_command("", input: "{start}{more}") == refusal(1, message)
+    }
+  })
+}

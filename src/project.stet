@@ -96,6 +96,22 @@ pub fn Project.asked_colors(self) -> List<Size?> {
   asked
 }
 
+// For each color, the stitches that have to be knitted in it: those of the rows that ask for it,
+// and of any that ask for none but are level with them.
+pub fn Project.demands(self) -> List<Int> {
+  asked = @asked_colors()
+  var demands = List.filled(@colors.size, 0)
+  for placed in @garment.pieces {
+    for row, stitches in placed.piece.stitches {
+      if (placed.piece.colors[row] else asked[@garment.level(placed, row)]) is some(color) {
+        demands[color] += stitches * placed.piece.copies()
+      }
+    }
+  }
+
+  demands
+}
+
 // A row of one of the garment's pieces.
 pub data RowAt { piece: Size, row: Size }
 

@@ -11,10 +11,14 @@ import ./taste { Taste }
 pub type Failure =
   | one_color
   | too_little_yarn(stitches: Int)  // Certain: the rows alone take this much more than there is.
+  | too_little_of(List<Shortage>)   // Certain too.
   | clash(Clash)
   // No stripes of the allowed heights fit around the rows that were asked for.
   | misfit(level: Size)
   | not_found(closest: Trouble)  // Not certain, since the search doesn't try everything.
+
+// The rows that have to be in this color have this many more stitches than its balls can knit.
+pub data Shortage { color: Size, stitches: Int }
 
 // How many changes one pass tries for each stripe.
 const full_effort = 3000
@@ -64,6 +68,8 @@ pub fn design(project: Project, seed: Int, effort: Size = full_effort) -> Plan {
   shortfall = i128(widths.sum()) - project.balls.sum(ball => i128(project.capacity(ball)))
   if shortfall > 0 { fail Failure.too_little_yarn(Int(shortfall)) }
 
+  shortages = find_shortages(project)
+  if not shortages.is_empty() { fail Failure.too_little_of(shortages) }
   if project.find_clash() is some(clash) { fail Failure.clash(clash) }
 
   var search = Search(project, widths, seed, effort)
@@ -77,6 +83,20 @@ pub fn design(project: Project, seed: Int, effort: Size = full_effort) -> Plan {
   Plan.of(project, search.allotter.propose(stripes)) catch fault {
     panic("the search proposed a plan that breaks a rule: {fault}")
   }
+}
+
+fn find_shortages(project: Project) -> List<Shortage> {
+  var shortages = List<Shortage>()
+  for color, demand in project.demands() {
+    if demand == 0 { continue }
+    supply =
+      project.balls.sum(ball => if ball.color == color { i128(project.capacity(ball)) } else { 0 })
+    if demand > supply {
+      shortages.push(Shortage { color, stitches: Int(demand - supply) })
+    }
+  }
+
+  shortages
 }
 
 type Search {
