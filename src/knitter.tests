@@ -23,6 +23,10 @@ pub fn knit(written: Written, instructions: Str) {
       expect section.lines()[0] == heading(piece, at, nth)
       lines = read_rows(section)
       expect lines.map(line => line.stitches) == piece.stitches()
+      for row, asked in written.asked_of(piece) {
+        expect asked is none or asked == lines[row].color
+      }
+
       follow(written, lines, piece.is_flat, edit taken)
 
       as_worn = if piece.is_downward { lines.reversed() } else { lines }
@@ -46,11 +50,18 @@ fn cells(section: Str) -> List<List<Str>> {
 // The color at each height.
 fn read_stripes(written: Written, section: Str) -> List<Str> {
   stripes = cells(section)
+  asked = written.asked_by_height()
+  var bottom = 0
   for at, stripe in stripes {
-    expect number(stripe[0]) == at + 1 and 1 <= number(stripe[1]) <= written.tallest()
+    rows = number(stripe[1])
+    is_all_asked_for = asked[bottom..bottom + rows].all(colors => colors.has(stripe[2]))
+    expect number(stripe[0]) == at + 1 and rows >= 1
+    expect rows <= written.tallest() or is_all_asked_for
     if stripes.get(at + 1) is some(next) {
-      expect number(stripe[1]) >= written.shortest() and stripe[2] != next[2]
+      expect (rows >= written.shortest() or is_all_asked_for) and stripe[2] != next[2]
     }
+
+    bottom += rows
   }
 
   stripes.flat_map(stripe => List.filled(number(stripe[1]), stripe[2]))

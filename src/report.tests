@@ -1,6 +1,6 @@
 import ./knitter
 import ./project_file
-import ./samples { Sample }
+import ./samples { Asks, Sample }
 import ./search
 import ./written { Hue, Hundredths, Number, Written, WrittenBall, WrittenPiece, Yarns }
 
@@ -15,6 +15,17 @@ test "a knitter who follows the instructions gets the stripes, and has what they
   seed: u8,
 ) {
   written = Written { ..sample.written(), yarns: if each(false, true) { yarns } else { [] } }
+  text = instructions(written, seed) catch _ { return }
+  knitter.knit(written, text)
+}
+
+test "a knitter who asks for colors gets them, or no instructions" (
+  sample: Sample,
+  asks: Asks,
+  any_project: Written,
+  seed: u8,
+) {
+  written = if each(true, false) { sample.asking(asks) } else { with_plenty(any_project) }
   text = instructions(written, seed) catch _ { return }
   knitter.knit(written, text)
 }

@@ -1,7 +1,7 @@
 // Small generated projects, for the tests of several modules.
 import ./project { Project }
 import ./project_file
-import ./written { Hue, Number, Skein, Written, WrittenBall, WrittenPiece }
+import ./written { Hue, Number, Request, RowLine, Skein, Written, WrittenBall, WrittenPiece }
 
 type Small = Int where 0 <= it <= 5
 type Width = Int where 1 <= it <= 12
@@ -52,6 +52,30 @@ pub fn Sample.written(self, max_rows: Size = 8) -> Written {
 
 pub fn Sample.project(self, max_rows: Size = 8) -> Project {
   project_file.read(@written(max_rows).text())
+}
+
+// Some rows of one piece, and the color that's asked for them.
+pub data Ask { from: Small, rows: Small, request: Request }
+pub type Asks = [Ask?; 3]  // One for each piece.
+
+pub fn Sample.asking(self, asks: Asks, max_rows: Size = 8) -> Written {
+  var written = @written(max_rows)
+  for at in 0..written.pieces.size {
+    ask = asks[at] else continue
+    edit piece = written.pieces[at]
+    widths: List<Number> = piece.stitches().map(width => width)
+    from = ask.from % widths.size
+    to = min(from + 1 + ask.rows, widths.size)
+    var lines = List<RowLine>()
+    for (start, end) in [(0, from), (from, to), (to, widths.size)] {
+      if start < end { lines.push(:listed(copy widths[start..end])) }
+    }
+
+    piece.row_lines = lines
+    piece.requests = if from == 0 { [ask.request] } else { [none, ask.request] }
+  }
+
+  written
 }
 
 fn Part.written(self, other: Size, max_rows: Size) -> WrittenPiece {

@@ -1,6 +1,6 @@
 import ./project { Preferences }
 import ./project_file
-import ./samples { Sample }
+import ./samples { Asks, Sample }
 import ./written { Written, WrittenBall, Yarns }
 
 const cardigan: Str = embed "../examples/cardigan.txt"
@@ -45,6 +45,42 @@ test "a small project gets a plan whenever trying all stripes would find one" (s
   }
 
   expect was_found == is_possible
+}
+
+// Tries every color for every row above these, and lets `Plan.of` judge.
+fn can_color(edit allotter: Allotter, project: Project, colors: [Size]) -> Bool {
+  if colors.size < project.garment.levels() {
+    for color in 0..project.colors.size {
+      if can_color(edit allotter, project, colors + [color]) { return true }
+    }
+
+    return false
+  }
+
+  stripes = colors.chunks_by(color => color).map(run => Stripe { color: run[0], rows: run.size })
+  for policy in Policy.all {
+    allotter.policy = policy
+    _ = Plan.of(project, allotter.propose(stripes)) catch _ { continue }
+    return true
+  }
+
+  false
+}
+
+test "a small project that asks for colors gets a plan whenever some coloring makes one" (
+  sample: Sample,
+  asks: Asks,
+) {
+  project = project_file.read(sample.asking(asks, max_rows: 3).text())
+  var allotter = Allotter(project)
+  was_found = {
+    _ = design(project, 1, effort: 300)
+    true
+  } catch _ {
+    false
+  }
+
+  expect was_found == can_color(edit allotter, project, [])
 }
 
 test "yarn that's only just enough is used to the last stitch" {

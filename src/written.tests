@@ -262,6 +262,20 @@ pub fn Written.height(self) -> Int {
   height
 }
 
+// The colors that are asked for at each height, by any piece.
+pub fn Written.asked_by_height(self) -> List<Set<Text>> {
+  var asked = List.filled(@height(), Set<Text>())
+  for at, bottom in @bottoms() {
+    piece = @pieces[at]
+    as_worn = if piece.is_downward { @asked_of(piece).reversed() } else { @asked_of(piece) }
+    for rise, own in as_worn {
+      if own is some(color) { asked[bottom + rise].add(color) }
+    }
+  }
+
+  asked
+}
+
 pub fn Written.text(self) -> Text {
   var text = "swatch {@swatch_stitches} stitches, {@swatch_rows} rows, {in_grams(@swatch_weight)}"
   if @swatch_band is some((skein, weight)) {
