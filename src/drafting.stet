@@ -1,39 +1,157 @@
 // A first draft of the stripes, for a project that asks for the color of some rows.
+//
+// Those rows can make a color change at the far edge of a flat piece, and that only works if
+// another color was left there, perhaps long before. The search's small changes seldom arrange it,
+// so this backtracks until it has.
 import ./plan { Stripe }
+import ./project { Project }
 import ./requests { Requests }
 
+// Backtracking stops after about this many colors and heights, so that it's never slow.
+const max_visits = 20_000_000
+
 // Keeps as near to `height` as the requests allow. Each stripe goes to the color that it leaves
-// with the largest share of its yarn.
-pub fn draft(requests: Requests, widths: [Int], supplies: [F64], height: Int) -> List<Stripe> {
+// with the largest share of its yarn. If there seems to be no other way, some edges are wrong.
+pub fn draft(project: Project, requests: Requests, widths: [Int], height: Int) -> List<Stripe> {
   require requests.find_misfit() is none
 
-  var stripes = List<Stripe>(), level = 0, used = List.filled(supplies.size, 0.0)
-  for block in requests.blocks { used[block.color] += F64(widths[block.from..block.to].sum()) }
-  while level < widths.size {
-    stitches = F64(widths[level..min(level + height, widths.size)].sum())
-    colors = List
-      .filled_by(supplies.size, color => Size(color))
-      .filter(color => stripes.last()?.color != color)
-      .sorted_by(color => (used[color] + stitches) / (supplies[color] + 1.0))
-    stripe =
-      next_stripe(requests, level, height, colors) else panic("the last stripe left a way on")
-    if requests.asked_rows(level) == 0 {
-      used[stripe.color] += F64(widths[level..level + stripe.rows].sum())
-    }
-
-    stripes.push(stripe)
-    level += stripe.rows
+  var drafter = Drafter(project, requests, widths)
+  for wanted in [height, requests.heights.beside(height)] {
+    var careful = copy drafter
+    careful.mind_edges(project)
+    if careful.fill(wanted) is some(stripes) { return stripes }
   }
 
-  stripes
+  drafter.fill(height) else panic("each stripe that fits leaves a way on")
 }
 
-fn next_stripe(requests: Requests, level: Size, height: Int, colors: [Size]) -> Stripe? {
-  for rows in requests.heights_to_try(level, height) {
+type Drafter {
+  requests: read Requests,
+  widths: [Int],
+  supplies: List<F64>,
+  is_asked_for: List<Bool>,
+  flat_from: List<Int?>,  // For each level, the lowest bottom of the flat pieces that it crosses.
+  steps: List<Step> = [],
+  level: Size = 0,
+  used: List<F64>,
+  left_at: List<Size?>,  // For each color, the level just above its last stripe.
+}
+
+// A stripe, which of the choices it was, and what its color had before it.
+data Step { stripe: Stripe, choice: Size, used: F64, left_at: Size? }
+
+// Where a color is waiting, as seen from the start of the next row.
+type Wait = nowhere | near_edge | far_edge
+
+// What decides whether a draft can be finished. Colors that no row asks for can stand in for each
+// other, so they're only counted.
+data Situation { level: Size, asked_below: Size?, asked: List<Wait>, others: [Int; 3] }
+
+fn Drafter.new(project: Project, requests: Requests, widths: [Int]) -> Drafter {
+  colors = project.colors.size
+  var used = List.filled(colors, 0.0), is_asked_for = List.filled(colors, false)
+  for block in requests.blocks {
+    used[block.color] += F64(widths[block.from..block.to].sum())
+    is_asked_for[block.color] = true
+  }
+
+  Drafter {
+    requests,
+    widths,
+    supplies: project.supplies(),
+    is_asked_for,
+    flat_from: List.filled(widths.size, none),
+    used,
+    left_at: List.filled(colors, none),
+  }
+}
+
+fn Drafter.mind_edges(edit self, project: Project) {
+  for placed in project.garment.pieces {
+    if not placed.piece.is_flat { continue }
+    bottom = project.garment.level(placed, placed.piece.bottom_row())
+    for edit from in @flat_from[bottom..bottom + placed.piece.rows()] {
+      from = min(from else bottom, bottom)
+    }
+  }
+}
+
+fn Drafter.fill(edit self, height: Int) -> List<Stripe>? {
+  heights = @requests.heights
+  var retreats_left = max_visits / (@supplies.size + heights.tallest - heights.shortest + 100)
+  var dead_ends = Set<Situation>(), choice = 0
+  while @level < @widths.size {
+    situation = @situation()
+    if not dead_ends.has(situation) and @choose(height, choice) is some(stripe) {
+      @advance(stripe, choice)
+      choice = 0
+    } else {
+      if retreats_left == 0 { return none }
+      retreats_left -= 1
+      dead_ends.add(situation)
+      choice = (try @retreat()).choice + 1
+    }
+  }
+
+  @steps.map(step => step.stripe)
+}
+
+// The stripe that's this far down the list of those that could come next, from the best.
+fn Drafter.choose(self, height: Int, choice: Size) -> Stripe? {
+  stitches = F64(@widths[@level..min(@level + height, @widths.size)].sum())
+  below = @steps.last()?.stripe.color
+  colors = List
+    .filled_by(@supplies.size, color => Size(color))
+    .filter(color => color != below and @wait(color) != :far_edge)
+    .sorted_by(color => (@used[color] + stitches) / (@supplies[color] + 1.0))
+
+  var passed = 0
+  for rows in @requests.heights_to_try(@level, height) {
     for color in colors {
-      if requests.fits(level, Stripe { color, rows }) { return Stripe { color, rows } }
+      if not @requests.fits(@level, Stripe { color, rows }) { continue }
+      if passed == choice { return Stripe { color, rows } }
+      passed += 1
     }
   }
 
   none
+}
+
+fn Drafter.advance(edit self, stripe: Stripe, choice: Size) {
+  Stripe { color, rows } = stripe
+  @steps.push(Step { stripe, choice, used: @used[color], left_at: @left_at[color] })
+  for level in @level..@level + rows {
+    // The rows that were asked for are counted from the start.
+    if @requests.asked_rows(level) == 0 { @used[color] += F64(@widths[level]) }
+  }
+
+  @level += rows
+  @left_at[color] = @level
+}
+
+fn Drafter.retreat(edit self) -> Step? {
+  step = try @steps.pop()
+  @level -= step.stripe.rows
+  @used[step.stripe.color] = step.used
+  @left_at[step.stripe.color] = step.left_at
+  step
+}
+
+fn Drafter.wait(self, color: Size) -> Wait {
+  (some(left), some(bottom)) = (@left_at[color], @flat_from[@level]) else return :nowhere
+  if left <= bottom { :nowhere } else if (@level - left) % 2 == 0 { :near_edge } else { :far_edge }
+}
+
+fn Drafter.situation(self) -> Situation {
+  var situation = Situation { level: @level, asked_below: none, asked: [], others: [0; 3] }
+  for color, is_asked_for in @is_asked_for {
+    if is_asked_for {
+      situation.asked.push(@wait(color))
+      if @left_at[color] == @level { situation.asked_below = color }
+    } else {
+      situation.others[Int(@wait(color))] += 1
+    }
+  }
+
+  situation
 }

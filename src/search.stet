@@ -145,7 +145,7 @@ fn Search.find_workable(edit self) -> List<Stripe> {
     draft = if @requests.blocks.is_empty() {
       changes.first_draft(@widths, supplies, rows, is_flat)
     } else {
-      drafting.draft(@requests, @widths, supplies, rows)
+      drafting.draft(@project, @requests, @widths, rows)
     }
 
     best = @repair(draft, heat)
