@@ -71,6 +71,7 @@ fn main() -> u8 {
 }
 
 fn explain(failure: search.Failure, project: Project) -> Text {
+  has_requests = project.asked_colors().any(color => color is not none)
   match failure {
     :one_color => "stripes need at least two colors"
     :too_little_yarn(stitches) => {
@@ -91,12 +92,18 @@ fn explain(failure: search.Failure, project: Project) -> Text {
         + "Ask for a color on more or fewer rows, allow more stripe heights, or add a color"
     }
     :not_found(closest) if closest.wrong_edges > 0 => {
-      "found no stripes that leave each color at the edge where it's next needed. "
-        + "Allow stripes of an even height, or add a color"
+      advice = if has_requests {
+        "Ask for each color on an even number of rows, allow more stripe heights, or add a color"
+      } else {
+        "Allow stripes of an even height, or add a color"
+      }
+
+      "found no stripes that leave each color at the edge where it's next needed. {advice}"
     }
     :not_found(closest) => {
+      which = if has_requests { "a color you asked for, or " } else { "" }
       "found no stripes that the yarn covers: the closest were {shortage(closest.shortfall, project)}. "
-        + "Add yarn in a scarce or new color, allow more stripe heights, or try another --seed"
+        + "Add yarn in {which}a scarce or new color, allow more stripe heights, or try another --seed"
     }
   }
 }

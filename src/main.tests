@@ -733,3 +733,24 @@ test "each color that's too little for the rows that ask for it is named" with s
     }
   })
 }
+
+test "if no stripes are found, the advice covers the rows that were asked for" with scenarios {
+  with_tool(() => {
+    // After the trim, the navy is waiting at the other edge.
+    trimmed =
+      "piece back: flat, single\n9 rows of 40 in navy\nrow 40 in ivory\n9 rows of 40 in navy"
+    expect run_command("", input: "{navy_and_ivory}{trimmed}") == refusal(
+      1,
+      "found no stripes that leave each color at the edge where it's next needed. "
+        + "Ask for each color on an even number of rows, allow more stripe heights, or add a color",
+    )
+
+    // The navy can knit the rows, but can't also cast on and leave tails.
+    ribbed = "piece body: round, single\n18 rows of 100 in navy\n2 rows of 100"
+    expect run_command("", input: "{navy_and_ivory}{ribbed}") == refusal(
+      1,
+      "found no stripes that the yarn covers: the closest were 1.24 g short. "
+        + "Add yarn in a color you asked for, or a scarce or new color, allow more stripe heights, or try another --seed",
+    )
+  })
+}
