@@ -1,10 +1,11 @@
 // Scores how good a set of stripes would look. These are wishes, and never decide whether a plan is
 // allowed. A fault that costs about 1 is one that a knitter would notice.
 import ./plan { Stripe }
-import ./project { Heights, Project }
+import ./project { Project }
+import ./requests { Block, blocks_of }
 
 pub type Taste {
-  heights: Heights,
+  wanted_stripes: F64,
   sums: List<Int>,  // The stitches below each level, and in all.
   scarcities: List<F64>,
   shades: List<Oklab?>,
@@ -30,17 +31,25 @@ pub fn Taste.new(project: Project) -> Taste {
   equal_share = F64(sums[sums.size - 1]) / F64(supplies.size)
   scarcities = supplies.map(supply => max(1.0 - supply / equal_share, 0.0))
   shades = project.colors.map(color => color.shade()?.to_oklab())
+  blocks = blocks_of(project.asked_colors())
   Taste {
-    heights: project.preferences.heights,
+    wanted_stripes: count_wanted_stripes(project, blocks),
     sums,
     scarcities,
     shades,
-    slivers: find_slivers(project),
+    slivers: find_slivers(project, blocks),
   }
 }
 
+// One for each block that was asked for, and the rest at the middle of the allowed heights.
+fn count_wanted_stripes(project: Project, blocks: [Block]) -> F64 {
+  heights = project.preferences.heights
+  free_levels = project.garment.levels() - blocks.sum(block => block.to - block.from)
+  F64(free_levels) * 2.0 / F64(heights.shortest + heights.tallest) + F64(blocks.size)
+}
+
 // A color change near either end of a piece gives it less of a stripe than the shortest allowed.
-fn find_slivers(project: Project) -> List<Bool> {
+fn find_slivers(project: Project, blocks: [Block]) -> List<Bool> {
   var slivers = List.filled(project.garment.levels(), false)
   for placed in project.garment.pieces {
     bottom = project.garment.level(placed, placed.piece.bottom_row())
@@ -50,6 +59,12 @@ fn find_slivers(project: Project) -> List<Bool> {
         slivers[bottom + rise] = true
       }
     }
+  }
+
+  // A trim that was asked for is no fault.
+  for block in blocks {
+    slivers[block.from] = false
+    if block.to < slivers.size { slivers[block.to] = false }
   }
 
   slivers
@@ -85,8 +100,7 @@ fn crowding(stripes_apart: Int) -> F64 { 2.0 / F64(stripes_apart * stripes_apart
 
 // Keeps the average stripe near the middle of the heights that were asked for.
 fn Taste.drift(self, stripe_count: Size) -> F64 {
-  wanted = F64(@sums.size - 1) * 2.0 / F64(@heights.shortest + @heights.tallest)
-  3.0 * (F64(stripe_count) - wanted).powi(2) / max(wanted, 1.0)
+  3.0 * (F64(stripe_count) - @wanted_stripes).powi(2) / max(@wanted_stripes, 1.0)
 }
 
 fn Taste.share_cost(self, color: Size, share: Share) -> F64 {

@@ -79,3 +79,26 @@ test "a color is scarce by the stitches that it can knit, and not by its grams" 
   expect plan.stripes == design("{start}\nball 150 g pink\nball 25 g gold", seed).stripes
   expect plan.colors[80..].count(color => color == 3) > plan.colors[..80].count(color => color == 3)
 }
+
+test "a plain body doesn't squeeze the stripes above it" {
+  plain =
+    yoke.replace("84 rows of 200", "84 rows of 200 in navy").replace("112 g navy", "400 g navy")
+  plan = design(plain, each(1..=3))
+  expect plan.stripes.count(stripe => stripe.rows == 84) == 1
+
+  // The other 88 rows would make about 18 stripes of 5.
+  expect 15 <= plan.stripes.size - 1 <= 22
+}
+
+test "a trim of one row at a piece's edge isn't counted as a sliver" {
+  project = project_file.read("""
+    swatch 10 stitches, 10 rows, 1 g
+    stripes 3 to 8 rows
+    ball 50 g navy
+    piece body: round, single
+    row 9 in navy
+    6 rows of 9
+    row 9 in navy
+    """)
+  expect Taste(project).slivers == [false, false, true, false, false, false, true, false]
+}
