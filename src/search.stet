@@ -130,31 +130,38 @@ fn Search.new(project: Project, widths: [Int], seed: Int, effort: Size) -> Searc
 fn Search.find_workable(edit self) -> List<Stripe> {
   heights = @project.preferences.heights
   is_flat = @project.garment.pieces.any(placed => placed.piece.is_flat)
-  supplies = @project.supplies()
   middle = (heights.shortest + heights.tallest) / 2
-  var attempts = List<Trouble>()
-  for (height, heat, policy) in [
-    (middle, 0.3, Policy.by_stripe),
-    (heights.tallest, 0.05, Policy.by_stripe),
-    (heights.shortest, 1.0, Policy.by_stripe),
-    (middle, 2.0, Policy.by_stripe),
-    (middle, 0.3, Policy.by_row),
-  ] {
-    @allotter.policy = policy
-    rows = @draft_height(height, is_flat)
-    draft = if @requests.blocks.is_empty() {
-      changes.first_draft(@widths, supplies, rows, is_flat)
-    } else {
-      drafting.draft(@project, @requests, @widths, rows)
-    }
 
-    best = @repair(draft, heat)
-    if best.trouble.is_none() { return best.stripes }
-    attempts.push(best.trouble)
+  // A wrong edge between two blocks that were asked for may never be put right. So if the usual
+  // attempts fail, they're made again without trading edges for yarn.
+  rounds = if is_flat and not @requests.blocks.is_empty() { 2 } else { 1 }
+  var attempts = List<Trouble>()
+  for round in 0..rounds {
+    for (height, heat, policy) in [
+      (middle, 0.3, Policy.by_stripe),
+      (heights.tallest, 0.05, Policy.by_stripe),
+      (heights.shortest, 1.0, Policy.by_stripe),
+      (middle, 2.0, Policy.by_stripe),
+      (middle, 0.3, Policy.by_row),
+    ] {
+      @allotter.policy = policy
+      best = @repair(@draft(height, is_flat), heat, keeps_edges: round > 0)
+      if best.trouble.is_none() { return best.stripes }
+      attempts.push(best.trouble)
+    }
   }
 
   closest = attempts.min_by(trouble => distance(trouble)) else panic("there was an attempt")
   fail Failure.not_found(closest)
+}
+
+fn Search.draft(self, height: Int, is_flat: Bool) -> List<Stripe> {
+  rows = @draft_height(height, is_flat)
+  if @requests.blocks.is_empty() {
+    changes.first_draft(@widths, @project.supplies(), rows, is_flat)
+  } else {
+    drafting.draft(@project, @requests, @widths, rows)
+  }
 }
 
 // Stripes that only lack yarn are closer than any with a wrong edge, so that the knitter is told
@@ -170,7 +177,7 @@ fn Search.draft_height(self, wanted: Int, is_flat: Bool) -> Int {
 }
 
 // Returns the first design that has no trouble, or else the closest.
-fn Search.repair(edit self, take draft: List<Stripe>, heat: F64) -> Design {
+fn Search.repair(edit self, take draft: List<Stripe>, heat: F64, keeps_edges: Bool) -> Design {
   var current = Design { trouble: @allotter.assess(draft), stripes: draft }
   var best = current
   tries = @tries(current.stripes)
@@ -178,6 +185,7 @@ fn Search.repair(edit self, take draft: List<Stripe>, heat: F64) -> Design {
     if best.trouble.is_none() { break }
     stripes = @changed(current.stripes) else continue
     trouble = @allotter.assess(stripes)
+    if keeps_edges and trouble.wrong_edges > current.trouble.wrong_edges { continue }
     if distance(trouble) < distance(best.trouble) { best = Design { stripes, trouble } }
     allowed = @severity(current.trouble) + @tolerance(heat, F64(step) / F64(tries))
     if @severity(trouble) <= allowed { current = Design { stripes, trouble } }

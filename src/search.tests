@@ -267,3 +267,29 @@ test "a color has to knit the rows that ask for it, and those beside them that a
   expect design(project_with([start, "row 5\nrows 10 10 in blue\nrow 5"]), 1).colors
     == [0, 0, 1, 1, 0]
 }
+
+test "a flat sweater's edges aren't lost for good in the hunt for yarn" {
+  // There's 15% more of each color than one design takes.
+  project = project_file.read("""
+    swatch 30 stitches, 40 rows, 9.6 g
+    margin 0%
+    stripes 2 to 6 rows
+    ball 126.09 g navy
+    ball 134.60 g ivory
+    ball 128.90 g teal
+    piece body: flat, single
+    12 rows of 180 in navy
+    23 rows of 200
+    1 row of 200 in ivory
+    57 rows of 200
+    piece sleeve: flat, pair
+    match top to top of body
+    12 rows of 40 in navy
+    108 rows from 44 to 68
+    piece yoke: flat, single
+    above body
+    40 rows from 296 to 96
+    8 rows of 96 in navy
+    """)
+  expect design(project, 1).colors.size == project.garment.levels()
+}
