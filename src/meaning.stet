@@ -14,7 +14,7 @@ pub spec fn is_as_written(project: Project, said: [Statement]) -> Bool {
     and said.any(line => line is :swatch(_))
     and has_balls(project.balls, project.colors, said)
     and has_yarns(project.yarns, project.colors, project.swatch, yarns_in(said))
-    and has_pieces(project.garment.pieces, pieces_in(said))
+    and has_pieces(project.garment.pieces, project.colors, pieces_in(said))
 }
 
 // Every setting that's given is kept, and the rest have their defaults.
@@ -119,28 +119,40 @@ pub spec fn is_believable(stitch: StitchWeight, main: Swatch) -> Bool {
   own <= 3 * usual and usual <= 3 * own
 }
 
-pub spec data WrittenPiece { heading: Heading, stitches: List<Count>, links: List<Link> }
+pub spec data WrittenPiece {
+  heading: Heading,
+  stitches: List<Count>,
+  colors: List<Text?>,
+  links: List<Link>,
+}
 
 // Rows and joins belong to the nearest piece line above them.
 pub spec fn pieces_in(said: [Statement]) -> [WrittenPiece] {
   line = said.last() else return []
   pieces = pieces_in(said[..said.size - 1])
   if line is :piece(heading) {
-    return pieces + [WrittenPiece { heading, stitches: [], links: [] }]
+    return pieces + [WrittenPiece { heading, stitches: [], colors: [], links: [] }]
   }
 
   piece = pieces.last() else return []
   earlier = pieces[..pieces.size - 1]
   match line {
-    :rows(stitches, _) => earlier + [WrittenPiece { ..piece, stitches: piece.stitches + stitches }]
+    :rows(stitches, color) => earlier + [
+      WrittenPiece {
+        ..piece,
+        stitches: piece.stitches + stitches,
+        colors: piece.colors + stitches.map(_ => color),
+      },
+    ]
     :link(link) => earlier + [WrittenPiece { ..piece, links: piece.links + [link] }]
     else => pieces
   }
 }
 
-pub spec fn has_pieces(pieces: [Placed], written: [WrittenPiece]) -> Bool {
+pub spec fn has_pieces(pieces: [Placed], colors: [Color], written: [WrittenPiece]) -> Bool {
   pieces.size == written.size and every at, placed in pieces {
     is_piece(placed.piece, written[at].heading, written[at].stitches)
+      and are_as_named(placed.piece.colors, colors, written[at].colors)
       and written[at].links.size == (if at == 0 { 0 } else { 1 })
       and every link in written[at].links { has_link(pieces[..at], placed, link) }
   }
@@ -152,6 +164,17 @@ pub spec fn is_piece(piece: Piece, heading: Heading, stitches: [Count]) -> Bool 
     and piece.is_pair == heading.is_pair
     and piece.is_downward == heading.is_downward
     and piece.stitches == stitches
+}
+
+// A row asks for a color just if its line names one, and then for the color with that name.
+pub spec fn are_as_named(asked: [Size?], colors: [Color], names: [Text?]) -> Bool {
+  asked.size == names.size and every row, named in names {
+    if named is some(name) {
+      asked[row] is some(color) and color < colors.size and are_alike(colors[color].name, name)
+    } else {
+      asked[row] is none
+    }
+  }
 }
 
 // A Garment's own claim says that each piece lies where its join says.

@@ -118,6 +118,8 @@ fn check_stripes(stripes: [Stripe], heights: Heights, asked: [Size?]) {
 
   var bottom = 0
   for at, stripe in stripes {
+    invariant bottom == stripes[..at].sum(lower => lower.rows)
+
     next = stripes.get(at + 1)
     if next?.color == stripe.color { fail Fault.bad_stripes }
     top = bottom + stripe.rows
@@ -235,6 +237,19 @@ pub proof fn joined_rows_match(plan: Plan, piece: Size, join: Join) {
   }
 }
 
+// A row that asks for a color is knitted from a ball of that color, in both of a pair.
+pub proof fn requests_are_kept(plan: Plan, piece: Size, row: Size, color: Size) {
+  spec placed = plan.project.garment.pieces
+
+  require piece < placed.size and row < placed[piece].piece.rows()
+  require placed[piece].piece.colors[row] == color
+
+  claim plan.pieces[piece].size == if placed[piece].piece.is_pair { 2 } else { 1 }
+  claim every rows in plan.pieces[piece] {
+    rows[row].color == color and plan.project.balls[rows[row].ball].color == color
+  }
+}
+
 // No plan knits more stitches than the balls have yarn for.
 pub proof fn yarn_covers_stitches(plan: Plan) {
   claim plan.project.stitches_needed() <= plan.project.stitches_available()
@@ -243,9 +258,10 @@ pub proof fn yarn_covers_stitches(plan: Plan) {
   first_balls_suffice(plan, plan.project.balls.size)
 }
 
-// With one color, a plan has just one stripe.
+// With one color, a plan has just one stripe, which is only tall if all of it was asked for.
 pub proof fn one_color_makes_one_stripe(plan: Plan) {
   require plan.project.colors.size == 1
+  require plan.project.asked_colors().has(none)
   claim plan.project.garment.levels() <= plan.project.preferences.heights.tallest
 
   level_has_a_known_color(plan, 0)

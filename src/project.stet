@@ -82,9 +82,29 @@ pub fn Project.widths(self) -> List<Int> {
   widths
 }
 
+// Whether some row at this level asks for this color.
+pub spec fn Project.asks_for(self, level: Int, color: Size) -> Bool {
+  any placed in @garment.pieces {
+    any row in 0..placed.piece.colors.size {
+      @garment.level(placed, row) == level and placed.piece.colors[row] == color
+    }
+  }
+}
+
 // The color that's asked for at each level, if any. Where rows that are level ask for different
 // ones, it's that of the first piece.
 pub fn Project.asked_colors(self) -> List<Size?> {
+  claim result.size == @garment.levels()
+  claim every level, asked in result {
+    if asked is some(color) { @asks_for(level, color) }
+  }
+
+  claim every placed in @garment.pieces {
+    every row, color in placed.piece.colors {
+      if color is not none { result[@garment.level(placed, row)] is not none }
+    }
+  }
+
   var asked: List<Size?> = List.filled(@garment.levels(), none)
   for placed in @garment.pieces {
     for row, color in placed.piece.colors {

@@ -226,7 +226,7 @@ fn find_color(colors: [Color], name: Str, line: Int) -> Size {
 // Each piece is joined to just one earlier piece, so no two joins can contradict each other.
 fn assemble(drafts: [DraftPiece], colors: [Color]) -> Garment {
   claim if succeeds {
-    result.pieces.size == drafts.size and are_assembled(result.pieces, drafts)
+    result.pieces.size == drafts.size and are_assembled(result.pieces, drafts, colors)
   }
 
   first = drafts.first() else fail FileError { line: none, message: "there's no piece to knit" }
@@ -236,7 +236,7 @@ fn assemble(drafts: [DraftPiece], colors: [Color]) -> Garment {
 
   var garment = Garment(first.finish(colors))
   for at, draft in drafts[1..] {
-    invariant garment.pieces.size == at + 1 and are_assembled(garment.pieces, drafts)
+    invariant garment.pieces.size == at + 1 and are_assembled(garment.pieces, drafts, colors)
 
     piece = draft.finish(colors)
     written = draft.link else fail FileError {
@@ -265,8 +265,14 @@ fn DraftPiece.finish(self, colors: [Color]) -> Piece {
 }
 
 fn find_row_colors(row_lines: [DraftRows], colors: [Color]) -> List<Size?> {
+  claim if succeeds {
+    meaning.are_as_named(result, colors, names_by_row(row_lines))
+  }
+
   var asked = List<Size?>()
-  for written in row_lines {
+  for done, written in row_lines {
+    invariant meaning.are_as_named(asked, colors, names_by_row(row_lines[..done]))
+
     asked.grow_by(written.rows, written.color.map(name => find_color(colors, name, written.line)))
   }
 

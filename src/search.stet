@@ -50,7 +50,7 @@ pub fn design(project: Project, seed: Int, effort: Size = full_effort) -> Plan {
   // Nor can there be one after "stripes need at least two colors".
   claim if fails :one_color { project.colors.size == 1 and is_impossible(project) } by {
     prove every other: Plan {
-      if other.project.colors.size == 1 {
+      if other.project.colors.size == 1 and other.project.asked_colors().has(none) {
         other.project.garment.levels() <= other.project.preferences.heights.tallest
       }
     } by {

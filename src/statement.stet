@@ -265,6 +265,11 @@ fn choose(said: [Str], yes: Str, no: Str) -> Bool? {
 }
 
 fn read_rows(words: [Str]) -> Statement {
+  // An "in" is never passed over, and the color is all that follows the first.
+  claim if succeeds {
+    result is :rows(_, color) and color == words.find("in").map(at => words[at + 1..].join(" "))
+  }
+
   at = words.find("in") else return :rows(read_stitches(words), none)
   name = words[at + 1..]
   color = name.join(" ")

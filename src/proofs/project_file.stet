@@ -26,17 +26,23 @@ spec fn are_noted(settings_given: Set<Text>, said: [Statement]) -> Bool {
 
 spec fn lines_of(drafts: [DraftYarn]) -> [YarnLine] { drafts.map(draft => draft.said) }
 
+spec fn names_by_row(row_lines: [DraftRows]) -> [Text?] {
+  row_lines.flat_map(written => range_list(0, written.rows).map(_ => written.color))
+}
+
 spec fn are_drafts_of(drafts: [DraftPiece], written: [WrittenPiece]) -> Bool {
   drafts.size == written.size and every at, draft in drafts {
     draft.heading == written[at].heading
       and draft.stitches == written[at].stitches
+      and names_by_row(draft.row_lines) == written[at].colors
       and written[at].links == if draft.link is some(given) { [given.link] } else { [] }
   }
 }
 
-spec fn are_assembled(pieces: [Placed], drafts: [DraftPiece]) -> Bool {
+spec fn are_assembled(pieces: [Placed], drafts: [DraftPiece], colors: [Color]) -> Bool {
   pieces.size <= drafts.size and every at, placed in pieces {
     meaning.is_piece(placed.piece, drafts[at].heading, drafts[at].stitches)
+      and meaning.are_as_named(placed.piece.colors, colors, names_by_row(drafts[at].row_lines))
       and if drafts[at].link is some(written) {
         meaning.has_link(pieces[..at], placed, written.link)
       } else {
