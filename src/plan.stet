@@ -3,7 +3,7 @@ part proofs/plan
 
 import ./garment { Join, Placed }
 import ./knitting { Choice, Row }
-import ./project { Heights, Project, stitches_in }
+import ./project { Heights, Project, due_in, due_in_rows, stitches_in }
 import ./yarn { Grams }
 
 // Several lines of rows may ask for one color, so a stripe can be taller than any number in a
@@ -256,6 +256,14 @@ pub proof fn yarn_covers_stitches(plan: Plan) {
 
   rows_take_their_stitches(plan, plan.pieces.size)
   first_balls_suffice(plan, plan.project.balls.size)
+}
+
+// Nor does it have more stitches that were asked for in a color than that color's balls can knit.
+pub proof fn color_covers_demand(plan: Plan, color: Size) {
+  claim plan.project.stitches_due(color) <= plan.project.stitches_available_in(color)
+
+  rows_take_what_is_due(plan, color, plan.pieces.size)
+  first_balls_of_color_suffice(plan, color, plan.project.balls.size)
 }
 
 // With one color, a plan has just one stripe, which is only tall if all of it was asked for.

@@ -116,13 +116,58 @@ pub fn Project.asked_colors(self) -> List<Size?> {
   asked
 }
 
-// For each color, the stitches that have to be knitted in it: those of the rows that ask for it,
-// and of any that ask for none but are level with them.
+// The stitches that have to be knitted in a color, and the most that its balls can knit.
+pub spec fn Project.stitches_due(self, color: Size) -> Int {
+  due_in(@garment.pieces, @garment.bottom, @asked_colors(), color)
+}
+
+pub spec fn Project.stitches_available_in(self, color: Size) -> Int {
+  @balls.sum(ball => if ball.color == color { @capacity(ball) } else { 0 })
+}
+
+pub spec fn due_in(pieces: [Placed], bottom: Int, asked: [Size?], color: Size) -> Int {
+  pieces.sum(placed => {
+    once = due_in_rows(placed, placed.piece.rows(), bottom, asked, color)
+    if placed.piece.is_pair { 2 * once } else { once }
+  })
+}
+
+// In a piece's first rows. A row is due in the color that it asks for, or else in the one that's
+// asked for at its level.
+pub spec fn due_in_rows(
+  placed: Placed,
+  rows: Int,
+  bottom: Int,
+  asked: [Size?],
+  color: Size,
+) -> Int {
+  if not (0 < rows <= placed.piece.rows()) { return 0 }
+  row = rows - 1
+  own = placed.piece.colors[row]
+  is_due =
+    own == color or (own is none and asked.get(placed.height(row) - bottom) == some(some(color)))
+  due_in_rows(placed, row, bottom, asked, color)
+    + if is_due { placed.piece.stitches[row] } else { 0 }
+}
+
 pub fn Project.demands(self) -> List<Int> {
+  claim result.size == @colors.size
+  claim every color, demand in result { demand == @stitches_due(color) }
+
   asked = @asked_colors()
   var demands = List.filled(@colors.size, 0)
-  for placed in @garment.pieces {
+  for at, placed in @garment.pieces {
+    invariant every color, demand in demands {
+      demand == due_in(@garment.pieces[..at], @garment.bottom, asked, color)
+    }
+
     for row, stitches in placed.piece.stitches {
+      invariant every color, demand in demands {
+        demand
+          == due_in(@garment.pieces[..at], @garment.bottom, asked, color)
+            + due_in_rows(placed, row, @garment.bottom, asked, color) * placed.piece.copies()
+      }
+
       if (placed.piece.colors[row] else asked[@garment.level(placed, row)]) is some(color) {
         demands[color] += stitches * placed.piece.copies()
       }

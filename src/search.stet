@@ -31,6 +31,19 @@ spec fn is_impossible(project: Project) -> Bool {
   every other: Plan { not identical(other.project, project) }
 }
 
+spec fn lack(project: Project, color: Size) -> Int {
+  project.stitches_due(color) - project.stitches_available_in(color)
+}
+
+spec fn are_shortages_of(project: Project, shortages: [Shortage]) -> Bool {
+  every short in shortages {
+    short.stitches == lack(project, short.color) and short.stitches > 0
+  }
+    and every color in 0..project.colors.size {
+      if lack(project, color) > 0 { shortages.any(short => short.color == color) }
+    }
+}
+
 pub fn design(project: Project, seed: Int, effort: Size = full_effort) -> Plan {
   claim if succeeds { identical(result.project, project) }
 
@@ -44,6 +57,22 @@ pub fn design(project: Project, seed: Int, effort: Size = full_effort) -> Plan {
       other.project.stitches_needed() <= other.project.stitches_available()
     } by {
       plan.yarn_covers_stitches(other)
+    }
+  }
+
+  // So is a shortage of one color. Every color that's short is named, unless the whole bag is.
+  claim if fails :too_little_of(shortages) { are_shortages_of(project, shortages) }
+  claim every color in 0..project.colors.size {
+    if lack(project, color) > 0 {
+      fails :too_little_of(_) or fails :too_little_yarn(_) or fails :one_color
+    }
+  }
+
+  claim if fails :too_little_of(_) { is_impossible(project) } by {
+    prove every other: Plan {
+      every color: Size { lack(other.project, color) <= 0 }
+    } by {
+      plan.color_covers_demand(other, color)
     }
   }
 
@@ -86,8 +115,18 @@ pub fn design(project: Project, seed: Int, effort: Size = full_effort) -> Plan {
 }
 
 fn find_shortages(project: Project) -> List<Shortage> {
+  claim are_shortages_of(project, result)
+
   var shortages = List<Shortage>()
   for color, demand in project.demands() {
+    invariant every short in shortages {
+      short.stitches == lack(project, short.color) and short.stitches > 0
+    }
+
+    invariant every done in 0..color {
+      if lack(project, done) > 0 { shortages.any(short => short.color == done) }
+    }
+
     if demand == 0 { continue }
     supply =
       project.balls.sum(ball => if ball.color == color { i128(project.capacity(ball)) } else { 0 })

@@ -61,3 +61,88 @@ proof fn level_has_a_known_color(plan: Plan, level: Size) {
     prove plan.pieces[at][0][row].color == plan.colors[level]
   }
 }
+
+// What the rows take from those of the first `balls` balls that have this color.
+spec fn color_from_first(plan: Plan, pieces: [List<List<Row>>], color: Size, balls: Int) -> Int {
+  pieces.sum(copies => copies.sum(rows => copy_from_first(plan.project, rows, color, balls)))
+}
+
+spec fn copy_from_first(project: Project, rows: [Row], color: Size, balls: Int) -> Int {
+  rows.sum(row => if row.ball < balls and project.balls.get(row.ball)?.color == color {
+    row.yarn
+  } else {
+    0
+  })
+}
+
+proof fn one_more_ball_of_color(plan: Plan, pieces: [List<List<Row>>], color: Size, ball: Size) {
+  require ball < plan.project.balls.size
+  claim color_from_first(plan, pieces, color, ball + 1)
+    == color_from_first(plan, pieces, color, ball)
+      + if plan.project.balls[ball].color == color { yarn_taken(pieces, ball) } else { 0 }
+}
+
+proof fn first_balls_of_color_suffice(plan: Plan, color: Size, balls: Size) {
+  require balls <= plan.project.balls.size
+  claim color_from_first(plan, plan.pieces, color, balls)
+    <= plan.project.balls[..balls].sum(ball => if ball.color == color {
+      plan.project.capacity(ball)
+    } else {
+      0
+    })
+
+  if balls > 0 {
+    first_balls_of_color_suffice(plan, color, balls - 1)
+    one_more_ball_of_color(plan, plan.pieces, color, balls - 1)
+  }
+}
+
+proof fn level_has_its_asked_color(plan: Plan, level: Size, color: Size) {
+  require level < plan.colors.size and plan.project.asks_for(level, color)
+  claim plan.colors[level] == color
+
+  prove every at, placed in plan.project.garment.pieces {
+    every row, asked in placed.piece.colors {
+      if asked == color {
+        plan.colors[plan.project.garment.level(placed, row)] == color
+      }
+    }
+  } by {
+    prove is_one_copy(plan.project, plan.colors, placed, plan.pieces[at][0])
+  }
+}
+
+proof fn copy_takes_what_is_due(plan: Plan, color: Size, placed: Placed, rows: [Row], done: Size) {
+  spec project = plan.project
+
+  require is_one_copy(project, plan.colors, placed, rows) and done <= rows.size
+
+  claim due_in_rows(placed, done, project.garment.bottom, project.asked_colors(), color)
+    <= copy_from_first(project, rows[..done], color, project.balls.size)
+
+  if done > 0 {
+    copy_takes_what_is_due(plan, color, placed, rows, done - 1)
+    level = project.garment.level(placed, done - 1)
+    if project.asked_colors().get(level) is some(asked) and asked == color {
+      level_has_its_asked_color(plan, level, color)
+    }
+  }
+}
+
+proof fn rows_take_what_is_due(plan: Plan, color: Size, pieces: Size) {
+  spec garment = plan.project.garment
+
+  require pieces <= plan.pieces.size
+
+  claim due_in(garment.pieces[..pieces], garment.bottom, plan.project.asked_colors(), color)
+    <= color_from_first(plan, plan.pieces[..pieces], color, plan.project.balls.size)
+
+  if pieces > 0 {
+    rows_take_what_is_due(plan, color, pieces - 1)
+    placed = garment.pieces[pieces - 1]
+    copy_takes_what_is_due(plan, color, placed, plan.pieces[pieces - 1][0], placed.piece.rows())
+    if placed.piece.is_pair {
+      copy_takes_what_is_due(plan, color, placed, plan.pieces[pieces - 1][1], placed.piece.rows())
+    }
+  }
+}
