@@ -64,9 +64,11 @@ fn Requests.can_open(self, level: Size, color: Size) -> Bool {
   asked_rows = @asked_rows(level)
   if asked_rows > 0 and @fits(level, Stripe { color, rows: asked_rows }) { return true }
   shortest = min(@heights.shortest, @ahead.size - level)
-  any rows in shortest..=min(@heights.tallest, @room(level, color)) {
-    @fits(level, Stripe { color, rows })
+  for rows in reverse shortest..=min(@heights.tallest, @room(level, color)) {
+    if @fits(level, Stripe { color, rows }) { return true }
   }
+
+  false
 }
 
 // How many rows, from this level up, are asked for in one color.

@@ -36,3 +36,25 @@ code=0
 "$PROGRAM" heavy 2> err || code=$?
 [ "$code" = 1 ]
 grep -q "at least 2000100000000.00 g short in the main swatch's yarn" err
+
+# The back has ribbing, a trim of one row and a stripe that's taller than any number in a project.
+{
+  grep -v '^piece\|^match\|^10000 rows' large
+  printf '%s\n' 'piece back: flat, single' '13 rows of 10000 in color 1' '9000 rows of 10000'
+  printf '%s\n' 'row 10000 in color 2' '10000 rows of 10000 in color 1' 'row 10000 in color 1'
+  printf '%s\n' 'piece sleeve: flat, pair, down' 'match top to top of back'
+  echo '10000 rows from 1 to 10000'
+} > ribbed
+"$PROGRAM" ribbed > out
+grep -q '^ *1  *13  color 1$' out
+grep -q '^ *9014  *10000  color 2 ' out
+grep -q '^ *[0-9]*  10001  color 1$' out
+
+# Every row asks for a color of its own, where stripes may have any height.
+{
+  grep -v '^piece\|^match\|^10000 rows' large
+  printf '%s\n' 'stripes 1 to 10000 rows' 'piece sleeve: round, pair'
+  for row in $(seq 10000); do echo "row 10000 in color $((row % 50))"; done
+} > asked
+"$PROGRAM" asked > out
+[ "$(awk '$2 == 10000 && $3 == "color" && $4 == $1 % 50' out | wc -l)" -eq 20000 ]
