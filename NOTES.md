@@ -26,13 +26,16 @@ None.
 - A color that's asked for on one piece goes to every row at that height, by rule 4. So two colors
   that are asked for at one height get no plan, with exit code 1.
 - A stripe's color may be asked for on several lines, or on several pieces, that cover it together.
+- A stripe begins and ends with the rows that ask for its color where the yarn allows, but that is no
+  reason to refuse a sweater.
 - A color that's asked for is short if its balls can't knit the rows that name it, along with the
-  rows level with those that name no color. Every such color is named, unless the whole bag is short.
+  rows level with those that name no color. Every such color is named, with grams of its own yarn,
+  unless the whole bag is short.
 - A `yarn` line's color is all that comes before its last colon. A shade on that line is refused.
 - Only the main swatch's line may end with a band, and only a `yarn` line with `held double`.
 - A color is spelled and listed as its first ball has it, wherever its `yarn` line is.
-- A shortage is counted in stitches, each ball in its own yarn. Its grams are what that many stitches
-  of the main swatch weigh.
+- A shortage is counted in stitches, each ball in its own yarn. Unless it's of one color, its grams
+  are what that many stitches of the main swatch weigh.
 - A color is scarce by the stitches that it can knit, and not by its grams.
 - On a flat piece, a color comes back at the edge where it was left, even if it was cut. Only its
   first stripe in a piece may start at either edge.
@@ -59,8 +62,9 @@ None.
 - A ball is only changed at the start of a row. A stripe stays on the attached ball if that can
   finish it, or else takes the smallest ball that can, or else is shared among the fullest. If no
   design is found that way, each row takes the smallest ball that can knit it, with more joins.
-- The search aims for the middle of the allowed heights, and tries to use every color. One is left
-  unused if it's too small for any stripe, or if that average height gives too few stripes.
+- The search aims for the middle of the allowed heights, in the rows that aren't asked for, and tries
+  to use every color. One is left unused if it's too small for any stripe, or if that average height
+  gives too few stripes.
 - A refusal blames a flat piece's edges only if there are two colors and a single odd stripe height,
   or if some row's color is asked for.
 - The same project and seed always give the same design.

@@ -8,6 +8,7 @@ and prints the stripes, what will be left of each ball, and a line of instructio
     tmp/main examples/yoke.txt
     tmp/main examples/cardigan.txt --seed 2   # another seed gives another design
     tmp/main examples/mixed.txt               # a bag of different yarns
+    tmp/main examples/ribbed.txt              # navy ribbing
 
 With no file, it reads standard input. It exits with 1 if it finds no design, and says why.
 It exits with 2 for a mistake in the input, and with 3 if the output couldn't be written, or 141 if
@@ -69,7 +70,7 @@ would weigh more than three times the main swatch's, or less than a third, after
 
 With any `yarn` line, a table after the stripes gives each color's weight of 1000 stitches and where
 that came from, so you can spot a forgotten yarn. A shortage is then given in grams of the main
-swatch's yarn.
+swatch's yarn, unless it's of a color that you asked for.
 
 **A piece** is `flat` or `round`. Every piece also says `pair`, if you knit two of it, or `single`.
 Add `down` if you knit it from the top. Several `single` sleeves have to begin and end level. Each
@@ -91,12 +92,31 @@ from its cuff to the middle, where the last stripes of the two meet and look lik
     above sleeve
     60 rows of 200
 
+**To choose the color of some rows,** such as the ribbing, end their line with `in` and the color:
+
+    12 rows of 40 in navy
+    8 rows from 96 to 88 in pale pink
+    rows 48 48 50 in navy
+
+They're knitted in that color, in both of a pair, or you get no plan. The program picks the balls
+and designs the rest, and may use that color elsewhere too. The color is all that follows the first
+`in`. Name it as on a `yarn` line, in any case and without the shade. Its balls may come later, but
+it's a mistake if there are none.
+
+A stripe may have any height if you asked for its color all the way from its bottom to its top. Any
+other stripe keeps to the `stripes` line, even if it includes some rows that you named.
+
+Stripes still line up, so every row at that height gets the color, in whichever piece. A navy hem
+puts a navy band on a sleeve that hangs below it, and a navy hem can't be level with a gold cuff.
+If a color's balls can't knit the rows that it has to, the message names it and says how many grams
+it's short.
+
 **Preferences** are optional, and these are the defaults:
 
 | Line | Meaning |
 |-|-|
 | `margin 10%` | This much of each ball is never planned for. |
-| `stripes 2 to 8 rows` | How tall a stripe may be. The garment's top stripe may be shorter, and a piece that begins or ends inside a stripe gets only part of it. |
+| `stripes 2 to 8 rows` | How tall a stripe may be, unless you asked for its color on all of it. The garment's top stripe may be shorter, and a piece that begins or ends inside a stripe gets only part of it. |
 | `tail 12 stitches` | A tail is as long as the yarn in this many stitches. Each join takes two. |
 | `carry 8 rows` | A color is carried past this many rows at most, and otherwise cut. Each row that it passes takes a stitch's worth of yarn. |
 
@@ -114,6 +134,9 @@ Proved, for every plan that's printed:
 - A piece is only taken for a `pair`, or for `single`, if its line has that word after the colon. No
   word is dropped from a color's name, except a last one that's `#` and six hex digits. Finding those
   words in the line, without its spaces, commas and comment, is only tested.
+- Every row that you asked for in a color is knitted from a ball of that color, in both of a pair,
+  and no row counts as asked for unless its line names a color. That color is all the words after
+  the line's first `in`. Splitting the line into words is only tested.
 - Every row of every piece has one color, which is that of the stripe at its height. Both of a
   `pair` have the same colors.
 - Rows at the same height have the same color, and joined rows are at the heights their join gives.
@@ -127,13 +150,18 @@ Proved of the refusals:
 - "Not enough yarn" and "stripes need at least two colors" are only given if no plan could keep the
   rules. The shortage is the garment's stitches, less the whole stitches that each ball can knit
   of its own yarn, within its margin. Wording it in grams is only tested.
+- A color that you asked for is only said to be short if no plan could keep the rules. It's short by
+  the stitches of the rows that ask for it, and of those level with them that ask for none, less what
+  its balls can knit. Every such color is reported, unless the whole bag is short or has just one
+  color. Putting their names and grams in the message is only tested.
 
 Checked on every run, by a check that's proved to enforce them and that no plan can skip:
 - Every ball keeps its margin, weighed as its own yarn, and each row's ball is of that row's color.
 - If there are several `single` sleeves, each begins and ends level with another.
 - On a flat piece, a color only comes back at the edge where it was left.
 - Neighboring stripes are different colors, and within the heights you asked for, except that the
-  top one may be shorter.
+  top one may be shorter, and one may have any height if its color was asked for all the way up it.
+- Each row that asks for a color has it.
 
 Only tested:
 - Reading the words of a line, and that a valid project is accepted. Generated projects are written
@@ -145,7 +173,9 @@ Only tested:
   checks every rule, and weighs what's left.
 - That the search finds a design, and that the check accepts it. The search doesn't try everything,
   so with only a few percent to spare, above all from dozens of small balls, it may miss one. It
-  then says "found no stripes", which isn't certain.
+  then says "found no stripes", which isn't certain. It can miss one with more to spare if a flat
+  piece asks for a color on an odd number of rows, and has few stripe heights to choose from.
+- The refusals for two colors at one height, and for rows that no stripes fit around.
 - That scarce colors go on short rows, and that colors which look alike are kept apart.
 
 The proofs say nothing of a run that crashes, or of whether your yarn knits up as its swatch or

@@ -9,7 +9,7 @@ pub type Taste {
   sums: List<Int>,  // The stitches below each level, and in all.
   scarcities: List<F64>,
   shades: List<Oklab?>,
-  slivers: List<Bool>,  // Whether a stripe that starts at each level leaves a sliver in some piece.
+  start_costs: List<F64>,  // Of starting a stripe at each level.
 }
 
 // A shade's coordinates in a space where distance follows what the eye sees.
@@ -37,7 +37,7 @@ pub fn Taste.new(project: Project) -> Taste {
     sums,
     scarcities,
     shades,
-    slivers: find_slivers(project, blocks),
+    start_costs: find_start_costs(project, blocks),
   }
 }
 
@@ -48,26 +48,26 @@ fn count_wanted_stripes(project: Project, blocks: [Block]) -> F64 {
   F64(free_levels) * 2.0 / F64(heights.shortest + heights.tallest) + F64(blocks.size)
 }
 
-// A color change near either end of a piece gives it less of a stripe than the shortest allowed.
-fn find_slivers(project: Project, blocks: [Block]) -> List<Bool> {
-  var slivers = List.filled(project.garment.levels(), false)
+fn find_start_costs(project: Project, blocks: [Block]) -> List<F64> {
+  // A color change near either end of a piece gives it less of a stripe than the shortest allowed.
+  var costs = List.filled(project.garment.levels(), 0.0)
   for placed in project.garment.pieces {
     bottom = project.garment.level(placed, placed.piece.bottom_row())
     rows = placed.piece.rows()
     for rise in 1..rows {
       if min(rise, rows - rise) < project.preferences.heights.shortest {
-        slivers[bottom + rise] = true
+        costs[bottom + rise] = 1.0
       }
     }
   }
 
-  // A trim that was asked for is no fault.
+  // Ribbing or a trim looks best if its color begins and ends with it, however thin that makes it.
   for block in blocks {
-    slivers[block.from] = false
-    if block.to < slivers.size { slivers[block.to] = false }
+    costs[block.from] = -2.0
+    if block.to < costs.size { costs[block.to] = -2.0 }
   }
 
-  slivers
+  costs
 }
 
 // Lower is better.
@@ -77,7 +77,7 @@ pub fn Taste.cost(self, stripes: [Stripe]) -> F64 {
     edit share = shares[stripe.color]
     if share.last_stripe is some(last) { cost += crowding(at - last) }
     if at > 0 { cost += @sameness(stripes[at - 1], stripe) }
-    if @slivers[level] { cost += 1.0 }
+    cost += @start_costs[level]
     share.rows += stripe.rows
     share.stitches += @sums[level + stripe.rows] - @sums[level]
     share.last_stripe = at

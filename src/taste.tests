@@ -3,6 +3,7 @@ import ./project_file
 import ./search
 
 const yoke: Str = embed "../examples/yoke.txt"
+const ribbed: Str = embed "../examples/ribbed.txt"
 const cardigan: Str = embed "../examples/cardigan.txt"
 
 fn design(text: Str, seed: Int) -> Plan {
@@ -100,5 +101,10 @@ test "a trim of one row at a piece's edge isn't counted as a sliver" {
     6 rows of 9
     row 9 in navy
     """)
-  expect Taste(project).slivers == [false, false, true, false, false, false, true, false]
+  expect Taste(project).start_costs.map(cost => cost > 0.0)
+    == [false, false, true, false, false, false, true, false]
+}
+
+test "a trim stays as thin as it was asked for, where the yarn allows" {
+  expect design(ribbed, each(1..=3)).stripes.last_items(2).map(stripe => stripe.rows) == [1, 10]
 }
