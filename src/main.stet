@@ -67,6 +67,7 @@ fn main() -> u8 {
   }
 
   prove io.printed() == instructions.bytes
+  prove any report.write(_) returned whole { io.printed() == whole.bytes }
   0
 }
 
