@@ -100,16 +100,6 @@ proof fn first_balls_of_color_suffice(plan: Plan, color: Size, balls: Size) {
 proof fn level_has_its_asked_color(plan: Plan, level: Size, color: Size) {
   require level < plan.colors.size and plan.project.asks_for(level, color)
   claim plan.colors[level] == color
-
-  prove every at, placed in plan.project.garment.pieces {
-    every row, asked in placed.piece.colors {
-      if asked == color {
-        plan.colors[plan.project.garment.level(placed, row)] == color
-      }
-    }
-  } by {
-    prove is_one_copy(plan.project, plan.colors, placed, plan.pieces[at][0])
-  }
 }
 
 proof fn copy_takes_what_is_due(plan: Plan, color: Size, placed: Placed, rows: [Row], done: Size) {
