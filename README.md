@@ -136,7 +136,7 @@ Proved, for every plan that's printed:
   words in the line, without its spaces, commas and comment, is only tested.
 - Every row that you asked for in a color is knitted from a ball of that color, in both of a pair,
   and no row counts as asked for unless its line names a color. That color is all the words after
-  the line's first `in`. Splitting the line into words is only tested.
+  the first `in`. Telling that a line is one of rows, and finding its words, is only tested.
 - Every row of every piece has one color, which is that of the stripe at its height. Both of a
   `pair` have the same colors.
 - Rows at the same height have the same color, and joined rows are at the heights their join gives.
