@@ -124,57 +124,58 @@ Casting on and binding off are each counted as one more row of yarn, at both end
 
 ## What's proved, and what's tested
 
+The proofs start from what each line was taken to say, and stop at a plan's numbers and colors, or
+the reason for a refusal. Reading the words and printing the answer are mostly just tested.
+
 Proved, for every plan that's printed:
-- The plan is for the project you wrote: your swatch, preferences, balls, pieces, rows and joins,
-  with the defaults above for what you left out. This proof starts from what each line was taken to
-  say, and leaves out shades.
+- The plan is for the project you wrote: your swatch, preferences, balls, pieces, rows, joins and the
+  colors you asked for, with the defaults above for what you left out. Shades aren't covered.
 - Each `yarn` line counts for its color and no other, and no color has two. A color's stitch weighs
   exactly what its own swatch or its band gives, held double or not, or else what the main swatch's
-  does. It's from a third to three times that. This too starts from what each line was taken to say.
-- A piece is only taken for a `pair`, or for `single`, if its line has that word after the colon. No
-  word is dropped from a color's name, except a last one that's `#` and six hex digits. Finding those
-  words in the line, without its spaces, commas and comment, is only tested.
-- Every row that you asked for in a color is knitted from a ball of that color, in both of a pair,
-  and no row counts as asked for unless its line names a color. That color is all the words after
-  the first `in`. Telling that a line is one of rows, and finding its words, is only tested.
-- Every row of every piece has one color, which is that of the stripe at its height. Both of a
-  `pair` have the same colors.
-- Rows at the same height have the same color, and joined rows are at the heights their join gives.
+  does. It's from a third to three times the main swatch's.
+- Every row of every piece has one color, which is that of the stripe at its height. So both of a
+  `pair` match, and so do rows that are level. Each piece lies where its join says.
 - A ball's "Used" is what its rows, tails and carries take, at its own color's weight per stitch and
   rounded up to 0.01 g. "Left" is the rest.
 - The search is given the seed you asked for. Apart from `--help`, the tool exits with 0 only after
-  finding a design and printing all the text that was made from it. These proofs stop at the plan's
-  numbers and colors, and don't cover how that text shows them.
-
-Proved of the refusals:
-- "Not enough yarn" and "stripes need at least two colors" are only given if no plan could keep the
-  rules. The shortage is the garment's stitches, less the whole stitches that each ball can knit
-  of its own yarn, within its margin. Wording it in grams is only tested.
-- A color that you asked for is only said to be short if no plan could keep the rules. It's short by
-  the stitches of the rows that ask for it, and of those level with them that ask for none, less what
-  its balls can knit. Every such color is reported, unless the whole bag is short or has just one
-  color. Putting their names and grams in the message is only tested.
+  finding a design and printing all of its instructions.
 
 Checked on every run, by a check that's proved to enforce them and that no plan can skip:
 - Every ball keeps its margin, weighed as its own yarn, and each row's ball is of that row's color.
-- If there are several `single` sleeves, each begins and ends level with another.
+- Every row that you asked for in a color is knitted in that color, in both of a pair.
+- If several `single` pieces have "sleeve" in their names, each begins and ends level with another.
 - On a flat piece, a color only comes back at the edge where it was left.
-- Neighboring stripes are different colors, and within the heights you asked for, except that the
-  top one may be shorter, and one may have any height if its color was asked for all the way up it.
-- Each row that asks for a color has it.
+- Neighboring stripes are different colors.
+- Each stripe keeps to your `stripes` line, except that the top one may be shorter, and one may have
+  any height if you asked for its color all the way up it.
+
+Proved of the refusals:
+- "Not enough yarn", for the whole bag or for a color that you asked for, and "stripes need at least
+  two colors" are only given if no plan could keep the rules.
+- A shortage is the stitches to be knitted, less those that the balls can knit within their margins.
+  For a color, that counts the rows that ask for it, and the rows level with them that ask for none.
+  It leaves out tails, carries, casting on and binding off, so you'll need more than it says.
+- Every color that's short by that count is reported, unless the whole bag is short or has just one
+  color. One that's only short once the tails and the rest are added gets "found no stripes", and
+  isn't named.
+
+Proved of reading a line, once it has been split into words and its kind is known:
+- A piece is only taken for a `pair`, or for `single`, if its line has that word after the colon.
+- No word is dropped from a ball's color, except a last one that's `#` and six hex digits.
+- Rows ask for a color just if their line has `in`, and the color is all the words after the first.
 
 Only tested:
-- Reading the words of a line, and that a valid project is accepted. Generated projects are written
+- The rest of reading a line, and that a valid project is accepted. Generated projects are written
   out and read back, with numbers from the whole of their ranges.
-- Telling a sleeve by its name, refusing one color that's typed in two ways, and what a message
-  about a mistake says.
+- Telling a sleeve by its name, and refusing one color that's typed in two ways.
+- The wording of every message, including its names and grams.
 - The printed text, including the weights of 1000 stitches and "join double". A model knitter, who
   knows only what they wrote and what was printed, follows the instructions for generated projects,
   checks every rule, and weighs what's left.
 - That the search finds a design, and that the check accepts it. The search doesn't try everything,
-  so with only a few percent to spare, above all from dozens of small balls, it may miss one. It
-  then says "found no stripes", which isn't certain. It can miss one with more to spare if a flat
-  piece asks for a color on an odd number of rows, and has few stripe heights to choose from.
+  so "found no stripes" isn't certain. It may miss a design with only a few percent to spare, above
+  all from dozens of small balls. If a piece is flat and you ask for colors, it may miss one however
+  much is spare. Try another seed, or leave out your smallest scraps.
 - The refusals for two colors at one height, and for rows that no stripes fit around.
 - That scarce colors go on short rows, and that colors which look alike are kept apart.
 
