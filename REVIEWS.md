@@ -99,3 +99,90 @@ ran on where they needn't have.
   at its edge even if it's cut. The message also suggests more heights or colors, which can't help.
 - "The closest were 0.61 g short" leaves out the margin on what's added. In bug 2, 9.61 g of gold is
   still refused, and it takes 9.68 g.
+
+## 2027-01-09, of a87479c
+
+The code is as the review above found it, so its bugs stand. It checked that plans keep the rules. I
+looked at how good the designs are, and at whether refusals are true.
+
+- **Designs:** 2,400 sweaters with ample yarn, for unused colors, scarce colors on long rows, and
+  neighbors that look alike. Both bugs came from these.
+- **Refusals:** an exhaustive search agreed with every plan and refusal, and its reason, on 1,500 small
+  garments with ample yarn, most with `in`. Of 1,200 sweaters with no `in`, none lost its plan to a
+  scrap. Ribbing from up to five small balls was always planned with 6% to spare, and missed in 6 of 96
+  with 3%, as README.md warns.
+- **Weights:** 397 plans with `yarn` lines, odd color names and other tails, carries and margins were
+  right to 0.01 g, and the same on a second run.
+- **The rest:** extreme seeds, a folder, a full disk, UTF-16, CR alone, 150 pieces and 10,000 colors.
+  Nothing panicked, and the slowest run took about 10 s.
+
+Each input below begins with `swatch 30 stitches, 40 rows, 9.6 g`, and the seed is the default. Every
+one of these plans can be knitted, and none runs out.
+
+### Bug 1: a scrap that's just too small to use spoils the rest of the design
+
+    ball 400 g navy
+    ball 400 g midnight blue
+    ball 400 g ivory
+    ball 3.5 g red
+    ball 3.5 g gold
+    piece body: round, single
+    140 rows of 200
+
+**Right:** ivory between the two dark blues every time, as seeds 1 to 20 all give without the scraps.
+Neither scrap can knit a stripe, so that design is just as good with them in the bag. SPEC.md keeps
+neighbors distinct, and NOTES.md says, "Colors that look alike are kept apart where the yarn allows."
+
+**Got:** exit 0, with both scraps unused, and navy against midnight blue in three places. The first
+reads as one dark band of 16 rows, where stripes are at most 8. Seeds 1 to 20 all do it, in up to nine
+places, and 15 of them do with just the red. Of 600 sweaters with these three large balls and one to
+four scraps of 1 to 6 g, 50 had the blues together, and none of those did without its unused scraps.
+
+Such a scrap can also cost another color its place:
+
+    ball 400 g navy
+    ball 400 g teal
+    ball 400 g ivory
+    ball 4 g gold
+    ball 1.5 g red
+    piece body: round, single
+    96 rows of 200
+    piece sleeve: round, pair
+    match top to top of body
+    110 rows from 40 to 68
+    piece yoke: round, single
+    above body
+    50 rows from 296 to 88
+
+**Right:** gold on some short rows. Without the red, seeds 1 to 20 all give it four rows. NOTES.md
+leaves a color unused if it's too small for any stripe or there are too few stripes, and neither is so.
+
+**Got:** no gold in 31 stripes, and the first 15 are all five rows tall. Seeds 4 and 14 drop it too.
+In 13 of 1,200 sweaters, an unused scrap could have knitted one of the printed stripes as it stood.
+
+Unlike bug 1 of the first review, this needs neither `in` nor a flat piece, and gives no message.
+
+### Bug 2, minor: on a flat piece, some stripe heights put look-alikes together
+
+    stripes 3 to 5 rows
+    ball 400 g navy
+    ball 400 g midnight blue
+    ball 400 g ivory
+    piece back: flat, pair
+    140 rows of 100
+
+**Right:** the blues kept apart, by the same line of NOTES.md. `stripes 4 to 4 rows` prints such a
+design, and it keeps to `3 to 5` as well.
+
+**Got:** navy against midnight blue in five places, with most of each ball left. Seeds 1 to 20 all do
+it, in two to seven places. So does `stripes 1 to 3 rows`. The default heights don't.
+
+### Gaps that could hurt, for the owner to decide
+- A name that isn't exactly a web color has no shade, and nothing says so. `navy blue` or
+  `midnight-blue`, in place of `navy` or `midnight blue`, puts the two together in nine places on bug 1's
+  body, with no scraps. So do `navy wool` and `navy cotton`, which README.md suggests as names.
+- `ball 200 g navy, 480 m` and `ball 100 g navy, 240 m` are two colors, since the length is taken as
+  part of the name. With no other ball, they get a plan whose stripes are all navy.
+- A navy cuff and a navy hem with just one row between their heights get no plan with the default
+  stripes, as the ticket requires. The message suggests adding a color, which can't help. Asking for
+  that row `in navy` does.
