@@ -754,3 +754,24 @@ test "if no stripes are found, the advice covers the rows that were asked for" w
     )
   })
 }
+
+const usual_swatch = "swatch 30 stitches, 40 rows, 9.6 g"
+
+test "a ball whose name says held double gets no plan, whatever its yarn line says" with scenarios {
+  with_tool(() => {
+    for (name, more) in [
+      ("pink held double", ""),
+      ("Pink (Held Double)", " #ffc0cb"),
+      ("pink held double", "\nyarn pink held double: swatch 30 stitches, 40 rows, 19.2 g"),
+      ("pink held double", "\nyarn pink held double: swatch 9 stitches, 9 rows, 1 g, held double"),
+    ] {
+      balls = "ball 300 g navy\nball 30 g {name}{more}"
+      input = "{usual_swatch}\n{balls}\npiece body: round, single\n60 rows of 100\n"
+      expect run_command("", input) == refusal(
+        2,
+        "line 3: \"held double\" belongs on a yarn line, and not in the name \"{name}\". "
+          + "Take it out, and write a line like: yarn moss green: 225 m per 100 g, held double",
+      )
+    }
+  })
+}
