@@ -36,6 +36,8 @@ pub spec fn has_settings(swatch: Swatch?, preferences: Preferences, said: [State
 
 pub spec fn are_alike(a: Str, b: Str) -> Bool { unicode.name_key(a) == unicode.name_key(b) }
 
+pub spec fn says_held_double(name: Str) -> Bool { unicode.name_key(name).contains("held double") }
+
 pub spec fn balls_in(said: [Statement]) -> [(Weight, Color)] {
   said.filter_map(line => if line is :ball(weight, color) { (weight, color) } else { none })
 }

@@ -26,6 +26,11 @@ pub fn read(text: Str) -> Project {
     every own in result.yarns { meaning.is_believable(own.stitch, result.swatch) }
   }
 
+  // A name has no say in what a stitch weighs, so no ball's name says that it's held double.
+  claim if succeeds {
+    every ball in result.balls { not meaning.says_held_double(result.colors[ball.color].name) }
+  }
+
   // Sleeves that aren't written as a pair match too.
   claim if succeeds { meaning.sleeves_are_level(result.garment.pieces) }
 
