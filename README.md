@@ -65,6 +65,10 @@ same length of any yarn. A length is a whole number from 1 to 10,000, in `m` or 
 stitch then weighs twice as much. Knit a color's own swatch double too, since its weight stands. The
 instructions say "join double" for that color.
 
+A ball is refused if its name has `held double` in it, in upper or lower case. **No other wording is
+noticed:** `pink doubled`, `pink held-double` and `pink 2 strands` are just names. Such a ball is
+weighed as one strand unless its `yarn` line says otherwise, so it can run out if you knit it double.
+
 A `yarn` line is refused if no ball has its color, if that color already has one, or if its stitch
 would weigh more than three times the main swatch's, or less than a third, after any doubling.
 
@@ -133,6 +137,7 @@ Proved, for every plan that's printed:
 - Each `yarn` line counts for its color and no other, and no color has two. A color's stitch weighs
   exactly what its own swatch or its band gives, held double or not, or else what the main swatch's
   does. It's from a third to three times the main swatch's.
+- No ball's color has `held double` in its name.
 - Every row of every piece has one color, which is that of the stripe at its height. So both of a
   `pair` match, and so do rows that are level. Each piece lies where its join says.
 - A ball's "Used" is what its rows, tails and carries take, at its own color's weight per stitch and

@@ -130,6 +130,13 @@ pub spec data WrittenPiece {
 
 // Rows and joins belong to the nearest piece line above them.
 pub spec fn pieces_in(said: [Statement]) -> [WrittenPiece] {
+  // Each name came from a line, so it isn't too long to be compared with another.
+  claim every piece in result {
+    every named in piece.colors {
+      if named is some(name) { name.size <= Size.max_items() }
+    }
+  }
+
   line = said.last() else return []
   pieces = pieces_in(said[..said.size - 1])
   if line is :piece(heading) {

@@ -130,6 +130,7 @@ fn Draft.add(edit self, said: Statement, line: Int) {
       @preferences.heights = heights
     }
     :ball(weight, written) => {
+      check_strands(written.name)
       color = @find_or_add_color(written)
       @balls.push(Ball { color, weight })
     }
@@ -190,6 +191,16 @@ fn check_new_name(colors: [Color], name: Str) {
     fail Mistake {
       message: "\"{name}\" differs from \"{known.name}\" only by a space, a hyphen or a hidden character. "
         + "Type one color the same way each time, and give two colors clearly different names",
+    }
+  }
+}
+
+// The rows would tell the knitter to hold it double, and only a yarn line can make it weigh double.
+fn check_strands(name: Str) {
+  if spelling.says_held_double(name) {
+    fail Mistake {
+      message: "\"held double\" belongs on a yarn line, and not in the name \"{name}\". "
+        + "Take it out, and write a line like: yarn moss green: 225 m per 100 g, held double",
     }
   }
 }

@@ -360,3 +360,13 @@ test "rows can't be in a color that no ball has" {
   expect complaint("{yarn_lines}ball 5 g dark gray\n{body_lines}row 5 in {typed}\nrow 5")
     == "6: no ball has the color \"{typed}\""
 }
+
+test "held double is refused in a ball's name however it's typed, and other wordings are kept" {
+  start = "{yarn_lines}{body_lines}ball 5 g"
+  name =
+    each("HELD DOUBLE", "pink, held, double", "held\u{a0}double pink", "pink (held \t Double) 2")
+  expect complaint("{start} {name}").starts_with(`5: "held double" belongs on a yarn line`)
+  for kept in ["double knit navy", "pink held-double", "pink doubled", "double held pink"] {
+    expect read("{start} {kept} # held double").colors[1].name == kept
+  }
+}

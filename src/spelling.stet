@@ -10,6 +10,8 @@ pub fn bare(name: Str) -> Text {
 
 pub fn names_a_sleeve(name: Str) -> Bool { bare(name).replace("sleeveless", "").contains("sleeve") }
 
+pub fn says_held_double(name: Str) -> Bool { unicode.name_key(name).contains("held double") }
+
 fn is_filler(c: Char) -> Bool {
   c.is_space()
     or unicode.is_default_ignorable(c)

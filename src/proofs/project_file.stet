@@ -7,6 +7,7 @@ spec fn Draft.is_faithful(self) -> Bool {
     and (@swatch is none or @said.any(line => line is :swatch(_)))
     and are_noted(@settings_given, @said)
     and meaning.has_balls(@balls, @colors, @said)
+    and @colors.all(color => not meaning.says_held_double(color.name))
     and lines_of(@yarns) == meaning.yarns_in(@said)
     and are_drafts_of(@pieces, meaning.pieces_in(@said))
 }
