@@ -293,3 +293,24 @@ test "a flat sweater's edges aren't lost for good in the hunt for yarn" {
     """)
   expect design(project, 1).colors.size == project.garment.levels()
 }
+
+const usual_swatch = "swatch 30 stitches, 40 rows, 9.6 g"
+
+test "a gray scrap doesn't cost a flat, ribbed sweater its plan" {
+  project = project_file.read("""
+    {usual_swatch}
+    ball 500 g navy
+    ball 500 g ivory
+    ball 500 g teal
+    ball 3 g gray
+    piece back: flat, pair
+    16 rows of 100 in navy
+    121 rows of 100
+    10 rows of 100 in navy
+    piece sleeve: flat, pair
+    match top to row 101 of back
+    8 rows of 50 in navy
+    137 rows of 50
+    """)
+  expect design(project, each(1..=20), effort: 30).colors.size == 191
+}
