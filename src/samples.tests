@@ -95,3 +95,47 @@ fn Part.written(self, other: Size, max_rows: Size) -> WrittenPiece {
     },
   }
 }
+
+type BodyRows = Int where 40 <= it <= 130
+type RibRows = Int where 4 <= it <= 16
+
+// A sweater of a real size, which is too large for the search to try every design. A stitch weighs
+// 0.008 g.
+pub data Sweater {
+  is_flat: Bool,
+  shortest: Small,
+  spread: Small,
+  hem: RibRows,
+  body: BodyRows,
+  neck: RibRows,
+  sleeve: (RibRows, BodyRows)?,
+}
+
+// If it's `ribbed`, the hem, the neck and the cuffs are asked for in navy.
+pub fn Sweater.project(self, balls: Str, ribbed: Bool) -> Project {
+  shortest = 1 + @shortest % 4
+  shape = if @is_flat { "flat" } else { "round" }
+  rib = if ribbed { " in navy" } else { "" }
+  var text = """
+    swatch 30 stitches, 40 rows, 9.6 g
+    stripes {shortest} to {shortest + @spread} rows
+    {balls}
+    piece body: {shape}, pair
+    {@hem} rows of 100{rib}
+    {@body} rows from 100 to 80
+    {@neck} rows of 60{rib}
+    """
+  if @sleeve is some((cuff, rows)) {
+    text.add("\npiece sleeve: {shape}, pair\nmatch top to row {@body} of body")
+    text.add("\n{cuff} rows of 40{rib}\n{rows} rows from 44 to 68")
+  }
+
+  project_file.read(text)
+}
+
+// A ball of this many hundredths of a gram, in one of a few colors that have no shade.
+pub data Oddment { weight: Heft, color: Small }
+type Heft = Int where 1 <= it <= 2500
+pub type Oddments = List<Oddment> where 1 <= it.size <= 6
+
+pub fn Oddment.line(self) -> Text { "ball {written.in_grams(@weight)} oddment {@color}\n" }

@@ -1,6 +1,6 @@
 import ./project { Preferences }
 import ./project_file
-import ./samples { Asks, Sample }
+import ./samples { Asks, Oddments, Sample, Sweater }
 import ./written { Written, WrittenBall, Yarns }
 
 const cardigan: Str = embed "../examples/cardigan.txt"
@@ -313,4 +313,25 @@ test "a gray scrap doesn't cost a flat, ribbed sweater its plan" {
     137 rows of 50
     """)
   expect design(project, each(1..=20), effort: 30).colors.size == 191
+}
+
+fn has_plan(project: Project, seed: Int) -> Bool {
+  _ = design(project, seed, effort: 2) catch _ { return false }
+  true
+}
+
+test "with plenty of the other colors, no scraps cost a sweater its plan" (
+  sweater: Sweater,
+  scraps: Oddments,
+  is_ribbed: Bool,
+  seed: u8,
+) {
+  lines = scraps.map(scrap => scrap.line()).join("")
+  var plenty = "ball 2000 g navy\n"
+  for color in ["ivory", "teal", "gray"] {
+    plenty.add("ball 2000 g {color}\n")
+    if has_plan(sweater.project(plenty, is_ribbed), seed) {
+      expect has_plan(sweater.project(lines + plenty, is_ribbed), seed)
+    }
+  }
 }
