@@ -22,6 +22,7 @@ None.
 12. Each `yarn` line counts for its color and no other, or the project is refused.
 13. Every row that I asked for in a color is knitted in that color, or I get no plan.
 14. A ball whose name says `held double` is never weighed as one strand.
+15. With plenty of my other colors, a scrap that I didn't ask for never costs me my plan.
 
 ## Other rules
 - A color that's asked for on one piece goes to every row at that height, by rule 4. So two colors

@@ -126,6 +126,18 @@ it's short.
 
 Casting on and binding off are each counted as one more row of yarn, at both ends of every piece.
 
+## When the search can miss a design
+
+The search doesn't try everything, so "found no stripes" isn't certain. Before it gives up, it tries
+again without the scraps that you didn't ask for, so you needn't leave them out. It can still miss:
+- A design with only a few percent to spare, above all from dozens of small balls.
+- A design that needs a small color in just the right place, however much of the rest is spare. That's
+  likeliest if a piece is flat, you ask for colors, and only one or two colors are plentiful.
+- A way to bring each color back at its edge, if you ask for colors on a flat garment that has dozens
+  of colors or thousands of rows.
+
+Another seed may find the first two.
+
 ## What's proved, and what's tested
 
 The proofs start from what each line was taken to say, and stop at a plan's numbers and colors, or
@@ -177,10 +189,8 @@ Only tested:
 - The printed text, including the weights of 1000 stitches and "join double". A model knitter, who
   knows only what they wrote and what was printed, follows the instructions for generated projects,
   checks every rule, and weighs what's left.
-- That the search finds a design, and that the check accepts it. The search doesn't try everything,
-  so "found no stripes" isn't certain. It may miss a design with only a few percent to spare, above
-  all from dozens of small balls. If a piece is flat and you ask for colors, it may miss one however
-  much is spare. Try another seed, or leave out your smallest scraps.
+- That the search finds a design, and that the check accepts it.
+- That with plenty of your other colors, a scrap that you didn't ask for never costs you your plan.
 - The refusals for two colors at one height, and for rows that no stripes fit around.
 - That scarce colors go on short rows, and that colors which look alike are kept apart.
 

@@ -6,6 +6,7 @@ import ./drafting
 import ./plan { Plan, Stripe }
 import ./project { Clash, Project }
 import ./requests { Requests }
+import ./scraps
 import ./taste { Taste }
 
 pub type Failure =
@@ -103,7 +104,9 @@ pub fn design(project: Project, seed: Int, effort: Size = full_effort) -> Plan {
 
   var search = Search(project, widths, seed, effort)
   if search.requests.find_misfit() is some(level) { fail Failure.misfit(level) }
-  workable = search.find_workable()
+  workable = search.find_workable() catch failure {
+    search.find_workable_without_scraps(seed) else fail failure
+  }
 
   // The first pass roams freely. With little yarn to spare it may never come back to a workable
   // design, so the second stays close to those.
@@ -192,6 +195,18 @@ fn Search.find_workable(edit self) -> List<Stripe> {
 
   closest = attempts.min_by(trouble => distance(trouble)) else panic("there was an attempt")
   fail Failure.not_found(closest)
+}
+
+// A draft may lean on a scrap, as to change edges, in a way that no small change can undo.
+fn Search.find_workable_without_scraps(edit self, seed: Int) -> List<Stripe>? {
+  for bag in scraps.ever_smaller_bags(@project) {
+    var search = Search(bag.project, @widths, seed, @effort)
+    stripes = search.find_workable() catch _ { continue }
+    @allotter.policy = search.allotter.policy
+    return bag.restore(stripes)
+  }
+
+  none
 }
 
 fn Search.draft(self, height: Int, is_flat: Bool) -> List<Stripe> {

@@ -1,0 +1,33 @@
+import ./project_file
+
+// A stitch weighs 0.01 g, and the garment has 1,600.
+fn project_with(balls: [Str]) -> Project {
+  project_file.read("""
+    swatch 10 stitches, 10 rows, 1 g
+    margin 0%
+    {balls.map(ball => "ball {ball}").join("\n")}
+    yarn red: swatch 10 stitches, 10 rows, 0.5 g
+    piece body: flat, single
+    12 rows of 100
+    piece sleeve: round, pair, down
+    match top to row 2 of body
+    row 100
+    row 100 in red
+    """)
+}
+
+test "each bag is the project as it would be written without its smallest colors" {
+  balls: List<Str> = [
+    "0.5 g gold", "2 g teal", "9 g navy", "0.1 g red", "9 g ivory", "1 g teal", "0.4 g gold",
+  ]
+  bags = ever_smaller_bags(project_with(balls))
+  expect bags.size == 2
+  expect bags[0].project == project_with(balls.filter(ball => not ball.ends_with("gold")))
+  expect bags[1].project == project_with(["9 g navy", "0.1 g red", "9 g ivory"])
+  expect bags[1].restore([Stripe { color: 1, rows: 5 }]) == [Stripe { color: 3, rows: 5 }]
+}
+
+test "there's no bag that has too little yarn, or too few colors" {
+  expect ever_smaller_bags(project_with(["5 g red", "5.5 g navy", "0.9 g gold"])).is_empty()
+  expect ever_smaller_bags(project_with(["90 g red", "0.9 g gold"])).is_empty()
+}
