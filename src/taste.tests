@@ -108,3 +108,44 @@ test "a trim of one row at a piece's edge isn't counted as a sliver" {
 test "a trim stays as thin as it was asked for, where the yarn allows" {
   expect design(ribbed, each(1..=3)).stripes.last_items(2).map(stripe => stripe.rows) == [1, 10]
 }
+
+const two_blues = """
+  swatch 30 stitches, 40 rows, 9.6 g
+  ball 400 g navy
+  ball 400 g midnight blue
+  ball 400 g ivory
+  """
+
+// The blues are the first two colors.
+fn keeps_blues_apart(plan: Plan) -> Bool {
+  every at in 1..plan.stripes.size { plan.stripes[at - 1].color > 1 or plan.stripes[at].color > 1 }
+}
+
+test "scraps that go unused don't put colors that look alike together" {
+  // Neither scrap can knit a stripe of 200, and just one can have a short top row.
+  start = "{two_blues}\nball 3.5 g red\nball 3.5 g gold\npiece body: round, single\n139 rows of 200"
+  (top_row, colors_used) = each((200, 3), (180, 4))
+  plan = design("{start}\nrow {top_row}", each(1..=5))
+  expect keeps_blues_apart(plan)
+  expect Set.of(plan.colors).size == colors_used
+}
+
+test "a scrap that's too small for any stripe doesn't keep a usable one out" {
+  text = """
+    swatch 30 stitches, 40 rows, 9.6 g
+    ball 400 g navy
+    ball 400 g teal
+    ball 400 g ivory
+    ball 4 g gold
+    ball 1.5 g red
+    piece body: round, single
+    96 rows of 200
+    piece sleeve: round, pair
+    match top to top of body
+    110 rows from 40 to 68
+    piece yoke: round, single
+    above body
+    50 rows from 296 to 88
+    """
+  expect design(text, each(1..=14)).colors.has(3)
+}
