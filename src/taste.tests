@@ -1,6 +1,8 @@
 import ./plan { Plan }
 import ./project_file
+import ./samples { Oddments, Sweater }
 import ./search
+import ./written { in_grams }
 
 const yoke: Str = embed "../examples/yoke.txt"
 const ribbed: Str = embed "../examples/ribbed.txt"
@@ -148,4 +150,41 @@ test "a scrap that's too small for any stripe doesn't keep a usable one out" {
     50 rows from 296 to 88
     """
   expect design(text, each(1..=14)).colors.has(3)
+}
+
+fn stripes_of(project: Project, seed: Int) -> List<Text> {
+  plan = search.design(project, seed, effort: 10) catch _ { return [] }
+  plan.stripes.map(stripe => "{stripe.rows} {project.colors[stripe.color].name}")
+}
+
+test "scraps that are too small for any stripe don't change a design" (
+  sweater: Sweater,
+  scraps: Oddments,
+  is_ribbed: Bool,
+  seed: u8,
+) {
+  // None is above 1 g, and the shortest rows take 1.03 g with their tails.
+  var lines = ""
+  for at, scrap in scraps {
+    lines.add("ball {in_grams(1 + scrap.weight % 100)} scrap {at}\n")
+  }
+
+  plenty = "ball 2000 g navy\nball 2000 g ivory\nball 2000 g teal"
+  expect stripes_of(sweater.project(lines + plenty, is_ribbed), seed)
+    == stripes_of(sweater.project(plenty, is_ribbed), seed)
+}
+
+test "whatever scraps there are, colors that look alike are kept apart" (
+  sweater: Sweater,
+  scraps: Oddments,
+  seed: u8,
+) {
+  // It's knitted in the round, in stripes of 2 to 7 rows, and the scraps are 2 to 5 g.
+  var balls = "ball 2000 g navy\nball 2000 g midnight blue\nball 2000 g ivory\n"
+  for at, scrap in scraps {
+    balls.add("ball {in_grams(200 + scrap.weight % 300)} scrap {at}\n")
+  }
+
+  project = Sweater { ..sweater, is_flat: false, shortest: 1, spread: 5 }.project(balls, false)
+  expect keeps_blues_apart(search.design(project, seed, effort: 500))
 }
