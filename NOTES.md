@@ -66,7 +66,8 @@ None.
   design is found that way, each row takes the smallest ball that can knit it, with more joins.
 - The search aims for the middle of the allowed heights, in the rows that aren't asked for, and tries
   to use every color. One is left unused if it's too small for any stripe, or if that average height
-  gives too few stripes.
+  gives too few stripes. One that's too small for any stripe, and isn't asked for, has no effect on
+  the design, though its balls are listed.
 - A refusal blames a flat piece's edges only if there are two colors and a single odd stripe height,
   or if some row's color is asked for.
 - The same project and seed always give the same design.

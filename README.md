@@ -192,7 +192,8 @@ Only tested:
 - That the search finds a design, and that the check accepts it.
 - That with plenty of your other colors, a scrap that you didn't ask for never costs you your plan.
 - The refusals for two colors at one height, and for rows that no stripes fit around.
-- That scarce colors go on short rows, and that colors which look alike are kept apart.
+- That scarce colors go on short rows, that colors which look alike are kept apart, and that scraps
+  which go unused don't spoil the design.
 
 The proofs say nothing of a run that crashes, or of whether your yarn knits up as its swatch or
 its band says.

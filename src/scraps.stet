@@ -16,6 +16,37 @@ pub fn Bag.restore(self, stripes: [Stripe]) -> List<Stripe> {
   stripes.map(stripe => Stripe { ..stripe, color: @kept[stripe.color] })
 }
 
+// Leaves out the colors that can't knit a stripe anywhere.
+pub fn usable_bag(project: Project) -> Bag? { leave_out(project, least_stripe(project)) }
+
+// No stripe takes fewer stitches' worth than this, unless some of its rows are asked for.
+fn least_stripe(project: Project) -> F64 {
+  garment = project.garment
+  var taken = project.widths(), tails = List.filled(taken.size, 0)
+  for placed in garment.pieces {
+    piece = placed.piece
+    for row in 0..piece.rows() {
+      tails[garment.level(placed, row)] += 2 * project.preferences.tail * piece.copies()
+    }
+
+    // Casting on and binding off.
+    for row in [0, piece.rows() - 1] {
+      taken[garment.level(placed, row)] += piece.stitches[row] * piece.copies()
+    }
+  }
+
+  asked = project.asked_colors()
+  var least = F64.infinity()
+  for from in 0..taken.size {
+    to = min(from + project.preferences.heights.shortest, taken.size)
+    if asked[from..to].all(color => color is none) {
+      least = min(least, F64(taken[from..to].sum() + tails[from]))
+    }
+  }
+
+  least
+}
+
 // There's no telling how small a scrap is, so each bag leaves out colors up to four times as large
 // as the one before. The first leaves out those that can't knit a sixteenth of the garment.
 pub fn ever_smaller_bags(project: Project) -> List<Bag> {

@@ -1,4 +1,6 @@
 import ./project_file
+import ./samples { Asks, Sample }
+import ./search
 
 // A stitch weighs 0.01 g, and the garment has 1,600.
 fn project_with(balls: [Str]) -> Project {
@@ -30,4 +32,27 @@ test "each bag is the project as it would be written without its smallest colors
 test "there's no bag that has too little yarn, or too few colors" {
   expect ever_smaller_bags(project_with(["5 g red", "5.5 g navy", "0.9 g gold"])).is_empty()
   expect ever_smaller_bags(project_with(["90 g red", "0.9 g gold"])).is_empty()
+}
+
+test "a color is usable as soon as it can knit the cheapest stripe" {
+  // That's the top row of the body, with its binding off and two tails.
+  start: List<Str> = ["9 g red", "9 g navy"]
+  expect usable_bag(project_with(start + ["2.24 g gold"])) is none
+  expect usable_bag(project_with(start + ["2.23 g gold"])) is some(bag) and bag.kept == [0, 1]
+}
+
+test "no color that a plan uses unasked is taken for too small" (sample: Sample, asks: Asks) {
+  var written = sample.asking(asks)
+  for edit ball in written.balls { ball.weight += 1000 }
+  project = project_file.read(written.text())
+  plan = search.design(project, 1, effort: 10) catch _ { return }
+  for color in Set.of(plan.colors) {
+    if project.asked_colors().has(color) { continue }
+    var used = 0
+    for at, ball in project.balls {
+      if ball.color == color { used += plan.remainder(at).used.units }
+    }
+
+    expect F64(used) >= least_stripe(project)
+  }
 }

@@ -104,14 +104,8 @@ pub fn design(project: Project, seed: Int, effort: Size = full_effort) -> Plan {
 
   var search = Search(project, widths, seed, effort)
   if search.requests.find_misfit() is some(level) { fail Failure.misfit(level) }
-  workable = search.find_workable() catch failure {
-    search.find_workable_without_scraps(seed) else fail failure
-  }
-
-  // The first pass roams freely. With little yarn to spare it may never come back to a workable
-  // design, so the second stays close to those.
-  roamed = search.polish(workable, heat: 1.0, strictness: 1.5)
-  stripes = search.polish(roamed, heat: 0.5, strictness: 20.0)
+  workable = search.find_workable()
+  stripes = search.design_without_useless_scraps() else search.refine(workable)
   Plan.of(project, search.allotter.propose(stripes)) catch fault {
     panic("the search proposed a plan that breaks a rule: {fault}")
   }
@@ -145,6 +139,7 @@ type Search {
   project: read Project,
   widths: [Int],
   mean_width: F64,
+  seed: Int,
   effort: Size,
   requests: Requests,
   allotter: Allotter,
@@ -159,6 +154,7 @@ fn Search.new(project: Project, widths: [Int], seed: Int, effort: Size) -> Searc
     project,
     widths,
     mean_width: F64(widths.sum()) / F64(widths.size),
+    seed,
     effort,
     requests: Requests(project),
     allotter: Allotter(project),
@@ -167,9 +163,33 @@ fn Search.new(project: Project, widths: [Int], seed: Int, effort: Size) -> Searc
   }
 }
 
-// Tall stripes need fewer tails and short ones suit small scraps, so this starts from each in turn.
-// It leaves the allotter with the policy that worked.
+// Starts afresh, so that scraps which can't knit any stripe have no say in the design. Returns none
+// if there are no such scraps, or if this finds nothing.
+fn Search.design_without_useless_scraps(edit self) -> List<Stripe>? {
+  bag = try scraps.usable_bag(@project)
+  var search = Search(bag.project, @widths, @seed, @effort)
+  workable = search.find_workable() catch _ { return none }
+  @allotter.policy = search.allotter.policy
+  bag.restore(search.refine(workable))
+}
+
+// A draft may lean on a scrap, as to change edges, in a way that no small change can undo. So this
+// tries again without scraps. It leaves the allotter with the policy that worked.
 fn Search.find_workable(edit self) -> List<Stripe> {
+  @repair_drafts() catch failure {
+    for bag in scraps.ever_smaller_bags(@project) {
+      var search = Search(bag.project, @widths, @seed, @effort)
+      stripes = search.repair_drafts() catch _ { continue }
+      @allotter.policy = search.allotter.policy
+      return bag.restore(stripes)
+    }
+
+    fail failure
+  }
+}
+
+// Tall stripes need fewer tails and short ones suit small scraps, so this starts from each in turn.
+fn Search.repair_drafts(edit self) -> List<Stripe> {
   heights = @project.preferences.heights
   is_flat = @project.garment.pieces.any(placed => placed.piece.is_flat)
   middle = (heights.shortest + heights.tallest) / 2
@@ -195,18 +215,6 @@ fn Search.find_workable(edit self) -> List<Stripe> {
 
   closest = attempts.min_by(trouble => distance(trouble)) else panic("there was an attempt")
   fail Failure.not_found(closest)
-}
-
-// A draft may lean on a scrap, as to change edges, in a way that no small change can undo.
-fn Search.find_workable_without_scraps(edit self, seed: Int) -> List<Stripe>? {
-  for bag in scraps.ever_smaller_bags(@project) {
-    var search = Search(bag.project, @widths, seed, @effort)
-    stripes = search.find_workable() catch _ { continue }
-    @allotter.policy = search.allotter.policy
-    return bag.restore(stripes)
-  }
-
-  none
 }
 
 fn Search.draft(self, height: Int, is_flat: Bool) -> List<Stripe> {
@@ -248,9 +256,21 @@ fn Search.repair(edit self, take draft: List<Stripe>, heat: F64, keeps_edges: Bo
   best
 }
 
-// Returns the best-looking workable design that it meets. It may pass through designs that have
-// trouble, at a cost of `strictness` times their severity.
-fn Search.polish(edit self, workable: [Stripe], heat: F64, strictness: F64) -> List<Stripe> {
+// The first pass roams freely. With little yarn to spare it may never come back to a workable
+// design, so the second stays close to those. Even that can settle on one that overdraws a scrap by
+// a few stitches, and then all its later work is lost. If so, a third allows no trouble at all.
+fn Search.refine(edit self, workable: [Stripe]) -> List<Stripe> {
+  roamed = @polish(workable, heat: 1.0, strictness: 1.5)
+  close = @polish(roamed.best, heat: 0.5, strictness: 20.0)
+  if @allotter.assess(close.last).is_none() { return close.best }
+  @polish(close.best, heat: 1.0, strictness: F64.max_value()).best
+}
+
+// The best-looking workable design that a pass met, and the design that it ended on.
+data Polished { best: List<Stripe>, last: List<Stripe> }
+
+// It may pass through designs that have trouble, at a cost of `strictness` times their severity.
+fn Search.polish(edit self, workable: [Stripe], heat: F64, strictness: F64) -> Polished {
   var current = copy workable, current_cost = @taste.cost(workable)
   var best = current, best_cost = current_cost
   tries = @tries(workable)
@@ -271,7 +291,7 @@ fn Search.polish(edit self, workable: [Stripe], heat: F64, strictness: F64) -> L
     }
   }
 
-  best
+  Polished { best, last: current }
 }
 
 fn Search.tries(self, stripes: [Stripe]) -> Int {
