@@ -775,3 +775,31 @@ test "a ball whose name says held double gets no plan, whatever its yarn line sa
     }
   })
 }
+
+const wrong_edge = "found no stripes that leave each color at the edge where it's next needed"
+
+test "a refusal over edges names the row, and its advice works" with scenarios {
+  start = """
+    {usual_swatch}
+    ball 200 g navy
+    ball 200 g ivory
+    ball 200 g teal
+    piece back: flat, single
+    12 rows of 96 in navy
+    78 rows of 96
+    piece sleeve: flat, pair
+    match top to top of back
+
+    """
+  with_tool(() => {
+    expect run_command("", input: "{start}12 rows of 42 in navy\n93 rows from 42 to 72") == refusal(
+      1,
+      "{wrong_edge}: row 16 of \"sleeve\" needs \"navy\" at the other edge. "
+        + "Ask for one row more or fewer before it, or allow more stripe heights",
+    )
+    for cuff in [11, 13] {
+      input = "{start}{cuff} rows of 42 in navy\n{105 - cuff} rows from 42 to 72"
+      expect run_command("", input).exit_code == 0
+    }
+  })
+}
