@@ -1,6 +1,8 @@
 // These tests run the real main on a simulated machine.
 import tasks
 import server/scenarios { CommandResult, run_command, start_command }
+import ./samples { Asks, Sample }
+import ./written { Hue, Written, WrittenBall }
 
 const yoke: [u8] = embed "../examples/yoke.txt"
 const mixed: [u8] = embed "../examples/mixed.txt"
@@ -802,4 +804,62 @@ test "a refusal over edges names the row, and its advice works" with scenarios {
       expect run_command("", input).exit_code == 0
     }
   })
+}
+
+// Returns "" if there's a plan.
+fn reason_against(text: Str) -> Text {
+  project = project_file.read(text)
+  _ = search.design(project, 1, effort: 10) catch failure { return explain(failure, project) }
+  ""
+}
+
+type Colors = Int where 2 <= it <= 3
+
+// It asks for colors, and has plenty of each.
+fn with_plenty(sample: Sample, asks: Asks, colors: Colors) -> Written {
+  balls = Hue.all[..colors].map(hue => WrittenBall { hue, weight: 10_000 })
+  Written { ..sample.asking(asks), balls }
+}
+
+test "a refusal suggests another color just if one would overcome it" (
+  sample: Sample,
+  asks: Asks,
+  colors: Colors,
+) {
+  written = with_plenty(sample, asks, colors)
+  said = reason_against(written.text())
+  kind = if said.starts_with(wrong_edge) { "at the edge" } else { "that fit around" }
+  if not said.contains(kind) { return }
+  is_overcome = not reason_against("{written.text()}ball 100 g teal").contains(kind)
+  expect said.contains("add a color") == is_overcome
+}
+
+test "with colors asked for, a refusal over edges names a row of a flat piece that can have its color" (
+  sample: Sample,
+  asks: Asks,
+  colors: Colors,
+) {
+  var written = with_plenty(sample, asks, colors)
+  written.pieces[0].is_flat = true
+  said = reason_against(written.text())
+  asked = written.asked_by_height()
+  if not said.starts_with(wrong_edge) or asked.all(here => here.is_empty()) { return }
+
+  var matches = 0
+  for at, piece in written.pieces {
+    rows = piece.stitches().size
+    for row in 0..rows {
+      for ball in 0..colors {
+        color = written.color_of(ball)
+        if not said.contains("row {row + 1} of \"part {at}\" needs \"{color}\"") { continue }
+        matches += 1
+        here = asked[written.bottoms()[at] + if piece.is_downward { rows - 1 - row } else { row }]
+
+        // A color can't come back before the third row.
+        expect piece.is_flat and row >= 2 and (here.is_empty() or here.has(color))
+      }
+    }
+  }
+
+  expect matches == 1 and not said.contains("even")
 }
