@@ -69,5 +69,8 @@ None.
   gives too few stripes. One that's too small for any stripe, and isn't asked for, has no effect on
   the design, though its balls are listed.
 - A refusal blames a flat piece's edges only if there are two colors and a single odd stripe height,
-  or if some row's color is asked for.
+  or if some row's color is asked for. In that case, the row that it names is where stripes that keep
+  their edges get furthest up the garment.
+- A refusal over edges, or over rows that no stripes fit around, only suggests another color if one
+  more would overcome it.
 - The same project and seed always give the same design.

@@ -115,6 +115,10 @@ puts a navy band on a sleeve that hangs below it, and a navy hem can't be level 
 If a color's balls can't knit the rows that it has to, the message names it and says how many grams
 it's short.
 
+On a flat piece, a color has to come back at the edge where it was left, so after an even number of
+rows. If you get no plan for that reason, the message names the color, the piece and the row. Try
+asking for one row more or fewer before that row, and keep the piece's length as it is.
+
 **Preferences** are optional, and these are the defaults:
 
 | Line | Meaning |
@@ -133,8 +137,8 @@ again without the scraps that you didn't ask for, so you needn't leave them out.
 - A design with only a few percent to spare, above all from dozens of small balls.
 - A design that needs a small color in just the right place, however much of the rest is spare. That's
   likeliest if a piece is flat, you ask for colors, and only one or two colors are plentiful.
-- A way to bring each color back at its edge, if you ask for colors on a flat garment that has dozens
-  of colors or thousands of rows.
+- Rarely, a way to bring each color back at its edge when you ask for colors: if there are dozens of
+  colors or thousands of rows, or if flat pieces begin and end at different heights.
 
 Another seed may find the first two.
 
@@ -191,7 +195,8 @@ Only tested:
   checks every rule, and weighs what's left.
 - That the search finds a design, and that the check accepts it.
 - That with plenty of your other colors, a scrap that you didn't ask for never costs you your plan.
-- The refusals for two colors at one height, and for rows that no stripes fit around.
+- The refusals for two colors at one height, for rows that no stripes fit around and for a color at
+  the wrong edge, with the row that they name and whether another color would help.
 - That scarce colors go on short rows, that colors which look alike are kept apart, and that scraps
   which go unused don't spoil the design.
 

@@ -4,7 +4,7 @@
 // another color was left there, perhaps long before. The search's small changes seldom arrange it,
 // so this backtracks until it has.
 import ./plan { Stripe }
-import ./project { Project }
+import ./project { Project, RowAt }
 import ./requests { Requests }
 
 // Backtracking stops after about this many colors and heights, so that it's never slow.
@@ -25,6 +25,31 @@ pub fn draft(project: Project, requests: Requests, widths: [Int], height: Int) -
   drafter.fill(height) else panic("each stripe that fits leaves a way on")
 }
 
+// A row of a flat piece that needs a color which is waiting at the other edge.
+pub data Snag { color: Size, at: RowAt }
+
+// Where stripes that keep their edges get furthest up the garment, and then can't go on. Returns
+// none if they reach the top.
+pub fn find_snag(project: Project, widths: [Int], height: Int) -> Snag? {
+  requests = Requests(project)
+  var drafter = Drafter(project, requests, widths)
+  drafter.mind_edges(project)
+  if drafter.fill(height) is not none { return none }
+
+  Gap { color, from, to } = drafter.highest_gap else panic("only an edge can stop stripes that fit")
+  garment = project.garment
+  for piece, placed in garment.pieces {
+    if placed.piece.is_flat
+        and garment.row_of(placed, from - 1) is some(below)
+        and garment.row_of(placed, to) is some(above) {
+      // If the piece is knitted downward, it's the lower stripe that comes later.
+      return Snag { color, at: RowAt { piece, row: max(below, above) } }
+    }
+  }
+
+  panic("a color only waits in a flat piece")
+}
+
 type Drafter {
   requests: read Requests,
   widths: [Int],
@@ -34,8 +59,12 @@ type Drafter {
   steps: List<Step> = [],
   level: Size = 0,
   used: List<F64>,
-  left_at: List<Size?>,  // For each color, the level just above its last stripe.
+  left_at: List<Size?>,      // For each color, the level just above its last stripe.
+  highest_gap: Gap? = none,  // What stopped the draft where it got furthest.
 }
+
+// A color that's needed at level `to`, and would be idle for the odd number of levels `from..to`.
+data Gap { color: Size, from: Size, to: Size }
 
 // A stripe, which of the choices it was, and what its color had before it.
 data Step { stripe: Stripe, choice: Size, used: F64, left_at: Size? }
@@ -86,6 +115,7 @@ fn Drafter.fill(edit self, height: Int) -> List<Stripe>? {
       @advance(stripe, choice)
       choice = 0
     } else {
+      if @level > (@highest_gap?.to else 0) { @highest_gap = @find_gap(height) }
       if retreats_left == 0 { return none }
       retreats_left -= 1
       dead_ends.add(situation)
@@ -111,6 +141,19 @@ fn Drafter.choose(self, height: Int, choice: Size) -> Stripe? {
       if not @requests.fits(@level, Stripe { color, rows }) { continue }
       if passed == choice { return Stripe { color, rows } }
       passed += 1
+    }
+  }
+
+  none
+}
+
+// A color that could come next if it weren't at the far edge.
+fn Drafter.find_gap(self, height: Int) -> Gap? {
+  heights = @requests.heights_to_try(@level, height)
+  for color, left_at in @left_at {
+    if @wait(color) == :far_edge
+        and heights.any(rows => @requests.fits(@level, Stripe { color, rows })) {
+      return Gap { color, from: try left_at, to: @level }
     }
   }
 

@@ -117,3 +117,10 @@ pub fn Garment.add(edit self, take piece: Piece, join: Join) {
 pub fn Garment.levels(self) -> Size { @top - @bottom }
 
 pub fn Garment.level(self, placed: Placed, row: Size) -> Int { placed.height(row) - @bottom }
+
+// The piece's row that lies at this level, if it has one.
+pub fn Garment.row_of(self, placed: Placed, level: Int) -> Size? {
+  rise = level + @bottom - placed.bottom
+  if not (0 <= rise < placed.piece.rows()) { return none }
+  if placed.piece.is_downward { placed.piece.rows() - 1 - rise } else { rise }
+}

@@ -71,6 +71,8 @@ fn main() -> u8 {
   0
 }
 
+const wrong_edges = "found no stripes that leave each color at the edge where it's next needed"
+
 fn explain(failure: search.Failure, project: Project) -> Text {
   has_requests = project.asked_colors().any(color => color is not none)
   match failure {
@@ -86,26 +88,32 @@ fn explain(failure: search.Failure, project: Project) -> Text {
       "{request(clash.first, project)} is level with {request(clash.second, project)}. "
         + "Rows at one height have one color, so that the stripes line up"
     }
-    :misfit(level) => {
+    :misfit(level, would_a_color_help) => {
       heights = project.preferences.heights
       "found no stripes of {heights.shortest} to {heights.tallest} rows that fit around the colors you asked for, "
         + "near {row_name(project.row_at(level), project)}. "
-        + "Ask for a color on more or fewer rows, allow more stripe heights, or add a color"
+        + "Ask for a color on more or fewer rows, {other_remedies(would_a_color_help)}"
+    }
+    :snag(snag, would_a_color_help) => {
+      "{wrong_edges}: {row_name(snag.at, project)} needs \"{project.colors[snag.color].name}\" at the other edge. "
+        + "Ask for one row more or fewer before it, {other_remedies(would_a_color_help)}"
     }
     :not_found(closest) if closest.wrong_edges > 0 => {
-      advice = if has_requests {
-        "Ask for each color on an even number of rows, allow more stripe heights, or add a color"
-      } else {
-        "Allow stripes of an even height, or add a color"
-      }
-
-      "found no stripes that leave each color at the edge where it's next needed. {advice}"
+      "{wrong_edges}. Allow stripes of an even height, or add a color"
     }
     :not_found(closest) => {
       which = if has_requests { "a color you asked for, or " } else { "" }
       "found no stripes that the yarn covers: the closest were {shortage(closest.shortfall, project)}. "
         + "Add yarn in {which}a scarce or new color, allow more stripe heights, or try another --seed"
     }
+  }
+}
+
+fn other_remedies(would_a_color_help: Bool) -> Str {
+  if would_a_color_help {
+    "allow more stripe heights, or add a color"
+  } else {
+    "or allow more stripe heights"
   }
 }
 

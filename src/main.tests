@@ -708,7 +708,7 @@ test "colors that can't be given as they were asked for exit with 1, and say whe
       1,
       "found no stripes of 2 to 8 rows that fit around the colors you asked for, "
         + `near row 13 of "body". `
-        + "Ask for a color on more or fewer rows, allow more stripe heights, or add a color",
+        + "Ask for a color on more or fewer rows, or allow more stripe heights",
     )
   })
 }
@@ -743,8 +743,8 @@ test "if no stripes are found, the advice covers the rows that were asked for" w
       "piece back: flat, single\n9 rows of 40 in navy\nrow 40 in ivory\n9 rows of 40 in navy"
     expect run_command("", input: "{navy_and_ivory}{trimmed}") == refusal(
       1,
-      "found no stripes that leave each color at the edge where it's next needed. "
-        + "Ask for each color on an even number of rows, allow more stripe heights, or add a color",
+      "{wrong_edge}: row 11 of \"back\" needs \"navy\" at the other edge. "
+        + "Ask for one row more or fewer before it, or allow more stripe heights",
     )
 
     // The navy can knit the rows, but can't also cast on and leave tails.
@@ -862,4 +862,19 @@ test "with colors asked for, a refusal over edges names a row of a flat piece th
   }
 
   expect matches == 1 and not said.contains("even")
+}
+
+test "the row that's blamed is in a flat piece, and is counted as it's knitted" {
+  start = "{navy_and_ivory}piece body: round, single\n30 rows of 9\n"
+  rows = "match top to top of body\n9 rows of 9 in navy\n3 rows of 9\n12 rows of 9 in navy"
+  expect reason_against("{start}piece band: flat, single, {each("up", "down")}\n{rows}")
+    .contains(`row 13 of "band" needs "navy"`)
+}
+
+test "a third color is suggested where two can't change edges" {
+  back = "piece back: flat, single\n10 rows of 9 in navy\n41 rows of 9\n10 rows of 9 in navy\n"
+  expect reason_against("{navy_and_ivory}{back}")
+    == "{wrong_edge}: row 52 of \"back\" needs \"navy\" at the other edge. "
+      + "Ask for one row more or fewer before it, allow more stripe heights, or add a color"
+  expect reason_against("{navy_and_ivory}{back}ball 20 g teal") == ""
 }

@@ -34,6 +34,15 @@ pub data Project {
 
 pub fn Project.has_yarn_lines(self) -> Bool { @yarns.any(own => own.description is not none) }
 
+// To see whether another color would help. It has no balls, so this is no use for weighing yarn.
+pub fn Project.with_another_color(self) -> Project {
+  Project {
+    ..self,
+    colors: @colors + [Color { name: "another" }],
+    yarns: @yarns + [Yarn { stitch: @swatch.stitch() }],
+  }
+}
+
 // A plan's rules and "not enough yarn" both go by this, so it mustn't be too high or too low.
 pub fn Project.capacity(self, ball: Ball) -> Int {
   require ball.color < @yarns.size
@@ -203,9 +212,7 @@ pub fn Project.asked_of(self, at: RowAt) -> Size? { @garment.pieces[at.piece].pi
 // The first piece's row that lies at this level.
 pub fn Project.row_at(self, level: Size) -> RowAt {
   for piece, placed in @garment.pieces {
-    for row in 0..placed.piece.rows() {
-      if @garment.level(placed, row) == level { return RowAt { piece, row } }
-    }
+    if @garment.row_of(placed, level) is some(row) { return RowAt { piece, row } }
   }
 
   panic("there's no gap between the pieces")

@@ -2,7 +2,7 @@
 import random { Rng }
 import ./allotting { Allotter, Policy, Trouble }
 import ./changes
-import ./drafting
+import ./drafting { Snag }
 import ./plan { Plan, Stripe }
 import ./project { Clash, Project }
 import ./requests { Requests }
@@ -15,7 +15,9 @@ pub type Failure =
   | too_little_of(List<Shortage>)   // Certain too.
   | clash(Clash)
   // No stripes of the allowed heights fit around the rows that were asked for.
-  | misfit(level: Size)
+  | misfit(level: Size, would_a_color_help: Bool)
+  // Stripes fit around them, but none were found that bring each color back at its edge.
+  | snag(at: Snag, would_a_color_help: Bool)
   | not_found(closest: Trouble)  // Not certain, since the search doesn't try everything.
 
 // The rows that have to be in this color have this many more stitches than its balls can knit.
@@ -103,8 +105,15 @@ pub fn design(project: Project, seed: Int, effort: Size = full_effort) -> Plan {
   if project.find_clash() is some(clash) { fail Failure.clash(clash) }
 
   var search = Search(project, widths, seed, effort)
-  if search.requests.find_misfit() is some(level) { fail Failure.misfit(level) }
-  workable = search.find_workable()
+  if search.requests.find_misfit() is some(level) {
+    fail Failure.misfit(level, Requests(project.with_another_color()).find_misfit() is none)
+  }
+
+  workable = search.find_workable() catch failure {
+    if failure is :not_found(closest) and closest.wrong_edges > 0 { search.blame_a_row() }
+    fail failure
+  }
+
   stripes = search.design_without_useless_scraps() else search.refine(workable)
   Plan.of(project, search.allotter.propose(stripes)) catch fault {
     panic("the search proposed a plan that breaks a rule: {fault}")
@@ -215,6 +224,17 @@ fn Search.repair_drafts(edit self) -> List<Stripe> {
 
   closest = attempts.min_by(trouble => distance(trouble)) else panic("there was an attempt")
   fail Failure.not_found(closest)
+}
+
+// If rows ask for colors, the knitter can mend an edge by changing them, so this says where.
+fn Search.blame_a_row(self) {
+  if @requests.blocks.is_empty() { return }
+  height = @draft_height(@project.preferences.heights.tallest, is_flat: true)
+  snag = drafting.find_snag(@project, @widths, height) else return
+  fail Failure.snag(
+    snag,
+    drafting.find_snag(@project.with_another_color(), @widths, height) is none,
+  )
 }
 
 fn Search.draft(self, height: Int, is_flat: Bool) -> List<Stripe> {
