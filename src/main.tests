@@ -878,3 +878,32 @@ test "a third color is suggested where two can't change edges" {
       + "Ask for one row more or fewer before it, allow more stripe heights, or add a color"
   expect reason_against("{navy_and_ivory}{back}ball 20 g teal") == ""
 }
+
+const short_color = "not enough yarn for the rows you asked for, and any that are level with them:"
+
+test "a color that's short once its tails and ends are counted is named" with scenarios {
+  fine = "swatch 10 stitches, 10 rows, 1 g\nmargin 0%\nball 20 g navy\nball 20 g ivory"
+  cuffs = "piece sleeve: round, pair\n6 rows of 40 in gold\n4 rows of 44"
+  with_tool(() => {
+    for (input, grams) in [
+      (
+        "{usual_swatch}\nball 300 g navy\nball 300 g ivory\nball 9 g gold\n"
+          + "piece sleeve: round, pair\n12 rows of 40 in gold\n90 rows of 50",
+        "0.61",
+      ),
+      ("{fine}\nball 11 g gold\n{cuffs}\nyarn gold: swatch 10 stitches, 10 rows, 2 g", "1.16"),
+      ("{fine}\nball 6.07 g gold\n{cuffs}", "0.01"),
+      (
+        "{fine}\nball 2 g gold\npiece body: round, single\n4 rows of 50\n3 rows of 50 in gold\n"
+          + "piece sleeve: round, pair\nmatch top to row 6 of body\n6 rows of 20",
+        "1.92",
+      ),
+    ] {
+      expect run_command("", input)
+        == refusal(1, "{short_color} \"gold\" is at least {grams} g short")
+    }
+
+    expect run_command("", input: "{fine}\nball 6.08 g gold\n{cuffs}").stdout
+      .contains("6.08 g  6.08 g   0.00 g")
+  })
+}
