@@ -258,7 +258,7 @@ pub proof fn yarn_covers_stitches(plan: Plan) {
   first_balls_suffice(plan, plan.project.balls.size)
 }
 
-// Nor does it have more stitches that were asked for in a color than that color's balls can knit.
+// Nor do the rows that were asked for in a color take more than that color's balls can knit.
 pub proof fn color_covers_demand(plan: Plan, color: Size) {
   claim plan.project.stitches_due(color) <= plan.project.stitches_available_in(color)
 

@@ -125,24 +125,26 @@ pub fn Project.asked_colors(self) -> List<Size?> {
   asked
 }
 
-// The stitches that have to be knitted in a color, and the most that its balls can knit.
+// The stitches' worth that has to come from a color, and the most that its balls can knit.
 pub spec fn Project.stitches_due(self, color: Size) -> Int {
-  due_in(@garment.pieces, @garment.bottom, @asked_colors(), color)
+  due_in(@garment.pieces, @garment.bottom, @asked_colors(), @preferences.tail, color)
 }
 
 pub spec fn Project.stitches_available_in(self, color: Size) -> Int {
   @balls.sum(ball => if ball.color == color { @capacity(ball) } else { 0 })
 }
 
-pub spec fn due_in(pieces: [Placed], bottom: Int, asked: [Size?], color: Size) -> Int {
+// Each piece that's knitted has two tails of the color, if it has any rows that are due in it.
+pub spec fn due_in(pieces: [Placed], bottom: Int, asked: [Size?], tail: Int, color: Size) -> Int {
   pieces.sum(placed => {
-    once = due_in_rows(placed, placed.piece.rows(), bottom, asked, color)
+    in_rows = due_in_rows(placed, placed.piece.rows(), bottom, asked, color)
+    once = if in_rows > 0 { in_rows + 2 * tail } else { 0 }
     if placed.piece.is_pair { 2 * once } else { once }
   })
 }
 
 // In a piece's first rows. A row is due in the color that it asks for, or else in the one that's
-// asked for at its level.
+// asked for at its level. So is the casting on of the first row, and the binding off of the last.
 pub spec fn due_in_rows(
   placed: Placed,
   rows: Int,
@@ -155,8 +157,11 @@ pub spec fn due_in_rows(
   own = placed.piece.colors[row]
   is_due =
     own == color or (own is none and asked.get(placed.height(row) - bottom) == some(some(color)))
+  stitches = placed.piece.stitches[row]
+  cast_on = if row == 0 { stitches } else { 0 }
+  bind_off = if rows == placed.piece.rows() { stitches } else { 0 }
   due_in_rows(placed, row, bottom, asked, color)
-    + if is_due { placed.piece.stitches[row] } else { 0 }
+    + if is_due { cast_on + stitches + bind_off } else { 0 }
 }
 
 pub fn Project.demands(self) -> List<Int> {
@@ -167,13 +172,13 @@ pub fn Project.demands(self) -> List<Int> {
   var demands = List.filled(@colors.size, 0)
   for at, placed in @garment.pieces {
     invariant every color, demand in demands {
-      demand == due_in(@garment.pieces[..at], @garment.bottom, asked, color)
+      demand == due_in(@garment.pieces[..at], @garment.bottom, asked, @preferences.tail, color)
     }
 
     for row, stitches in placed.piece.stitches {
       invariant every color, demand in demands {
         demand
-          == due_in(@garment.pieces[..at], @garment.bottom, asked, color)
+          == due_in(@garment.pieces[..at], @garment.bottom, asked, @preferences.tail, color)
             + due_in_rows(placed, row, @garment.bottom, asked, color) * placed.piece.copies()
       }
 

@@ -20,7 +20,8 @@ pub type Failure =
   | snag(at: Snag, would_a_color_help: Bool)
   | not_found(closest: Trouble)  // Not certain, since the search doesn't try everything.
 
-// The rows that have to be in this color have this many more stitches than its balls can knit.
+// The rows that have to be in this color, with their tails, casting on and binding off, take this
+// many more stitches' worth than its balls can knit.
 pub data Shortage { color: Size, stitches: Int }
 
 // How many changes one pass tries for each stripe.

@@ -107,8 +107,15 @@ proof fn copy_takes_what_is_due(plan: Plan, color: Size, placed: Placed, rows: [
 
   require is_one_copy(project, plan.colors, placed, rows) and done <= rows.size
 
-  claim due_in_rows(placed, done, project.garment.bottom, project.asked_colors(), color)
-    <= copy_from_first(project, rows[..done], color, project.balls.size)
+  spec due = due_in_rows(placed, done, project.garment.bottom, project.asked_colors(), color)
+  spec taken = copy_from_first(project, rows[..done], color, project.balls.size)
+
+  // The first row in the color has to join it.
+  claim if rows[..done].any(row => row.color == color) {
+    due + 2 * project.preferences.tail <= taken
+  } else {
+    due == 0 and taken >= 0
+  }
 
   if done > 0 {
     copy_takes_what_is_due(plan, color, placed, rows, done - 1)
@@ -124,8 +131,13 @@ proof fn rows_take_what_is_due(plan: Plan, color: Size, pieces: Size) {
 
   require pieces <= plan.pieces.size
 
-  claim due_in(garment.pieces[..pieces], garment.bottom, plan.project.asked_colors(), color)
-    <= color_from_first(plan, plan.pieces[..pieces], color, plan.project.balls.size)
+  claim due_in(
+    garment.pieces[..pieces],
+    garment.bottom,
+    plan.project.asked_colors(),
+    plan.project.preferences.tail,
+    color,
+  ) <= color_from_first(plan, plan.pieces[..pieces], color, plan.project.balls.size)
 
   if pieces > 0 {
     rows_take_what_is_due(plan, color, pieces - 1)
