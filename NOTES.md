@@ -23,6 +23,7 @@ None.
 13. Every row that I asked for in a color is knitted in that color, or I get no plan.
 14. A ball whose name says `held double` is never weighed as one strand.
 15. With plenty of my other colors, a scrap that I didn't ask for never costs me my plan.
+16. A color is only said to be short if no plan could have enough of it.
 
 ## Other rules
 - A color that's asked for on one piece goes to every row at that height, by rule 4. So two colors
@@ -31,8 +32,11 @@ None.
 - A stripe begins and ends with the rows that ask for its color where the yarn allows, but that is no
   reason to refuse a sweater.
 - A color that's asked for is short if its balls can't knit the rows that name it, along with the
-  rows level with those that name no color. Every such color is named, with grams of its own yarn,
-  unless the whole bag is short.
+  rows level with those that name no color. Each piece knitted that has any of them adds two tails,
+  and its casting on or binding off if they include its first or last row. Every such color is named,
+  with grams of its own yarn, rounded up, unless the whole bag is short.
+- A color's shortage is a whole number of stitches, which is then weighed. So it can be up to a
+  stitch's weight above the grams needed less the grams within the margin.
 - A `yarn` line's color is all that comes before its last colon. A shade on that line is refused.
 - Only the main swatch's line may end with a band, and only a `yarn` line with `held double`.
 - A color is spelled and listed as its first ball has it, wherever its `yarn` line is.

@@ -74,7 +74,7 @@ would weigh more than three times the main swatch's, or less than a third, after
 
 With any `yarn` line, a table after the stripes gives each color's weight of 1000 stitches and where
 that came from, so you can spot a forgotten yarn. A shortage is then given in grams of the main
-swatch's yarn, unless it's of a color that you asked for.
+swatch's yarn, unless the message names a color.
 
 **A piece** is `flat` or `round`. Every piece also says `pair`, if you knit two of it, or `single`.
 Add `down` if you knit it from the top. Several `single` sleeves have to begin and end level. Each
@@ -112,8 +112,8 @@ other stripe keeps to the `stripes` line, even if it includes some rows that you
 
 Stripes still line up, so every row at that height gets the color, in whichever piece. A navy hem
 puts a navy band on a sleeve that hangs below it, and a navy hem can't be level with a gold cuff.
-If a color's balls can't knit the rows that it has to, the message names it and says how many grams
-it's short.
+If a color's balls can't knit those rows, with their tails and any casting on or binding off, the
+message names it and says how many grams of its own yarn it's short.
 
 On a flat piece, a color has to come back at the edge where it was left, so after an even number of
 rows. If you get no plan for that reason, the message names the color, the piece and the row. Try
@@ -174,11 +174,13 @@ Proved of the refusals:
 - "Not enough yarn", for the whole bag or for a color that you asked for, and "stripes need at least
   two colors" are only given if no plan could keep the rules.
 - A shortage is the stitches to be knitted, less those that the balls can knit within their margins.
-  For a color, that counts the rows that ask for it, and the rows level with them that ask for none.
-  It leaves out tails, carries, casting on and binding off, so you'll need more than it says.
+  For the whole bag, that leaves out tails, carries, casting on and binding off.
+- For a color, it counts the rows that ask for it, and the rows level with them that ask for none.
+  Each piece knitted that has any of those rows adds two tails, and its casting on or binding off if
+  they include its first or last row. Carries, further joins and the margin on yarn that you add
+  aren't counted, so you may need more than it says.
 - Every color that's short by that count is reported, unless the whole bag is short or has just one
-  color. One that's only short once the tails and the rest are added gets "found no stripes", and
-  isn't named.
+  color. One that's only short for some other reason gets "found no stripes", and isn't named.
 
 Proved of reading a line, once it has been split into words and its kind is known:
 - A piece is only taken for a `pair`, or for `single`, if its line has that word after the colon.

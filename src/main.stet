@@ -81,7 +81,7 @@ fn explain(failure: search.Failure, project: Project) -> Text {
       "not enough yarn: at least {shortage(stitches, project)}, even before tails"
     }
     :too_little_of(shortages) => {
-      "not enough yarn for the rows you asked for, and any that are level with them, even before tails: "
+      "not enough yarn for the rows you asked for, and any that are level with them: "
         + shortages.map(short => color_shortage(short, project)).join(", and ")
     }
     :clash(clash) => {

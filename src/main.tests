@@ -713,21 +713,22 @@ test "colors that can't be given as they were asked for exit with 1, and say whe
   })
 }
 
+const short_color = "not enough yarn for the rows you asked for, and any that are level with them:"
+
 test "each color that's too little for the rows that ask for it is named" with scenarios {
-  // The gold can knit 270 stitches, or 135 as a heavier yarn.
+  // The gold can knit 270 stitches, or 135 as a heavier yarn. Each cuff takes 304.
   start =
     "{navy_and_ivory}ball 3 g gold\npiece sleeve: round, pair\n6 rows of 40 in gold\n8 rows of 44\n"
-  lacking = "not enough yarn for the rows you asked for, and any that are level with them, even before tails:"
   with_tool(() => {
     for (more, message) in [
-      ("", "{lacking} \"gold\" is at least 2.10 g short"),
+      ("", "{short_color} \"gold\" is at least 3.38 g short"),
       (
         "yarn gold: swatch 10 stitches, 10 rows, 2 g",
-        "{lacking} \"gold\" is at least 6.90 g short",
+        "{short_color} \"gold\" is at least 9.46 g short",
       ),
       (
         "row 901 in navy",
-        "{lacking} \"navy\" is at least 0.02 g short, and \"gold\" is at least 2.10 g short",
+        "{short_color} \"navy\" is at least 18.52 g short, and \"gold\" is at least 3.38 g short",
       ),
       ("row 2000", "not enough yarn: at least 13.14 g short, even before tails"),
     ] {
@@ -735,6 +736,8 @@ test "each color that's too little for the rows that ask for it is named" with s
     }
   })
 }
+
+const wrong_edge = "found no stripes that leave each color at the edge where it's next needed"
 
 test "if no stripes are found, the advice covers the rows that were asked for" with scenarios {
   with_tool(() => {
@@ -749,9 +752,14 @@ test "if no stripes are found, the advice covers the rows that were asked for" w
 
     // The navy can knit the rows, but can't also cast on and leave tails.
     ribbed = "piece body: round, single\n18 rows of 100 in navy\n2 rows of 100"
-    expect run_command("", input: "{navy_and_ivory}{ribbed}") == refusal(
+    expect run_command("", input: "{navy_and_ivory}{ribbed}")
+      == refusal(1, "{short_color} \"navy\" is at least 1.24 g short")
+
+    // It can knit the ribbing, but not the second stripe that the other rows need.
+    taller = "piece body: round, single\n17 rows of 98 in navy\n9 rows of 10"
+    expect run_command("", input: "{navy_and_ivory}{taller}") == refusal(
       1,
-      "found no stripes that the yarn covers: the closest were 1.24 g short. "
+      "found no stripes that the yarn covers: the closest were 0.10 g short. "
         + "Add yarn in a color you asked for, or a scarce or new color, allow more stripe heights, or try another --seed",
     )
   })
@@ -777,8 +785,6 @@ test "a ball whose name says held double gets no plan, whatever its yarn line sa
     }
   })
 }
-
-const wrong_edge = "found no stripes that leave each color at the edge where it's next needed"
 
 test "a refusal over edges names the row, and its advice works" with scenarios {
   start = """
@@ -878,8 +884,6 @@ test "a third color is suggested where two can't change edges" {
       + "Ask for one row more or fewer before it, allow more stripe heights, or add a color"
   expect reason_against("{navy_and_ivory}{back}ball 20 g teal") == ""
 }
-
-const short_color = "not enough yarn for the rows you asked for, and any that are level with them:"
 
 test "a color that's short once its tails and ends are counted is named" with scenarios {
   fine = "swatch 10 stitches, 10 rows, 1 g\nmargin 0%\nball 20 g navy\nball 20 g ivory"

@@ -175,16 +175,33 @@ pub fn Project.demands(self) -> List<Int> {
       demand == due_in(@garment.pieces[..at], @garment.bottom, asked, @preferences.tail, color)
     }
 
-    for row, stitches in placed.piece.stitches {
-      invariant every color, demand in demands {
-        demand
-          == due_in(@garment.pieces[..at], @garment.bottom, asked, @preferences.tail, color)
-            + due_in_rows(placed, row, @garment.bottom, asked, color) * placed.piece.copies()
-      }
+    in_rows = @demands_of_rows(placed, asked)
+    demands = List.filled_by(demands.size, color => {
+      once = if in_rows[color] > 0 { in_rows[color] + 2 * @preferences.tail } else { 0 }
+      demands[color] + once * placed.piece.copies()
+    })
+  }
 
-      if (placed.piece.colors[row] else asked[@garment.level(placed, row)]) is some(color) {
-        demands[color] += stitches * placed.piece.copies()
-      }
+  demands
+}
+
+// What one copy of the piece takes of each color, apart from tails.
+fn Project.demands_of_rows(self, placed: Placed, asked: [Size?]) -> List<Int> {
+  claim result.size == @colors.size
+  claim every color, demand in result {
+    demand == due_in_rows(placed, placed.piece.rows(), @garment.bottom, asked, color)
+  }
+
+  var demands = List.filled(@colors.size, 0)
+  for row, stitches in placed.piece.stitches {
+    invariant every color, demand in demands {
+      demand == due_in_rows(placed, row, @garment.bottom, asked, color)
+    }
+
+    if (placed.piece.colors[row] else asked[@garment.level(placed, row)]) is some(color) {
+      demands[color] += stitches
+      if row == 0 { demands[color] += stitches }
+      if row == placed.piece.rows() - 1 { demands[color] += stitches }
     }
   }
 

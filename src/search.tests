@@ -249,19 +249,19 @@ test "one color is enough for a tall garment just if every row of it is asked fo
 
 test "a color has to knit the rows that ask for it, and those beside them that ask for no other" {
   start = "ball 9 g red\nball 0.1 g blue\nball 0.1 g blue\npiece body: round, single\nrow 5"
-  sleeve = "row 5\npiece sleeve: round, pair\nmatch top to row 2 of body"
+  sleeve = "row 5\npiece sleeve: round, pair\nmatch top to top of body\nrow 1"
   one_short: List<Shortage> = [Shortage { color: 1, stitches: 1 }]
   for (body_row, sleeve_row) in [
     ("row 1 in blue", "row 10"),
     ("row 1", "row 10 in blue"),
     ("row 21 in blue", "row 10 in red"),
   ] {
-    project = project_with([start, body_row, sleeve, sleeve_row])
+    project = project_with([start, body_row, sleeve, sleeve_row, "row 1"])
     expect design(project, 1) fails Failure.too_little_of(said) and said == one_short
   }
 
   expect design(
-    project_with([start, "row 20 in blue", sleeve, "row 1 in red"]),
+    project_with([start, "row 20 in blue", sleeve, "row 1 in red", "row 1"]),
     1,
   ) fails Failure.clash(_)
   expect design(project_with([start, "row 5\nrows 10 10 in blue\nrow 5"]), 1).colors
