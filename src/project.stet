@@ -11,6 +11,8 @@ pub fn Color.shade(self) -> colors.Color? { @given_shade else colors.parse(@name
 // The least and the most rows in a stripe.
 pub data Heights { shortest: Count, tallest: Count } where shortest <= tallest
 
+pub fn Heights.middle(self) -> Count { (@shortest + @tallest) / 2 }
+
 // A height one row away from this one, or the same if no other is allowed.
 pub fn Heights.beside(self, height: Count) -> Count {
   if height > @shortest { height - 1 } else if height < @tallest { height + 1 } else { height }

@@ -149,6 +149,7 @@ type Search {
   project: read Project,
   widths: [Int],
   mean_width: F64,
+  is_flat: Bool,  // Whether any piece is.
   seed: Int,
   effort: Size,
   requests: Requests,
@@ -164,6 +165,7 @@ fn Search.new(project: Project, widths: [Int], seed: Int, effort: Size) -> Searc
     project,
     widths,
     mean_width: F64(widths.sum()) / F64(widths.size),
+    is_flat: project.garment.pieces.any(placed => placed.piece.is_flat),
     seed,
     effort,
     requests: Requests(project),
@@ -186,8 +188,17 @@ fn Search.design_without_useless_scraps(edit self) -> List<Stripe>? {
 // A draft may lean on a scrap, as to change edges, in a way that no small change can undo. So this
 // tries again without scraps. It leaves the allotter with the policy that worked.
 fn Search.find_workable(edit self) -> List<Stripe> {
+  if @try_plain_draft() is some(stripes) { return stripes }
+
+  // Repairs that fail take seconds, and with plenty of yarn they're seldom needed.
+  bags = scraps.ever_smaller_bags(@project)
+  for bag in bags {
+    var search = Search(bag.project, @widths, @seed, @effort)
+    if search.try_plain_draft() is some(stripes) { return bag.restore(stripes) }
+  }
+
   @repair_drafts() catch failure {
-    for bag in scraps.ever_smaller_bags(@project) {
+    for bag in bags {
       var search = Search(bag.project, @widths, @seed, @effort)
       stripes = search.repair_drafts() catch _ { continue }
       @allotter.policy = search.allotter.policy
@@ -198,15 +209,19 @@ fn Search.find_workable(edit self) -> List<Stripe> {
   }
 }
 
+fn Search.try_plain_draft(edit self) -> List<Stripe>? {
+  stripes = @draft(@project.preferences.heights.middle())
+  if @allotter.assess(stripes).is_none() { stripes } else { none }
+}
+
 // Tall stripes need fewer tails and short ones suit small scraps, so this starts from each in turn.
 fn Search.repair_drafts(edit self) -> List<Stripe> {
   heights = @project.preferences.heights
-  is_flat = @project.garment.pieces.any(placed => placed.piece.is_flat)
-  middle = (heights.shortest + heights.tallest) / 2
+  middle = heights.middle()
 
   // A wrong edge between two blocks that were asked for may never be put right. So if the usual
   // attempts fail, they're made again without trading edges for yarn.
-  rounds = if is_flat and not @requests.blocks.is_empty() { 2 } else { 1 }
+  rounds = if @is_flat and not @requests.blocks.is_empty() { 2 } else { 1 }
   var attempts = List<Trouble>()
   for round in 0..rounds {
     for (height, heat, policy) in [
@@ -217,7 +232,7 @@ fn Search.repair_drafts(edit self) -> List<Stripe> {
       (middle, 0.3, Policy.by_row),
     ] {
       @allotter.policy = policy
-      best = @repair(@draft(height, is_flat), heat, keeps_edges: round > 0)
+      best = @repair(@draft(height), heat, keeps_edges: round > 0)
       if best.trouble.is_none() { return best.stripes }
       attempts.push(best.trouble)
     }
@@ -230,7 +245,7 @@ fn Search.repair_drafts(edit self) -> List<Stripe> {
 // If rows ask for colors, the knitter can mend an edge by changing them, so this says where.
 fn Search.blame_a_row(self) {
   if @requests.blocks.is_empty() { return }
-  height = @draft_height(@project.preferences.heights.tallest, is_flat: true)
+  height = @draft_height(@project.preferences.heights.tallest)
   snag = drafting.find_snag(@project, @widths, height) else return
   fail Failure.snag(
     snag,
@@ -238,10 +253,10 @@ fn Search.blame_a_row(self) {
   )
 }
 
-fn Search.draft(self, height: Int, is_flat: Bool) -> List<Stripe> {
-  rows = @draft_height(height, is_flat)
+fn Search.draft(self, height: Int) -> List<Stripe> {
+  rows = @draft_height(height)
   if @requests.blocks.is_empty() {
-    changes.first_draft(@widths, @project.supplies(), rows, is_flat)
+    changes.first_draft(@widths, @project.supplies(), rows, @is_flat)
   } else {
     drafting.draft(@project, @requests, @widths, rows)
   }
@@ -251,12 +266,12 @@ fn Search.draft(self, height: Int, is_flat: Bool) -> List<Stripe> {
 // about edges only if more yarn wouldn't help.
 fn distance(trouble: Trouble) -> (Int, Int) { (trouble.wrong_edges, trouble.shortfall) }
 
-fn Search.draft_height(self, wanted: Int, is_flat: Bool) -> Int {
+fn Search.draft_height(self, wanted: Int) -> Int {
   heights = @project.preferences.heights
   if @project.colors.size == 1 { return heights.tallest }  // There can be only one stripe.
 
   // Stripes of an even height leave every color at the same edge.
-  if is_flat and wanted % 2 == 1 { heights.beside(wanted) } else { wanted }
+  if @is_flat and wanted % 2 == 1 { heights.beside(wanted) } else { wanted }
 }
 
 // Returns the first design that has no trouble, or else the closest.
