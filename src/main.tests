@@ -906,8 +906,97 @@ test "a color that's short once its tails and ends are counted is named" with sc
       expect run_command("", input)
         == refusal(1, "{short_color} \"gold\" is at least {grams} g short")
     }
-
-    expect run_command("", input: "{fine}\nball 6.08 g gold\n{cuffs}").stdout
-      .contains("6.08 g  6.08 g   0.00 g")
   })
+}
+
+test "a color that's just enough for its cuffs is used up, beside a name with double in it"
+    with scenarios {
+  input = """
+    swatch 10 stitches, 10 rows, 1 g
+    margin 0%
+    stripes 4 to 4 rows
+    ball 20 g double knit navy
+    ball 6.08 g gold
+    piece sleeve: round, pair
+    6 rows of 40 in gold
+    4 rows of 44
+    """
+  stdout = """
+    Stripes, from the bottom up
+    Stripe  Rows  Color
+         1     6  gold
+         2     4  double knit navy
+
+    Yarn, with at least 0% of each ball to spare
+    Ball  Color              Weight    Used     Left
+       1  double knit navy  20.00 g  4.88 g  15.12 g
+       2  gold               6.08 g  6.08 g   0.00 g
+
+    Knit sleeve 1 of 2: bottom up, in the round
+    Row  Stitches  Color             Ball  Before the row  After it
+      1        40  gold                 2  join
+      2        40  gold                 2
+      3        40  gold                 2
+      4        40  gold                 2
+      5        40  gold                 2
+      6        40  gold                 2                  cut
+      7        44  double knit navy     1  join
+      8        44  double knit navy     1
+      9        44  double knit navy     1
+     10        44  double knit navy     1                  cut
+
+    Knit sleeve 2 of 2: bottom up, in the round
+    Row  Stitches  Color             Ball  Before the row  After it
+      1        40  gold                 2  join
+      2        40  gold                 2
+      3        40  gold                 2
+      4        40  gold                 2
+      5        40  gold                 2
+      6        40  gold                 2                  cut
+      7        44  double knit navy     1  join
+      8        44  double knit navy     1
+      9        44  double knit navy     1
+     10        44  double knit navy     1                  cut
+
+    """
+  with_tool(() => { expect run_command("", input) == CommandResult { stdout } })
+}
+
+test "a scrap that's too small to use is still listed" with scenarios {
+  input = """
+    swatch 10 stitches, 10 rows, 1 g
+    stripes 2 to 2 rows
+    ball 0.2 g gold
+    ball 20 g navy
+    ball 20 g ivory
+    piece back: flat, single
+    4 rows of 40 in navy
+    4 rows of 40
+    """
+  stdout = """
+    Stripes, from the bottom up
+    Stripe  Rows  Color
+         1     4  navy
+         2     2  ivory
+         3     2  navy
+
+    Yarn, with at least 10% of each ball to spare
+    Ball  Color   Weight    Used     Left
+       1  gold    0.20 g  0.00 g   0.20 g
+       2  navy   20.00 g  3.46 g  16.54 g
+       3  ivory  20.00 g  1.04 g  18.96 g
+
+    Knit back: bottom up, flat, with odd rows starting at the right edge
+    Row  Stitches  Color  Ball  Before the row         After it
+      1        40  navy      2  join at right edge
+      2        40  navy      2
+      3        40  navy      2
+      4        40  navy      2                         carry up to row 7 at right edge
+      5        40  ivory     3  join at right edge
+      6        40  ivory     3                         cut
+      7        40  navy      2  pick up at right edge
+      8        40  navy      2                         cut
+
+    """
+  with_tool(() => { expect run_command("", input) == CommandResult { stdout } })
 }
