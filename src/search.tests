@@ -335,3 +335,19 @@ test "with plenty of the other colors, no scraps cost a sweater its plan" (
     }
   }
 }
+
+test "nor does a scrap cost a plan if the draft without it has to be repaired" {
+  project = project_file.read("""
+    {usual_swatch}
+    stripes 4 to 6 rows
+    ball 1 g gold
+    ball 52 g navy
+    ball 42 g ivory
+    ball 42 g teal
+    piece back: flat, single
+    12 rows of 100 in navy
+    97 rows of 100
+    8 rows of 100 in navy
+    """)
+  expect design(project, 1).colors.size == 117
+}
