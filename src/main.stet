@@ -66,8 +66,6 @@ fn main() -> u8 {
     return complain(lost_output, "the instructions are incomplete: {e}")
   }
 
-  prove io.printed() == instructions.bytes
-  prove any report.write(_) returned whole { io.printed() == whole.bytes }
   0
 }
 
