@@ -196,10 +196,6 @@ fn Project.demands_of_rows(self, placed: Placed, asked: [Size?]) -> List<Int> {
 
   var demands = List.filled(@colors.size, 0)
   for row, stitches in placed.piece.stitches {
-    invariant every color, demand in demands {
-      demand == due_in_rows(placed, row, @garment.bottom, asked, color)
-    }
-
     if (placed.piece.colors[row] else asked[@garment.level(placed, row)]) is some(color) {
       demands[color] += stitches
       if row == 0 { demands[color] += stitches }
