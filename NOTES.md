@@ -69,9 +69,10 @@ None.
   finish it, or else takes the smallest ball that can, or else is shared among the fullest. If no
   design is found that way, each row takes the smallest ball that can knit it, with more joins.
 - The search aims for the middle of the allowed heights, in the rows that aren't asked for, and tries
-  to use every color. One is left unused if it's too small for any stripe, or if that average height
-  gives too few stripes. One that's too small for any stripe, and isn't asked for, has no effect on
-  the design, though its balls are listed.
+  to use every color. One is left unused if it's too small for any stripe, if other scraps have the
+  only rows that are short enough, or if that average height gives too few stripes.
+- A color that's too small for any stripe, and isn't asked for, doesn't change the design. Its balls
+  are still listed.
 - A refusal blames a flat piece's edges only if there are two colors and a single odd stripe height,
   or if some row's color is asked for. In that case, the row that it names is where stripes that keep
   their edges get furthest up the garment.

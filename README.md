@@ -138,7 +138,8 @@ again without the scraps that you didn't ask for, so you needn't leave them out.
 - A design that needs a small color in just the right place, however much of the rest is spare. That's
   likeliest if a piece is flat, you ask for colors, and only one or two colors are plentiful.
 - Rarely, a way to bring each color back at its edge when you ask for colors: if there are dozens of
-  colors or thousands of rows, or if flat pieces begin and end at different heights.
+  colors or thousands of rows, or if flat pieces begin and end at different heights. The row
+  that a refusal names may then not be the one to blame.
 
 Another seed may find the first two.
 

@@ -58,3 +58,12 @@ grep -q '^ *[0-9]*  10001  color 1$' out
 } > asked
 "$PROGRAM" asked > out
 [ "$(awk '$2 == 10000 && $3 == "color" && $4 == $1 % 50' out | wc -l)" -eq 20000 ]
+
+# The ribbed garment again, with 50 scraps. Some can knit a stripe, and the smallest can't.
+{
+  cat ribbed
+  for scrap in $(seq 50); do echo "ball 0.$((scrap / 10))$((scrap % 10)) g scrap $scrap"; done
+} > scraps
+"$PROGRAM" scraps > out
+grep -q '^ *201  scrap 1  *0.01 g  *0.00 g  *0.01 g$' out
+grep -q '^ *[0-9]*  *[0-9]*  scrap 50$' out
