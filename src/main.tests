@@ -1000,3 +1000,137 @@ test "a scrap that's too small to use is still listed" with scenarios {
     """
   with_tool(() => { expect run_command("", input) == CommandResult { stdout } })
 }
+
+test "a color that was cut is joined again at the edge where it was left" with scenarios {
+  input = """
+    swatch 10 stitches, 10 rows, 1 g
+    margin 0%
+    tail 1 stitch
+    carry 4 rows
+    stripes 3 to 3 rows
+    ball 9 g navy
+    ball 0.62 g ivory
+    ball 0.32 g gold
+    piece back: flat, single
+    3 rows of 30
+    3 rows of 20
+    3 rows of 10
+    3 rows of 30
+    """
+  stdout = """
+    Stripes, from the bottom up
+    Stripe  Rows  Color
+         1     3  navy
+         2     3  ivory
+         3     3  gold
+         4     3  navy
+
+    Yarn, with at least 0% of each ball to spare
+    Ball  Color  Weight    Used    Left
+       1  navy   9.00 g  2.44 g  6.56 g
+       2  ivory  0.62 g  0.62 g  0.00 g
+       3  gold   0.32 g  0.32 g  0.00 g
+
+    Knit back: bottom up, flat, with odd rows starting at the right edge
+    Row  Stitches  Color  Ball  Before the row      After it
+      1        30  navy      1  join at right edge
+      2        30  navy      1
+      3        30  navy      1                      cut
+      4        20  ivory     2  join at left edge
+      5        20  ivory     2
+      6        20  ivory     2                      cut
+      7        10  gold      3  join at right edge
+      8        10  gold      3
+      9        10  gold      3                      cut
+     10        30  navy      1  join at left edge
+     11        30  navy      1
+     12        30  navy      1                      cut
+
+    """
+  with_tool(() => {
+    expect run_command("--seed 7", input) == CommandResult { stdout }
+  })
+}
+
+test "the larger ball is saved for the long row, beside a scrap that's too small to use"
+    with scenarios {
+  input = """
+    swatch 10 stitches, 10 rows, 1 g
+    margin 0%
+    tail 1 stitch
+    ball 0.05 g gold
+    ball 0.52 g red
+    ball 0.42 g red
+    piece cowl: round, single
+    rows 10 10 10 25
+    """
+  stdout = """
+    Stripes, from the bottom up
+    Stripe  Rows  Color
+         1     4  red
+
+    Yarn, with at least 0% of each ball to spare
+    Ball  Color  Weight    Used    Left
+       1  gold   0.05 g  0.00 g  0.05 g
+       2  red    0.52 g  0.52 g  0.00 g
+       3  red    0.42 g  0.42 g  0.00 g
+
+    Knit cowl: bottom up, in the round
+    Row  Stitches  Color  Ball  Before the row  After it
+      1        10  red       3  join
+      2        10  red       3
+      3        10  red       3                  cut
+      4        25  red       2  join            cut
+
+    """
+  with_tool(() => { expect run_command("", input) == CommandResult { stdout } })
+}
+
+test "each kind of refusal over stripes has its own message" with scenarios {
+  body = "piece body: round, single"
+  with_tool(() => {
+    for (input, message) in [
+      (
+        "swatch 10 stitches, 10 rows, 1 g\nball 20 g navy\npiece cowl: round, single\n9 rows of 40",
+        "stripes need at least two colors",
+      ),
+      (
+        "{navy_and_ivory}{body}\n2 rows of 40 in navy\n4 rows of 40\n"
+          + "piece sleeve: round, pair\nmatch bottom to row 2 of body\n2 rows of 20 in ivory",
+        `row 2 of "body" in "navy" is level with row 1 of "sleeve" in "ivory". `
+          + "Rows at one height have one color, so that the stripes line up",
+      ),
+      (
+        "{navy_and_ivory}stripes 2 to 2 rows\n{body}\n"
+          + "3 rows of 40 in navy\nrow 40\n3 rows of 40 in ivory",
+        "found no stripes of 2 to 2 rows that fit around the colors you asked for, "
+          + `near row 4 of "body". `
+          + "Ask for a color on more or fewer rows, or allow more stripe heights",
+      ),
+      (
+        "{navy_and_ivory}stripes 3 to 3 rows\npiece back: flat, single\n9 rows of 40",
+        "{wrong_edge}. Allow stripes of an even height, or add a color",
+      ),
+      (
+        "{exact_settings}\nball 20 g navy\nball 0.25 g gold\n"
+          + "piece hat: round, single\nrows 20 20 10 10",
+        "found no stripes that the yarn covers: the closest were 0.05 g short. "
+          + "Add yarn in a scarce or new color, allow more stripe heights, or try another --seed",
+      ),
+    ] {
+      expect run_command("", input) == refusal(1, message)
+    }
+  })
+}
+
+test "single sleeves that aren't level exit with 2" with scenarios {
+  sleeves = "piece left sleeve: round, single\n6 rows of 20\n"
+    + "piece right sleeve: round, single\nmatch top to top of left sleeve\n5 rows of 20"
+  with_tool(() => {
+    expect run_command("", input: "{navy_and_ivory}{sleeves}") == refusal(
+      2,
+      `line 4: no other sleeve begins and ends level with "left sleeve", so they wouldn't match. `
+        + "Write both sleeves as one pair",
+    )
+  })
+}
