@@ -10,8 +10,10 @@ import ./project { Preferences, Project }
 // makes more, but saves the large balls for the long rows.
 pub type Policy = by_stripe | by_row
 
+// Stripes that have enough yarn under one policy may not under the other, so the two go together.
+pub data Design { stripes: List<Stripe>, policy: Policy }
+
 pub type Allotter {
-  pub policy: Policy = :by_stripe,
   preferences: Preferences,
   tracks: List<Track>,
   capacities: List<Int>,
@@ -64,18 +66,19 @@ fn track_of(project: Project, placed: Placed) -> Track {
   }
 }
 
-pub fn Allotter.assess(edit self, stripes: [Stripe]) -> Trouble {
-  @allot(stripes, (_, _, _, _) => {})
+pub fn Allotter.assess(edit self, design: Design) -> Trouble {
+  @allot(design, (_, _, _, _) => {})
 }
 
-pub fn Allotter.propose(edit self, stripes: [Stripe]) -> Proposal {
+pub fn Allotter.propose(edit self, design: Design) -> Proposal {
   var balls = @tracks.map(track => List.filled(track.copies, List<Size>()))
-  _ = @allot(stripes, (piece, nth, rows, ball) => balls[piece][nth].grow_by(rows, ball))
-  Proposal { stripes, balls }
+  _ = @allot(design, (piece, nth, rows, ball) => balls[piece][nth].grow_by(rows, ball))
+  Proposal { stripes: design.stripes, balls }
 }
 
 // Tells `record` the piece, which copy of it, a number of rows and their ball, in knitting order.
-fn Allotter.allot(edit self, stripes: [Stripe], record: fn(Size, Size, Size, Size)) -> Trouble {
+fn Allotter.allot(edit self, design: Design, record: fn(Size, Size, Size, Size)) -> Trouble {
+  Design { stripes, policy } = design
   for at, capacity in @capacities { @room[at] = capacity }
   var wrong_edges = 0
   for piece, track in @tracks {
@@ -89,9 +92,9 @@ fn Allotter.allot(edit self, stripes: [Stripe], record: fn(Size, Size, Size, Siz
 
         var from = run.from
         while from < run.to {
-          rest = Run { ..run, from, to: if @policy == :by_row { from + 1 } else { run.to } }
+          rest = Run { ..run, from, to: if policy == :by_row { from + 1 } else { run.to } }
           balls = @balls_by_color[run.color]
-          used = draw(edit @room, balls, track.sums, rest, last_use, @preferences, @policy)
+          used = draw(edit @room, balls, track.sums, rest, last_use, @preferences, policy)
           record(piece, nth, used.next_row - from, used.ball)
           from = used.next_row
           last_use = used

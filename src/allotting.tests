@@ -13,8 +13,8 @@ fn red_balls(weights: [Str]) -> (List<Size>, Int) {
     piece body: round, single
     6 rows of 10
     """))
-  stripes = [Stripe { color: 0, rows: 6 }]
-  (allotter.propose(stripes).balls[0][0], allotter.assess(stripes).shortfall)
+  design = Design { stripes: [Stripe { color: 0, rows: 6 }], policy: :by_stripe }
+  (allotter.propose(design).balls[0][0], allotter.assess(design).shortfall)
 }
 
 test "the smallest ball that can finish a stripe is used" {
@@ -41,12 +41,12 @@ test "a stripe stays on the attached ball, however far it may be carried" {
       """))
 
     // The small red ball can knit the last stripe, but not the first.
-    stripes = [
+    stripes: List<Stripe> = [
       Stripe { color: 0, rows: 2 },
       Stripe { color: 1, rows: 20 },
       Stripe { color: 0, rows: 1 },
     ]
-    expect allotter.propose(stripes).balls[0][0].last() == last_ball
+    expect allotter.propose(Design { stripes, policy: :by_stripe }).balls[0][0].last() == last_ball
   }
 }
 
@@ -69,9 +69,9 @@ test "the allotter's accounts agree with the plan's" (
   }
 
   var allotter = Allotter(project)
-  allotter.policy = policy
-  proposal = allotter.propose(stripes)
-  trouble = allotter.assess(stripes)
+  design = Design { stripes, policy }
+  proposal = allotter.propose(design)
+  trouble = allotter.assess(design)
   if trouble.wrong_edges > 0 {
     expect Plan.of(project, proposal) fails Fault.wrong_edge
   } else if trouble.shortfall > 0 {

@@ -1,4 +1,4 @@
-import ./allotting { Allotter }
+import ./allotting { Allotter, Design }
 import ./project_file
 
 type Colors = Int where 2 <= it <= 4
@@ -7,6 +7,11 @@ type Spread = Int where 0 <= it <= 1
 
 fn drafted(project: Project, height: Int) -> List<Stripe> {
   draft(project, Requests(project), project.widths(), height)
+}
+
+fn is_workable(project: Project, stripes: [Stripe]) -> Bool {
+  var allotter = Allotter(project)
+  allotter.assess(Design { stripes, policy: :by_stripe }).is_none()
 }
 
 fn flat_project(colors: Int, heights: Str, rows: Str) -> Project {
@@ -55,8 +60,7 @@ test "a flat piece's draft has no wrong edge, unless all stripes that fit have o
 
   stripes = drafted(project, shortest)
   expect requests.allow(stripes) and stripes.sum(stripe => stripe.rows) == picks.size
-  var allotter = Allotter(project)
-  expect allotter.assess(stripes).is_none() == can_finish(project, requests, [])
+  expect is_workable(project, stripes) == can_finish(project, requests, [])
 }
 
 test "a color is left at the far edge in good time for a trim of one row" {
@@ -66,6 +70,5 @@ test "a color is left at the far edge in good time for a trim of one row" {
     "12 rows of 1 in color 0\n{each(100, 101, 9000)} rows of 1\nrow 1 in color 1\n9 rows of 1 in color 0\n40 rows of 1",
   )
   stripes = drafted(project, 2)
-  var allotter = Allotter(project)
-  expect Requests(project).allow(stripes) and allotter.assess(stripes).is_none()
+  expect Requests(project).allow(stripes) and is_workable(project, stripes)
 }

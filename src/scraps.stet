@@ -2,6 +2,7 @@
 //
 // What's left is just the project that the knitter would have written without those balls, so the
 // search does with it all that it would have done then.
+import ./allotting { Design }
 import ./garment { Garment, Piece }
 import ./plan { Stripe }
 import ./project { Project }
@@ -11,9 +12,10 @@ import ./yarn { Ball }
 // `kept` has, for each of this project's colors, which it was in the whole bag.
 pub type Bag { pub readonly project: Project, kept: List<Size> }
 
-// The same stripes, with their colors numbered as in the whole bag.
-pub fn Bag.restore(self, stripes: [Stripe]) -> List<Stripe> {
-  stripes.map(stripe => Stripe { ..stripe, color: @kept[stripe.color] })
+// The same design, with its colors numbered as in the whole bag.
+pub fn Bag.restore(self, design: Design) -> Design {
+  stripes = design.stripes.map(stripe => Stripe { ..stripe, color: @kept[stripe.color] })
+  Design { ..design, stripes }
 }
 
 // Leaves out the colors that can't knit a stripe anywhere.

@@ -1,3 +1,4 @@
+import ./allotting { Policy }
 import ./project_file
 import ./samples { Asks, Sample }
 import ./search
@@ -26,7 +27,10 @@ test "each bag is the project as it would be written without its smallest colors
   expect bags.size == 2
   expect bags[0].project == project_with(balls.filter(ball => not ball.ends_with("gold")))
   expect bags[1].project == project_with(["9 g navy", "0.1 g red", "9 g ivory"])
-  expect bags[1].restore([Stripe { color: 1, rows: 5 }]) == [Stripe { color: 3, rows: 5 }]
+
+  policy = each(Policy.all)
+  expect bags[1].restore(Design { stripes: [Stripe { color: 1, rows: 5 }], policy })
+    == Design { stripes: [Stripe { color: 3, rows: 5 }], policy }
 }
 
 test "there's no bag that has too little yarn, or too few colors" {

@@ -1,6 +1,6 @@
 // Looks for stripes by simulated annealing: first any that can be knitted, and then better ones.
 import random { Rng }
-import ./allotting { Allotter, Policy, Trouble }
+import ./allotting { Allotter, Design, Policy, Trouble }
 import ./changes
 import ./drafting { Snag }
 import ./plan { Plan, Stripe }
@@ -115,8 +115,8 @@ pub fn design(project: Project, seed: Int, effort: Size = full_effort) -> Plan {
     fail failure
   }
 
-  stripes = search.design_without_useless_scraps() else search.refine(workable)
-  Plan.of(project, search.allotter.propose(stripes)) catch fault {
+  best = search.design_without_useless_scraps() else search.refine(workable)
+  Plan.of(project, search.allotter.propose(best)) catch fault {
     panic("the search proposed a plan that breaks a rule: {fault}")
   }
 }
@@ -158,7 +158,7 @@ type Search {
   rng: Rng,
 }
 
-data Design { stripes: List<Stripe>, trouble: Trouble }
+data Assessed { design: Design, trouble: Trouble }
 
 fn Search.new(project: Project, widths: [Int], seed: Int, effort: Size) -> Search {
   Search {
@@ -177,68 +177,74 @@ fn Search.new(project: Project, widths: [Int], seed: Int, effort: Size) -> Searc
 
 // Starts afresh, so that scraps which can't knit any stripe have no say in the design. Returns none
 // if there are no such scraps, or if this finds nothing.
-fn Search.design_without_useless_scraps(edit self) -> List<Stripe>? {
+fn Search.design_without_useless_scraps(self) -> Design? {
   bag = try scraps.usable_bag(@project)
   var search = Search(bag.project, @widths, @seed, @effort)
   workable = search.find_workable() catch _ { return none }
-  @allotter.policy = search.allotter.policy
   bag.restore(search.refine(workable))
 }
 
 // A draft may lean on a scrap, as to change edges, in a way that no small change can undo. So this
-// tries again without scraps. It leaves the allotter with the policy that worked.
-fn Search.find_workable(edit self) -> List<Stripe> {
-  if @try_plain_draft() is some(stripes) { return stripes }
+// tries again without scraps.
+fn Search.find_workable(edit self) -> Design {
+  if @try_plain_draft() is some(found) { return found }
 
   // Repairs that fail take seconds, and with plenty of yarn they're seldom needed.
   bags = scraps.ever_smaller_bags(@project)
   for bag in bags {
     var search = Search(bag.project, @widths, @seed, @effort)
-    if search.try_plain_draft() is some(stripes) { return bag.restore(stripes) }
+    if search.try_plain_draft() is some(found) { return bag.restore(found) }
   }
 
   @repair_drafts() catch failure {
     for bag in bags {
       var search = Search(bag.project, @widths, @seed, @effort)
-      stripes = search.repair_drafts() catch _ { continue }
-      @allotter.policy = search.allotter.policy
-      return bag.restore(stripes)
+      found = search.repair_drafts() catch _ { continue }
+      return bag.restore(found)
     }
 
     fail failure
   }
 }
 
-fn Search.try_plain_draft(edit self) -> List<Stripe>? {
-  stripes = @draft(@project.preferences.heights.middle())
-  if @allotter.assess(stripes).is_none() { stripes } else { none }
+fn Search.try_plain_draft(edit self) -> Design? {
+  plain = Design { stripes: @draft(@project.preferences.heights.middle()), policy: :by_stripe }
+  if @allotter.assess(plain).is_none() { plain } else { none }
 }
 
-// Tall stripes need fewer tails and short ones suit small scraps, so this starts from each in turn.
-fn Search.repair_drafts(edit self) -> List<Stripe> {
+// A way to repair a draft whose stripes are about this tall. The higher the `heat`, the more of a
+// turn for the worse it takes. If it `keeps_edges`, it never trades a wrong edge for yarn.
+data Attempt { height: Int, heat: F64, policy: Policy = :by_stripe, keeps_edges: Bool = false }
+
+// Tall stripes need fewer tails and short ones suit small scraps, so these start from each in turn.
+fn Search.attempts(self) -> List<Attempt> {
   heights = @project.preferences.heights
-  middle = heights.middle()
+  usual: List<Attempt> = [
+    Attempt { height: heights.middle(), heat: 0.3 },
+    Attempt { height: heights.tallest, heat: 0.05 },
+    Attempt { height: heights.shortest, heat: 1.0 },
+    Attempt { height: heights.middle(), heat: 2.0 },
+    Attempt { height: heights.middle(), heat: 0.3, policy: :by_row },
+  ]
 
   // A wrong edge between two blocks that were asked for may never be put right. So if the usual
   // attempts fail, they're made again without trading edges for yarn.
-  rounds = if @is_flat and not @requests.blocks.is_empty() { 2 } else { 1 }
-  var attempts = List<Trouble>()
-  for round in 0..rounds {
-    for (height, heat, policy) in [
-      (middle, 0.3, Policy.by_stripe),
-      (heights.tallest, 0.05, Policy.by_stripe),
-      (heights.shortest, 1.0, Policy.by_stripe),
-      (middle, 2.0, Policy.by_stripe),
-      (middle, 0.3, Policy.by_row),
-    ] {
-      @allotter.policy = policy
-      best = @repair(@draft(height), heat, keeps_edges: round > 0)
-      if best.trouble.is_none() { return best.stripes }
-      attempts.push(best.trouble)
-    }
+  if @is_flat and not @requests.blocks.is_empty() {
+    usual + usual.map(attempt => Attempt { ..attempt, keeps_edges: true })
+  } else {
+    usual
+  }
+}
+
+fn Search.repair_drafts(edit self) -> Design {
+  var troubles = List<Trouble>()
+  for attempt in @attempts() {
+    best = @repair(attempt)
+    if best.trouble.is_none() { return best.design }
+    troubles.push(best.trouble)
   }
 
-  closest = attempts.min_by(trouble => distance(trouble)) else panic("there was an attempt")
+  closest = troubles.min_by(trouble => distance(trouble)) else panic("there was an attempt")
   fail Failure.not_found(closest)
 }
 
@@ -275,18 +281,19 @@ fn Search.draft_height(self, wanted: Int) -> Int {
 }
 
 // Returns the first design that has no trouble, or else the closest.
-fn Search.repair(edit self, take draft: List<Stripe>, heat: F64, keeps_edges: Bool) -> Design {
-  var current = Design { trouble: @allotter.assess(draft), stripes: draft }
+fn Search.repair(edit self, attempt: Attempt) -> Assessed {
+  draft = Design { stripes: @draft(attempt.height), policy: attempt.policy }
+  var current = Assessed { trouble: @allotter.assess(draft), design: draft }
   var best = current
-  tries = @tries(current.stripes)
+  tries = @tries(current.design)
   for step in 0..tries {
     if best.trouble.is_none() { break }
-    stripes = @changed(current.stripes) else continue
-    trouble = @allotter.assess(stripes)
-    if keeps_edges and trouble.wrong_edges > current.trouble.wrong_edges { continue }
-    if distance(trouble) < distance(best.trouble) { best = Design { stripes, trouble } }
-    allowed = @severity(current.trouble) + @tolerance(heat, F64(step) / F64(tries))
-    if @severity(trouble) <= allowed { current = Design { stripes, trouble } }
+    candidate = @changed(current.design) else continue
+    trouble = @allotter.assess(candidate)
+    if attempt.keeps_edges and trouble.wrong_edges > current.trouble.wrong_edges { continue }
+    if distance(trouble) < distance(best.trouble) { best = Assessed { design: candidate, trouble } }
+    allowed = @severity(current.trouble) + @tolerance(attempt.heat, F64(step) / F64(tries))
+    if @severity(trouble) <= allowed { current = Assessed { design: candidate, trouble } }
   }
 
   best
@@ -295,7 +302,7 @@ fn Search.repair(edit self, take draft: List<Stripe>, heat: F64, keeps_edges: Bo
 // The first pass roams freely. With little yarn to spare it may never come back to a workable
 // design, so the second stays close to those. Even that can settle on one that overdraws a scrap by
 // a few stitches, and then all its later work is lost. If so, a third allows no trouble at all.
-fn Search.refine(edit self, workable: [Stripe]) -> List<Stripe> {
+fn Search.refine(edit self, workable: Design) -> Design {
   roamed = @polish(workable, heat: 1.0, strictness: 1.5)
   close = @polish(roamed.best, heat: 0.5, strictness: 20.0)
   if @allotter.assess(close.last).is_none() { return close.best }
@@ -303,23 +310,23 @@ fn Search.refine(edit self, workable: [Stripe]) -> List<Stripe> {
 }
 
 // The best-looking workable design that a pass met, and the design that it ended on.
-data Polished { best: List<Stripe>, last: List<Stripe> }
+data Polished { best: Design, last: Design }
 
 // It may pass through designs that have trouble, at a cost of `strictness` times their severity.
-fn Search.polish(edit self, workable: [Stripe], heat: F64, strictness: F64) -> Polished {
-  var current = copy workable, current_cost = @taste.cost(workable)
+fn Search.polish(edit self, workable: Design, heat: F64, strictness: F64) -> Polished {
+  var current = workable, current_cost = @taste.cost(workable.stripes)
   var best = current, best_cost = current_cost
   tries = @tries(workable)
   for step in 0..tries {
-    stripes = @changed(current) else continue
+    candidate = @changed(current) else continue
     allowed = current_cost + @tolerance(heat, F64(step) / F64(tries))
-    looks = @taste.cost(stripes)
+    looks = @taste.cost(candidate.stripes)
     if looks > allowed { continue }
 
-    trouble = @allotter.assess(stripes)
+    trouble = @allotter.assess(candidate)
     cost = looks + strictness * @severity(trouble)
     if cost > allowed { continue }
-    current = stripes
+    current = candidate
     current_cost = cost
     if trouble.is_none() and cost < best_cost {
       best = current
@@ -330,17 +337,18 @@ fn Search.polish(edit self, workable: [Stripe], heat: F64, strictness: F64) -> P
   Polished { best, last: current }
 }
 
-fn Search.tries(self, stripes: [Stripe]) -> Int {
+fn Search.tries(self, design: Design) -> Int {
+  Design { stripes, policy } = design
   copies = @project.garment.pieces.sum(placed => placed.piece.copies())
   balls_per_color = @project.balls.size / @project.colors.size
-  draws = if @allotter.policy == :by_row { @widths.size } else { stripes.size }
+  draws = if policy == :by_row { @widths.size } else { stripes.size }
   visits = copies * (draws * balls_per_color + @project.colors.size) + @project.balls.size
   min(@effort * (stripes.size + 10), visits_per_pass / (visits + @requests.blocks.size))
 }
 
-fn Search.changed(edit self, stripes: [Stripe]) -> List<Stripe>? {
-  var result = copy stripes
-  if changes.try_change(edit result, @project.colors.size, @requests, edit @rng) {
+fn Search.changed(edit self, design: Design) -> Design? {
+  var result = design
+  if changes.try_change(edit result.stripes, @project.colors.size, @requests, edit @rng) {
     result
   } else {
     none

@@ -15,7 +15,14 @@ fn project_with(lines: [Str]) -> Project {
 
 // Tries every way to go on from these stripes.
 fn can_finish(edit allotter: Allotter, project: Project, stripes: [Stripe], left: Int) -> Bool {
-  if left == 0 { return allotter.assess(stripes).is_none() }
+  if left == 0 {
+    for policy in Policy.all {
+      if allotter.assess(Design { stripes, policy }).is_none() { return true }
+    }
+
+    return false
+  }
+
   heights = project.preferences.heights
   for color in 0..project.colors.size {
     if stripes.last()?.color == color { continue }
@@ -31,12 +38,7 @@ fn can_finish(edit allotter: Allotter, project: Project, stripes: [Stripe], left
 test "a small project gets a plan whenever trying all stripes would find one" (sample: Sample) {
   project = sample.project(max_rows: 3)
   var allotter = Allotter(project)
-  var is_possible = false
-  for policy in Policy.all {
-    allotter.policy = policy
-    if can_finish(edit allotter, project, [], project.garment.levels()) { is_possible = true }
-  }
-
+  is_possible = can_finish(edit allotter, project, [], project.garment.levels())
   was_found = {
     _ = design(project, 1)
     true
@@ -59,8 +61,7 @@ fn can_color(edit allotter: Allotter, project: Project, colors: [Size]) -> Bool 
 
   stripes = colors.chunks_by(color => color).map(run => Stripe { color: run[0], rows: run.size })
   for policy in Policy.all {
-    allotter.policy = policy
-    _ = Plan.of(project, allotter.propose(stripes)) catch _ { continue }
+    _ = Plan.of(project, allotter.propose(Design { stripes, policy })) catch _ { continue }
     return true
   }
 
