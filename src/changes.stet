@@ -1,39 +1,11 @@
-// A first draft of the stripes, and the small random changes that the search tries on it.
+// The small random changes that the search tries on a draft of the stripes.
 //
-// Both keep to the heights that are allowed, keep the stripes' total equal to the garment's height,
+// They keep to the heights that are allowed, keep the stripes' total equal to the garment's height,
 // and never put a color beside itself. Whether there's enough yarn is left to the search.
 import random { Rng }
 import ./plan { Stripe }
 import ./project { Heights }
 import ./requests { Block, Requests }
-
-// Fills the garment with stripes of one height. Each goes to the color that it leaves with the
-// largest share of its yarn. If `is_flat`, it prefers a color that's waiting at the right edge.
-pub fn first_draft(widths: [Int], supplies: [F64], height: Int, is_flat: Bool) -> List<Stripe> {
-  var stripes = List<Stripe>(), level = 0
-  var used = List.filled(supplies.size, 0.0), left_at: List<Int?> = List.filled(supplies.size, none)
-  while level < widths.size {
-    rows = min(height, widths.size - level)
-    stitches = F64(widths[level..level + rows].sum())
-    color = List
-        .filled_by(supplies.size, color => color)
-        .min_by(
-          color => (
-            stripes.last()?.color == color,
-            is_flat and left_at[color] is some(left) and (level - left) % 2 != 0,
-            (used[color] + stitches) / (supplies[color] + 1.0),
-          )
-        )
-      else panic("a project has a color")
-
-    stripes.push(Stripe { color, rows })
-    level += rows
-    used[color] += stitches
-    left_at[color] = level
-  }
-
-  stripes
-}
 
 type Change = recolor | trade_colors | trade_everywhere | move | resize | insert | remove
 
@@ -45,7 +17,7 @@ pub fn try_change(
   edit rng: Rng,
 ) -> Bool {
   heights = requests.heights
-  if requests.blocks.is_empty() {
+  if not requests.has_any() {
     return alter(edit stripes, colors, heights, edit rng) and is_in_order(stripes, heights)
   }
 
@@ -126,23 +98,25 @@ fn alter(edit stripes: List<Stripe>, colors: Size, heights: Heights, edit rng: R
     :remove => _ = stripes.remove(at)
   }
 
-  // Usually the nearest stripes make up the difference, so that the rest stay where they are.
-  start = if rng.below(4) == 0 { other } else { at + 1 }
-  refit(edit stripes, levels, heights, start, is_forward: rng.below(2) == 0)
+  // Usually the nearest stripes make up the difference, so that the rest stay where they are. One
+  // time in four, it's those around the stripe below `other`, which could be anywhere.
+  center = if rng.below(4) == 0 { other - 1 } else { at }
+  refit(edit stripes, levels, heights, center, is_upward: rng.below(2) == 0)
 }
 
-// Stretches or shrinks stripes in turn, starting at `start`, until they add up to `levels`.
+// Stretches or shrinks stripes in turn until they add up to `levels`. It begins next to `center`
+// and goes round, so that a stripe that was just changed there is the last to be touched.
 fn refit(
   edit stripes: [Stripe],
   levels: Int,
   heights: Heights,
-  start: Size,
-  is_forward: Bool,
+  center: Int,
+  is_upward: Bool,
 ) -> Bool {
   var missing = levels - stripes.sum(stripe => stripe.rows)
-  for step in 0..stripes.size {
+  for distance in 1..=stripes.size {
     if missing == 0 { break }
-    at = (if is_forward { start + step } else { start - 2 - step }).floor_mod(stripes.size)
+    at = (if is_upward { center + distance } else { center - distance }).floor_mod(stripes.size)
     shortest = if at == stripes.size - 1 { 1 } else { heights.shortest }
     rows = (stripes[at].rows + missing).clamp(shortest, heights.tallest)
     missing -= rows - stripes[at].rows

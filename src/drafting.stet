@@ -1,18 +1,81 @@
-// A first draft of the stripes, for a project that asks for the color of some rows.
+// The first draft of the stripes, which the search then repairs and polishes.
 //
-// Those rows can make a color change at the far edge of a flat piece, and that only works if
-// another color was left there, perhaps long before. The search's small changes seldom arrange it,
-// so this backtracks until it has.
+// It has heights that are allowed, the colors that were asked for, and no color beside itself.
+// It may still be short of yarn, or need a color at the wrong edge.
 import ./plan { Stripe }
 import ./project { Project, RowAt }
 import ./requests { Requests }
 
-// Backtracking stops after about this many colors and heights, so that it's never slow.
+// Backtracking stops after about this many visits to a color or a height, so that it's never slow.
 const max_visits = 20_000_000
 
-// Keeps as near to `height` as the requests allow. Each stripe goes to the color that it leaves
-// with the largest share of its yarn. If there seems to be no other way, some edges are wrong.
-pub fn draft(project: Project, requests: Requests, widths: [Int], height: Int) -> List<Stripe> {
+// A retreat also has work that doesn't grow with the colors or the heights, such as noting the dead
+// end. Without this allowance for it, a project with few of either could make millions of retreats.
+const retreat_overhead = 100
+
+// Its stripes are about as tall as `wanted`.
+pub fn draft(project: Project, requests: Requests, widths: [Int], wanted: Int) -> List<Stripe> {
+  height = suitable_height(project, wanted)
+  if requests.has_any() {
+    draft_around_requests(project, requests, widths, height)
+  } else {
+    draft_evenly(project, widths, height)
+  }
+}
+
+fn suitable_height(project: Project, wanted: Int) -> Int {
+  heights = project.preferences.heights
+  if project.colors.size == 1 { return heights.tallest }  // There can be only one stripe.
+
+  // Stripes of an even height leave every color at the same edge.
+  if project.garment.has_flat_piece() and wanted % 2 == 1 { heights.beside(wanted) } else { wanted }
+}
+
+// In both kinds of draft, a stripe goes to the color that would then have used the least share of
+// its yarn. A scrap's supply can be 0, and the extra stitch avoids dividing by that.
+fn share_used(stitches: F64, supply: F64) -> F64 { stitches / (supply + 1.0) }
+
+// Fills the garment with stripes of one height. If a piece is flat, it prefers a color that isn't
+// waiting at the far edge.
+fn draft_evenly(project: Project, widths: [Int], height: Int) -> List<Stripe> {
+  supplies = project.supplies()
+  is_flat = project.garment.has_flat_piece()
+  var stripes = List<Stripe>(), level = 0
+  var used = List.filled(supplies.size, 0.0), left_at: List<Int?> = List.filled(supplies.size, none)
+  while level < widths.size {
+    rows = min(height, widths.size - level)
+    stitches = F64(widths[level..level + rows].sum())
+    color = List
+        .filled_by(supplies.size, color => color)
+        .min_by(
+          color => (
+            stripes.last()?.color == color,
+            is_flat and left_at[color] is some(left) and (level - left) % 2 != 0,
+            share_used(used[color] + stitches, supplies[color]),
+          )
+        )
+      else panic("a project has a color")
+
+    stripes.push(Stripe { color, rows })
+    level += rows
+    used[color] += stitches
+    left_at[color] = level
+  }
+
+  stripes
+}
+
+// Keeps as near to `height` as the requests allow.
+//
+// Rows that are asked for can make a color change at the far edge of a flat piece, and that only
+// works if another color was left there, perhaps long before. The search's small changes seldom
+// arrange it, so this backtracks until it has. If there seems to be no way, some edges are wrong.
+fn draft_around_requests(
+  project: Project,
+  requests: Requests,
+  widths: [Int],
+  height: Int,
+) -> List<Stripe> {
   require requests.find_misfit() is none
 
   var drafter = Drafter(project, requests, widths)
@@ -30,8 +93,9 @@ pub data Snag { color: Size, at: RowAt }
 
 // Where stripes that keep their edges get furthest up the garment, and then can't go on. Returns
 // none if they reach the top.
-pub fn find_snag(project: Project, widths: [Int], height: Int) -> Snag? {
-  requests = Requests(project)
+pub fn find_snag(project: Project, requests: Requests) -> Snag? {
+  widths = project.widths()
+  height = suitable_height(project, project.preferences.heights.tallest)
   var drafter = Drafter(project, requests, widths)
   drafter.mind_edges(project)
   if drafter.fill(height) is not none { return none }
@@ -107,7 +171,8 @@ fn Drafter.mind_edges(edit self, project: Project) {
 
 fn Drafter.fill(edit self, height: Int) -> List<Stripe>? {
   heights = @requests.heights
-  var retreats_left = max_visits / (@supplies.size + heights.tallest - heights.shortest + 100)
+  visits = @supplies.size + heights.tallest - heights.shortest + retreat_overhead
+  var retreats_left = max_visits / visits
   var dead_ends = Set<Situation>(), choice = 0
   while @level < @widths.size {
     situation = @situation()
@@ -133,7 +198,7 @@ fn Drafter.choose(self, height: Int, choice: Size) -> Stripe? {
   colors = List
     .filled_by(@supplies.size, color => Size(color))
     .filter(color => color != below and @wait(color) != :far_edge)
-    .sorted_by(color => (@used[color] + stitches) / (@supplies[color] + 1.0))
+    .sorted_by(color => share_used(@used[color] + stitches, @supplies[color]))
 
   var passed = 0
   for rows in @requests.heights_to_try(@level, height) {

@@ -6,7 +6,7 @@ type Shortest = Int where 1 <= it <= 3
 type Spread = Int where 0 <= it <= 1
 
 fn drafted(project: Project, height: Int) -> List<Stripe> {
-  draft(project, Requests(project), project.widths(), height)
+  draft_around_requests(project, Requests(project), project.widths(), height)
 }
 
 fn is_workable(project: Project, stripes: [Stripe]) -> Bool {

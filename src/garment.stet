@@ -116,6 +116,8 @@ pub fn Garment.add(edit self, take piece: Piece, join: Join) {
 
 pub fn Garment.levels(self) -> Size { @top - @bottom }
 
+pub fn Garment.has_flat_piece(self) -> Bool { @pieces.any(placed => placed.piece.is_flat) }
+
 pub fn Garment.level(self, placed: Placed, row: Size) -> Int { placed.height(row) - @bottom }
 
 // The piece's row that lies at this level, if it has one.

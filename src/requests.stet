@@ -37,6 +37,8 @@ pub fn Requests.new(project: Project) -> Requests {
   requests
 }
 
+pub fn Requests.has_any(self) -> Bool { not @blocks.is_empty() }
+
 pub fn blocks_of(asked: [Size?]) -> List<Block> {
   var blocks = List<Block>(), from = 0
   for run in asked.chunks_by(color => color) {

@@ -149,7 +149,6 @@ type Search {
   project: read Project,
   widths: [Int],
   mean_width: F64,
-  is_flat: Bool,  // Whether any piece is.
   seed: Int,
   effort: Size,
   requests: Requests,
@@ -165,7 +164,6 @@ fn Search.new(project: Project, widths: [Int], seed: Int, effort: Size) -> Searc
     project,
     widths,
     mean_width: F64(widths.sum()) / F64(widths.size),
-    is_flat: project.garment.pieces.any(placed => placed.piece.is_flat),
     seed,
     effort,
     requests: Requests(project),
@@ -208,7 +206,7 @@ fn Search.find_workable(edit self) -> Design {
 }
 
 fn Search.try_plain_draft(edit self) -> Design? {
-  plain = Design { stripes: @draft(@project.preferences.heights.middle()), policy: :by_stripe }
+  plain = @draft(@project.preferences.heights.middle(), :by_stripe)
   if @allotter.assess(plain).is_none() { plain } else { none }
 }
 
@@ -229,7 +227,7 @@ fn Search.attempts(self) -> List<Attempt> {
 
   // A wrong edge between two blocks that were asked for may never be put right. So if the usual
   // attempts fail, they're made again without trading edges for yarn.
-  if @is_flat and not @requests.blocks.is_empty() {
+  if @project.garment.has_flat_piece() and @requests.has_any() {
     usual + usual.map(attempt => Attempt { ..attempt, keeps_edges: true })
   } else {
     usual
@@ -250,39 +248,23 @@ fn Search.repair_drafts(edit self) -> Design {
 
 // If rows ask for colors, the knitter can mend an edge by changing them, so this says where.
 fn Search.blame_a_row(self) {
-  if @requests.blocks.is_empty() { return }
-  height = @draft_height(@project.preferences.heights.tallest)
-  snag = drafting.find_snag(@project, @widths, height) else return
-  fail Failure.snag(
-    snag,
-    drafting.find_snag(@project.with_another_color(), @widths, height) is none,
-  )
+  if not @requests.has_any() { return }
+  snag = drafting.find_snag(@project, @requests) else return
+  richer = @project.with_another_color()
+  fail Failure.snag(snag, drafting.find_snag(richer, Requests(richer)) is none)
 }
 
-fn Search.draft(self, height: Int) -> List<Stripe> {
-  rows = @draft_height(height)
-  if @requests.blocks.is_empty() {
-    changes.first_draft(@widths, @project.supplies(), rows, @is_flat)
-  } else {
-    drafting.draft(@project, @requests, @widths, rows)
-  }
+fn Search.draft(self, height: Int, policy: Policy) -> Design {
+  Design { stripes: drafting.draft(@project, @requests, @widths, height), policy }
 }
 
 // Stripes that only lack yarn are closer than any with a wrong edge, so that the knitter is told
 // about edges only if more yarn wouldn't help.
 fn distance(trouble: Trouble) -> (Int, Int) { (trouble.wrong_edges, trouble.shortfall) }
 
-fn Search.draft_height(self, wanted: Int) -> Int {
-  heights = @project.preferences.heights
-  if @project.colors.size == 1 { return heights.tallest }  // There can be only one stripe.
-
-  // Stripes of an even height leave every color at the same edge.
-  if @is_flat and wanted % 2 == 1 { heights.beside(wanted) } else { wanted }
-}
-
 // Returns the first design that has no trouble, or else the closest.
 fn Search.repair(edit self, attempt: Attempt) -> Assessed {
-  draft = Design { stripes: @draft(attempt.height), policy: attempt.policy }
+  draft = @draft(attempt.height, attempt.policy)
   var current = Assessed { trouble: @allotter.assess(draft), design: draft }
   var best = current
   tries = @tries(current.design)
