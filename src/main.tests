@@ -815,7 +815,7 @@ test "a refusal over edges names the row, and its advice works" with scenarios {
 // Returns "" if there's a plan.
 fn reason_against(text: Str) -> Text {
   project = project_file.read(text)
-  _ = search.design(project, 1, effort: 10) catch failure { return explain(failure, project) }
+  _ = search.design(project, 1, effort: 10) catch refused { return refused.explain(project) }
   ""
 }
 

@@ -223,11 +223,8 @@ fn assign_yarns(drafts: [DraftYarn], colors: [Color], swatch: Swatch) -> List<Ya
       fail FileError { line: draft.line, message: "there's already a yarn line for \"{color}\"" }
     }
 
-    yarns[at] = Yarn.described(description, swatch) catch misfit {
-      fail FileError {
-        line: draft.line,
-        message: "check the yarn for \"{color}\": {misfit.reason}",
-      }
+    yarns[at] = Yarn.described(description, swatch) catch bad {
+      fail FileError { line: draft.line, message: "check the yarn for \"{color}\": {bad.reason}" }
     }
   }
 

@@ -65,7 +65,7 @@ test "a knitter with plenty of yarn gets instructions that work, for any swatch,
       expect failure == :one_color and written.height() > written.tallest()
     } else {
       // Stripes of an even height can always be knitted flat.
-      expect failure is :not_found(closest) and closest.wrong_edges > 0
+      expect failure == :wrong_edges
       expect written.pieces.any(piece => piece.is_flat)
       expect written.shortest() == written.tallest() and written.tallest() % 2 == 1
     }
@@ -107,7 +107,7 @@ test "what's used is rounded up once for each ball, with long tails on a flat pi
 
   var short = written
   short.balls[each(0, 1)].weight -= 1
-  expect instructions(short, 1) fails :not_found(_)
+  expect instructions(short, 1) fails :runs_out(_, _)
 }
 
 test "a coat of many pieces is knitted from many small balls, with tall stripes and long carries" {

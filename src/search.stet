@@ -2,27 +2,13 @@
 import random { Rng }
 import ./allotting { Allotter, Design, Policy, Trouble }
 import ./changes
-import ./drafting { Snag }
+import ./drafting
 import ./plan { Plan, Stripe }
-import ./project { Clash, Project }
+import ./project { Project }
+import ./refusal { Refusal, Shortage }
 import ./requests { Requests }
 import ./scraps
 import ./taste { Taste }
-
-pub type Failure =
-  | one_color
-  | too_little_yarn(stitches: Int)  // Certain: the rows alone take this much more than there is.
-  | too_little_of(List<Shortage>)   // Certain too.
-  | clash(Clash)
-  // No stripes of the allowed heights fit around the rows that were asked for.
-  | misfit(level: Size, would_a_color_help: Bool)
-  // Stripes fit around them, but none were found that bring each color back at its edge.
-  | snag(at: Snag, would_a_color_help: Bool)
-  | not_found(closest: Trouble)  // Not certain, since the search doesn't try everything.
-
-// The rows that have to be in this color, with their tails, casting on and binding off, take this
-// many more stitches' worth than its balls can knit.
-pub data Shortage { color: Size, stitches: Int }
 
 // How many changes one pass tries for each stripe.
 const full_effort = 3000
@@ -94,31 +80,43 @@ pub fn design(project: Project, seed: Int, effort: Size = full_effort) -> Plan {
   if project.colors.size == 1
       and project.garment.levels() > project.preferences.heights.tallest
       and project.asked_colors().has(none) {
-    fail Failure.one_color
+    fail Refusal.one_color
   }
 
   widths = project.widths()
   shortfall = i128(widths.sum()) - project.balls.sum(ball => i128(project.capacity(ball)))
-  if shortfall > 0 { fail Failure.too_little_yarn(Int(shortfall)) }
+  if shortfall > 0 { fail Refusal.too_little_yarn(Int(shortfall)) }
 
   shortages = find_shortages(project)
-  if not shortages.is_empty() { fail Failure.too_little_of(shortages) }
-  if project.find_clash() is some(clash) { fail Failure.clash(clash) }
+  if not shortages.is_empty() { fail Refusal.too_little_of(shortages) }
+  if project.find_clash() is some(clash) { fail Refusal.clash(clash) }
 
   var search = Search(project, widths, seed, effort)
   if search.requests.find_misfit() is some(level) {
-    fail Failure.misfit(level, Requests(project.with_another_color()).find_misfit() is none)
+    fail Refusal.misfit(level, Requests(project.with_another_color()).find_misfit() is none)
   }
 
-  workable = search.find_workable() catch failure {
-    if failure is :not_found(closest) and closest.wrong_edges > 0 { search.blame_a_row() }
-    fail failure
+  workable = search.find_workable() catch closest {
+    fail refusal_after_search(project, search.requests, closest)
   }
 
   best = search.design_without_useless_scraps() else search.refine(workable)
   Plan.of(project, search.allotter.propose(best)) catch fault {
     panic("the search proposed a plan that breaks a rule: {fault}")
   }
+}
+
+// `closest` is the trouble with the nearest that the search came to a design.
+fn refusal_after_search(project: Project, requests: Requests, closest: Trouble) -> Refusal {
+  if closest.wrong_edges == 0 { return :runs_out(closest.shortfall, requests.has_any()) }
+
+  // If rows ask for colors, the knitter can mend an edge by changing them, so this says where.
+  if requests.has_any() and drafting.find_snag(project, requests) is some(snag) {
+    richer = project.with_another_color()
+    return :snag(snag, drafting.find_snag(richer, Requests(richer)) is none)
+  }
+
+  :wrong_edges
 }
 
 fn find_shortages(project: Project) -> List<Shortage> {
@@ -194,14 +192,14 @@ fn Search.find_workable(edit self) -> Design {
     if search.try_plain_draft() is some(found) { return bag.restore(found) }
   }
 
-  @repair_drafts() catch failure {
+  @repair_drafts() catch closest {
     for bag in bags {
       var search = Search(bag.project, @widths, @seed, @effort)
       found = search.repair_drafts() catch _ { continue }
       return bag.restore(found)
     }
 
-    fail failure
+    fail closest
   }
 }
 
@@ -243,15 +241,7 @@ fn Search.repair_drafts(edit self) -> Design {
   }
 
   closest = troubles.min_by(trouble => distance(trouble)) else panic("there was an attempt")
-  fail Failure.not_found(closest)
-}
-
-// If rows ask for colors, the knitter can mend an edge by changing them, so this says where.
-fn Search.blame_a_row(self) {
-  if not @requests.has_any() { return }
-  snag = drafting.find_snag(@project, @requests) else return
-  richer = @project.with_another_color()
-  fail Failure.snag(snag, drafting.find_snag(richer, Requests(richer)) is none)
+  fail closest
 }
 
 fn Search.draft(self, height: Int, policy: Policy) -> Design {

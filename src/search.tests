@@ -96,10 +96,11 @@ test "yarn that's only just enough is used to the last stitch" {
 test "three colors can be knitted flat in stripes of one row, and two can't" {
   two = "stripes 1 to 1 rows\nball 9 g red\nball 9 g blue\npiece back: flat, single\n30 rows of 10"
   expect design(project_with([two, "ball 9 g gold"]), 1, effort: 20).stripes.size == 30
-  expect design(project_with([two]), 1, effort: 20) fails Failure.not_found(Trouble {
-    shortfall: 0,
-    wrong_edges: 28,
-  })
+
+  project = project_with([two])
+  expect design(project, 1, effort: 20) fails Refusal.wrong_edges
+  var search = Search(project, project.widths(), 1, 20)
+  expect search.find_workable() fails Trouble { shortfall: 0, wrong_edges: 28 }
 }
 
 test "one color is enough only for one stripe" {
@@ -110,27 +111,24 @@ test "one color is enough only for one stripe" {
   expect design(
     project_with(["ball 9 g red\npiece body: round, single\n9 rows of 10"]),
     1,
-  ) fails Failure.one_color
+  ) fails Refusal.one_color
 }
 
 test "the second sleeve counts toward the yarn that's needed" {
   project = project_with(["ball 1 g red\nball 0.5 g blue\npiece sleeve: round pair\n10 rows of 10"])
-  expect design(project, 1) fails Failure.too_little_yarn(50)
+  expect design(project, 1) fails Refusal.too_little_yarn(50)
 }
 
 test "there's not enough yarn only if the rows alone take more than there is" {
   // The row takes 3 stitches' worth, with casting on and binding off.
   one_stitch = "piece dot: round, single\nrow 1"
   expect design(project_with(["ball 0.03 g red", one_stitch]), 1).remainder(0).left == 0
-  expect design(project_with(["ball 0.01 g red", one_stitch]), 1) fails Failure.not_found(Trouble {
-    shortfall: 2,
-    wrong_edges: 0,
-  })
+  expect design(project_with(["ball 0.01 g red", one_stitch]), 1) fails Refusal.runs_out(2, false)
 
   expect design(
     project_with(["ball 0.01 g red\npiece dash: round, single\nrow 2"]),
     1,
-  ) fails Failure.too_little_yarn(1)
+  ) fails Refusal.too_little_yarn(1)
 }
 
 test "there's not enough yarn just if the balls, each in its own yarn, can't knit the rows" (
@@ -155,16 +153,18 @@ test "there's not enough yarn just if the balls, each in its own yarn, can't kni
 
   project = project_file.read(written.text())
   if short > 0 {
-    expect design(project, 1, effort: 1) fails Failure.too_little_yarn(said) and said == short
+    expect design(project, 1, effort: 1) fails Refusal.too_little_yarn(said) and said == short
   } else {
-    _ = design(project, 1, effort: 1) catch failure { expect failure is :not_found(_) }
+    _ = design(project, 1, effort: 1) catch failure {
+      expect failure is :runs_out(_, false) | :wrong_edges
+    }
   }
 }
 
 test "there may be yarn enough in all, but too little to keep neighbors distinct" {
   project =
     project_with(["ball 90 g red\nball 0.05 g blue\npiece body: round, single\n12 rows of 10"])
-  expect design(project, 1) fails Failure.not_found(Trouble { shortfall: 15, wrong_edges: 0 })
+  expect design(project, 1) fails Refusal.runs_out(15, false)
 }
 
 test "a whole cardigan is designed from barely more yarn than one design of it used" {
@@ -181,7 +181,7 @@ test "a flat piece that's short of yarn isn't blamed on its edges" {
     "stripes 1 to 2 rows\nball 90 g red\nball 0.05 g blue",
     "piece body: flat, single\n60 rows of 100\n30 rows of 10",
   ])
-  expect design(project, each(1..=3)) fails Failure.not_found(Trouble { wrong_edges: 0, .. })
+  expect design(project, each(1..=3)) fails Refusal.runs_out(_, false)
 }
 
 test "edges are blamed only if two colors have just one odd height to choose from" (
@@ -197,8 +197,8 @@ test "edges are blamed only if two colors have just one odd height to choose fro
   project = project_file.read(written.text())
   _ = design(project, seed, effort: 10) catch failure {
     is_one_odd_height = written.shortest() == written.tallest() and written.tallest() % 2 == 1
-    :not_found(closest) = failure else panic("there's enough yarn in all")
-    expect (closest.wrong_edges > 0) == (project.colors.size == 2 and is_one_odd_height)
+    expect failure is :runs_out(_, false) | :wrong_edges  // There's enough yarn in all.
+    expect (failure == :wrong_edges) == (project.colors.size == 2 and is_one_odd_height)
   }
 }
 
@@ -245,7 +245,7 @@ test "one color is enough for a tall garment just if every row of it is asked fo
   start = "ball 900 g red\npiece body: round, single\n10000 rows of 1 in red"
   expect design(project_with([start, "row 1 in red"]), 1, effort: 1).stripes
     == [Stripe { color: 0, rows: 10_001 }]
-  expect design(project_with([start, "row 1"]), 1) fails Failure.one_color
+  expect design(project_with([start, "row 1"]), 1) fails Refusal.one_color
 }
 
 test "a color has to knit the rows that ask for it, and those beside them that ask for no other" {
@@ -258,13 +258,13 @@ test "a color has to knit the rows that ask for it, and those beside them that a
     ("row 21 in blue", "row 10 in red"),
   ] {
     project = project_with([start, body_row, sleeve, sleeve_row, "row 1"])
-    expect design(project, 1) fails Failure.too_little_of(said) and said == one_short
+    expect design(project, 1) fails Refusal.too_little_of(said) and said == one_short
   }
 
   expect design(
     project_with([start, "row 20 in blue", sleeve, "row 1 in red", "row 1"]),
     1,
-  ) fails Failure.clash(_)
+  ) fails Refusal.clash(_)
   expect design(project_with([start, "row 5\nrows 10 10 in blue\nrow 5"]), 1).colors
     == [0, 0, 1, 1, 0]
 }

@@ -47,10 +47,11 @@ pub data Yarn { stitch: StitchWeight, description: Description? = none }
 
 pub fn Yarn.is_double(self) -> Bool { @description is some(given) and given.is_double }
 
-pub table Misfit | reason: Str {
-  no_main_band   | "a band can't be used until the main swatch's line ends with its own"
-  too_heavy      | "a stitch of it would weigh more than three times the main swatch's"
-  too_light      | "a stitch of it would weigh less than a third of the main swatch's"
+// Why a `yarn` line can't be used.
+pub table BadYarn | reason: Str {
+  no_main_band    | "a band can't be used until the main swatch's line ends with its own"
+  too_heavy       | "a stitch of it would weigh more than three times the main swatch's"
+  too_light       | "a stitch of it would weigh less than a third of the main swatch's"
 }
 
 pub fn Yarn.described(description: Description, main: Swatch) -> Yarn {
@@ -64,14 +65,14 @@ pub fn Yarn.described(description: Description, main: Swatch) -> Yarn {
       (own.weight.units * main.stitches * main.rows, main.weight.units * own.stitches * own.rows)
     :band(own) => {
       // A stitch takes the same length of any yarn.
-      band = main.band else fail Misfit.no_main_band
+      band = main.band else fail BadYarn.no_main_band
       strands = if description.is_double { 2 } else { 1 }
       (strands * own.weight.units * band.tenths_of_mm(), band.weight.units * own.tenths_of_mm())
     }
   }
 
-  if times > 3 * over { fail Misfit.too_heavy }
-  if 3 * times < over { fail Misfit.too_light }
+  if times > 3 * over { fail BadYarn.too_heavy }
+  if 3 * times < over { fail BadYarn.too_light }
   stitch = StitchWeight {
     hundredths: i128(times) * main.weight.units,
     stitches: i128(over) * (main.stitches * main.rows),
