@@ -10,7 +10,7 @@ import ./requests { Requests }
 import ./yarn { Ball }
 
 // `kept` has, for each of this project's colors, which it was in the whole bag.
-pub type Bag { pub readonly project: Project, kept: List<Size> }
+pub type Bag { pub readonly project: Project, pub readonly requests: Requests, kept: List<Size> }
 
 // The same design, with its colors numbered as in the whole bag.
 pub fn Bag.restore(self, design: Design) -> Design {
@@ -74,8 +74,9 @@ fn leave_out(project: Project, least: F64) -> Bag? {
   if kept.sum(color => supplies[color]) < F64(project.widths().sum()) { return none }
 
   smaller = with_only(project, kept)
-  if Requests(smaller).find_misfit() is not none { return none }
-  Bag { project: smaller, kept }
+  requests = Requests(smaller)
+  if requests.find_misfit() is not none { return none }
+  Bag { project: smaller, requests, kept }
 }
 
 fn with_only(project: Project, kept: [Size]) -> Project {

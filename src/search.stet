@@ -1,21 +1,15 @@
-// Looks for stripes by simulated annealing: first any that can be knitted, and then better ones.
-import random { Rng }
-import ./allotting { Allotter, Design, Policy, Trouble }
-import ./changes
+// Gives the refusals that are certain, and otherwise looks for a design, with and without scraps.
+import ./allotting { Design, Trouble }
+import ./annealing { Annealer }
 import ./drafting
-import ./plan { Plan, Stripe }
+import ./plan { Plan, Proposal }
 import ./project { Project }
 import ./refusal { Refusal, Shortage }
 import ./requests { Requests }
-import ./scraps
-import ./taste { Taste }
+import ./scraps { Bag }
 
 // How many changes one pass tries for each stripe.
 const full_effort = 3000
-
-// A pass makes fewer changes if it would otherwise visit more stripes and balls than this, so that
-// an enormous project still gets an answer.
-const visits_per_pass = 200_000_000
 
 spec fn is_impossible(project: Project) -> Bool {
   every other: Plan { not identical(other.project, project) }
@@ -91,17 +85,16 @@ pub fn design(project: Project, seed: Int, effort: Size = full_effort) -> Plan {
   if not shortages.is_empty() { fail Refusal.too_little_of(shortages) }
   if project.find_clash() is some(clash) { fail Refusal.clash(clash) }
 
-  var search = Search(project, widths, seed, effort)
-  if search.requests.find_misfit() is some(level) {
+  requests = Requests(project)
+  if requests.find_misfit() is some(level) {
     fail Refusal.misfit(level, Requests(project.with_another_color()).find_misfit() is none)
   }
 
-  workable = search.find_workable() catch closest {
-    fail refusal_after_search(project, search.requests, closest)
+  proposal = find(project, requests, seed, effort) catch closest {
+    fail refusal_after_search(project, requests, closest)
   }
 
-  best = search.design_without_useless_scraps() else search.refine(workable)
-  Plan.of(project, search.allotter.propose(best)) catch fault {
+  Plan.of(project, proposal) catch fault {
     panic("the search proposed a plan that breaks a rule: {fault}")
   }
 }
@@ -143,197 +136,53 @@ fn find_shortages(project: Project) -> List<Shortage> {
   shortages
 }
 
-type Search {
-  project: read Project,
-  widths: [Int],
-  mean_width: F64,
-  seed: Int,
-  effort: Size,
-  requests: Requests,
-  allotter: Allotter,
-  taste: Taste,
-  rng: Rng,
+// The best-looking design that's found, with a ball for each row. If none is, it fails with the
+// trouble of the closest that the whole bag came.
+pub fn find(project: Project, requests: Requests, seed: Int, effort: Size) -> Proposal {
+  var search = Search(project, requests, seed, effort)
+
+  // The whole bag decides whether there's a plan, since a refusal speaks of it. Its design is only
+  // the fallback if some scraps can't knit any stripe, because they shouldn't affect the look.
+  workable = search.find_workable()
+  best = search.design_without_useless_scraps() else search.annealer.refine(workable)
+  search.annealer.propose(best)
 }
 
-data Assessed { design: Design, trouble: Trouble }
+type Search { project: read Project, seed: Int, effort: Size, annealer: Annealer }
 
-fn Search.new(project: Project, widths: [Int], seed: Int, effort: Size) -> Search {
-  Search {
-    project,
-    widths,
-    mean_width: F64(widths.sum()) / F64(widths.size),
-    seed,
-    effort,
-    requests: Requests(project),
-    allotter: Allotter(project),
-    taste: Taste(project),
-    rng: random.new(seed),
-  }
-}
-
-// Starts afresh, so that scraps which can't knit any stripe have no say in the design. Returns none
-// if there are no such scraps, or if this finds nothing.
-fn Search.design_without_useless_scraps(self) -> Design? {
-  bag = try scraps.usable_bag(@project)
-  var search = Search(bag.project, @widths, @seed, @effort)
-  workable = search.find_workable() catch _ { return none }
-  bag.restore(search.refine(workable))
+fn Search.new(project: Project, requests: Requests, seed: Int, effort: Size) -> Search {
+  Search { project, seed, effort, annealer: Annealer(project, requests, seed, effort) }
 }
 
 // A draft may lean on a scrap, as to change edges, in a way that no small change can undo. So this
 // tries again without scraps.
 fn Search.find_workable(edit self) -> Design {
-  if @try_plain_draft() is some(found) { return found }
+  if @annealer.try_plain_draft() is some(found) { return found }
 
   // Repairs that fail take seconds, and with plenty of yarn they're seldom needed.
   bags = scraps.ever_smaller_bags(@project)
+  if @retry(bags, fresh => fresh.annealer.try_plain_draft()) is some(found) { return found }
+
+  @annealer.repair_drafts() catch closest {
+    @retry(bags, fresh => fresh.annealer.repair_drafts() catch _ { none }) else fail closest
+  }
+}
+
+// Returns none if there are no scraps too small for any stripe, or if nothing is found without
+// them.
+fn Search.design_without_useless_scraps(self) -> Design? {
+  @retry([try scraps.usable_bag(@project)], fresh => {
+    workable = fresh.find_workable() catch _ { return none }
+    fresh.annealer.refine(workable)
+  })
+}
+
+// Starts afresh on each bag in turn, with the same seed, and returns the first design that's found.
+fn Search.retry(self, bags: [Bag], look: fn(edit Search) -> Design?) -> Design? {
   for bag in bags {
-    var search = Search(bag.project, @widths, @seed, @effort)
-    if search.try_plain_draft() is some(found) { return bag.restore(found) }
+    var fresh = Search(bag.project, bag.requests, @seed, @effort)
+    if look(edit fresh) is some(found) { return bag.restore(found) }
   }
 
-  @repair_drafts() catch closest {
-    for bag in bags {
-      var search = Search(bag.project, @widths, @seed, @effort)
-      found = search.repair_drafts() catch _ { continue }
-      return bag.restore(found)
-    }
-
-    fail closest
-  }
-}
-
-fn Search.try_plain_draft(edit self) -> Design? {
-  plain = @draft(@project.preferences.heights.middle(), :by_stripe)
-  if @allotter.assess(plain).is_none() { plain } else { none }
-}
-
-// A way to repair a draft whose stripes are about this tall. The higher the `heat`, the more of a
-// turn for the worse it takes. If it `keeps_edges`, it never trades a wrong edge for yarn.
-data Attempt { height: Int, heat: F64, policy: Policy = :by_stripe, keeps_edges: Bool = false }
-
-// Tall stripes need fewer tails and short ones suit small scraps, so these start from each in turn.
-fn Search.attempts(self) -> List<Attempt> {
-  heights = @project.preferences.heights
-  usual: List<Attempt> = [
-    Attempt { height: heights.middle(), heat: 0.3 },
-    Attempt { height: heights.tallest, heat: 0.05 },
-    Attempt { height: heights.shortest, heat: 1.0 },
-    Attempt { height: heights.middle(), heat: 2.0 },
-    Attempt { height: heights.middle(), heat: 0.3, policy: :by_row },
-  ]
-
-  // A wrong edge between two blocks that were asked for may never be put right. So if the usual
-  // attempts fail, they're made again without trading edges for yarn.
-  if @project.garment.has_flat_piece() and @requests.has_any() {
-    usual + usual.map(attempt => Attempt { ..attempt, keeps_edges: true })
-  } else {
-    usual
-  }
-}
-
-fn Search.repair_drafts(edit self) -> Design {
-  var troubles = List<Trouble>()
-  for attempt in @attempts() {
-    best = @repair(attempt)
-    if best.trouble.is_none() { return best.design }
-    troubles.push(best.trouble)
-  }
-
-  closest = troubles.min_by(trouble => distance(trouble)) else panic("there was an attempt")
-  fail closest
-}
-
-fn Search.draft(self, height: Int, policy: Policy) -> Design {
-  Design { stripes: drafting.draft(@project, @requests, @widths, height), policy }
-}
-
-// Stripes that only lack yarn are closer than any with a wrong edge, so that the knitter is told
-// about edges only if more yarn wouldn't help.
-fn distance(trouble: Trouble) -> (Int, Int) { (trouble.wrong_edges, trouble.shortfall) }
-
-// Returns the first design that has no trouble, or else the closest.
-fn Search.repair(edit self, attempt: Attempt) -> Assessed {
-  draft = @draft(attempt.height, attempt.policy)
-  var current = Assessed { trouble: @allotter.assess(draft), design: draft }
-  var best = current
-  tries = @tries(current.design)
-  for step in 0..tries {
-    if best.trouble.is_none() { break }
-    candidate = @changed(current.design) else continue
-    trouble = @allotter.assess(candidate)
-    if attempt.keeps_edges and trouble.wrong_edges > current.trouble.wrong_edges { continue }
-    if distance(trouble) < distance(best.trouble) { best = Assessed { design: candidate, trouble } }
-    allowed = @severity(current.trouble) + @tolerance(attempt.heat, F64(step) / F64(tries))
-    if @severity(trouble) <= allowed { current = Assessed { design: candidate, trouble } }
-  }
-
-  best
-}
-
-// The first pass roams freely. With little yarn to spare it may never come back to a workable
-// design, so the second stays close to those. Even that can settle on one that overdraws a scrap by
-// a few stitches, and then all its later work is lost. If so, a third allows no trouble at all.
-fn Search.refine(edit self, workable: Design) -> Design {
-  roamed = @polish(workable, heat: 1.0, strictness: 1.5)
-  close = @polish(roamed.best, heat: 0.5, strictness: 20.0)
-  if @allotter.assess(close.last).is_none() { return close.best }
-  @polish(close.best, heat: 1.0, strictness: F64.max_value()).best
-}
-
-// The best-looking workable design that a pass met, and the design that it ended on.
-data Polished { best: Design, last: Design }
-
-// It may pass through designs that have trouble, at a cost of `strictness` times their severity.
-fn Search.polish(edit self, workable: Design, heat: F64, strictness: F64) -> Polished {
-  var current = workable, current_cost = @taste.cost(workable.stripes)
-  var best = current, best_cost = current_cost
-  tries = @tries(workable)
-  for step in 0..tries {
-    candidate = @changed(current) else continue
-    allowed = current_cost + @tolerance(heat, F64(step) / F64(tries))
-    looks = @taste.cost(candidate.stripes)
-    if looks > allowed { continue }
-
-    trouble = @allotter.assess(candidate)
-    cost = looks + strictness * @severity(trouble)
-    if cost > allowed { continue }
-    current = candidate
-    current_cost = cost
-    if trouble.is_none() and cost < best_cost {
-      best = current
-      best_cost = cost
-    }
-  }
-
-  Polished { best, last: current }
-}
-
-fn Search.tries(self, design: Design) -> Int {
-  Design { stripes, policy } = design
-  copies = @project.garment.pieces.sum(placed => placed.piece.copies())
-  balls_per_color = @project.balls.size / @project.colors.size
-  draws = if policy == :by_row { @widths.size } else { stripes.size }
-  visits = copies * (draws * balls_per_color + @project.colors.size) + @project.balls.size
-  min(@effort * (stripes.size + 10), visits_per_pass / (visits + @requests.blocks.size))
-}
-
-fn Search.changed(edit self, design: Design) -> Design? {
-  var result = design
-  if changes.try_change(edit result.stripes, @project.colors.size, @requests, edit @rng) {
-    result
-  } else {
-    none
-  }
-}
-
-// Being short by one average level is as bad as one color at the wrong edge.
-fn Search.severity(self, trouble: Trouble) -> F64 {
-  F64(trouble.shortfall) / @mean_width + F64(trouble.wrong_edges)
-}
-
-// How much worse a change may make things and still be kept. It's random, and falls a hundredfold
-// as `progress` goes from 0 to 1.
-fn Search.tolerance(edit self, heat: F64, progress: F64) -> F64 {
-  -(1.0 - @rng.float()).ln() * heat * F64(0.01).pow(progress)
+  none
 }

@@ -1,3 +1,5 @@
+import ./allotting { Allotter, Policy }
+import ./plan { Stripe }
 import ./project { Preferences }
 import ./project_file
 import ./samples { Asks, Oddments, Sample, Sweater }
@@ -99,8 +101,10 @@ test "three colors can be knitted flat in stripes of one row, and two can't" {
 
   project = project_with([two])
   expect design(project, 1, effort: 20) fails Refusal.wrong_edges
-  var search = Search(project, project.widths(), 1, 20)
-  expect search.find_workable() fails Trouble { shortfall: 0, wrong_edges: 28 }
+  expect find(project, Requests(project), 1, effort: 20) fails Trouble {
+    shortfall: 0,
+    wrong_edges: 28,
+  }
 }
 
 test "one color is enough only for one stripe" {
