@@ -6,7 +6,7 @@ import io
 import system
 import ./project_file
 import ./report
-import ./search
+import ./planner
 
 // Designs a sweater's stripes from leftover yarn, and prints how to knit them.
 data Options {
@@ -27,20 +27,20 @@ fn main() -> u8 {
   }
 
   // The design is for the project that was read, with the seed that was asked for.
-  claim before search.design(designed, seed, _) {
+  claim before planner.design(designed, seed, _) {
     (any project_file.read(_) returned project { identical(project, designed) })
       and any cli.read<Options>(_, _, _, _, _) returned options { options.seed == seed }
   }
 
   // The instructions are for that design.
   claim before report.write(written) {
-    any search.design(_, _, _) returned plan { identical(plan, written) }
+    any planner.design(_, _, _) returned plan { identical(plan, written) }
   }
 
   // Success means that there's a design, and that its instructions were printed in full.
-  claim if result == 0 { search.design returned _ }
+  claim if result == 0 { planner.design returned _ }
   claim if result == 0 {
-    after search.design(_, _, _) returned _ {
+    after planner.design(_, _, _) returned _ {
       any report.write(_) returned text { io.printed() == text.bytes }
     }
   }
@@ -56,7 +56,7 @@ fn main() -> u8 {
     return complain(bad_input, "{where_it_is}{e.message}")
   }
 
-  plan = search.design(project, options.seed) catch refusal {
+  plan = planner.design(project, options.seed) catch refusal {
     return complain(no_design, refusal.explain(project))
   }
 

@@ -79,7 +79,7 @@ test "--seed chooses the design, and is 1 if it's left out" with scenarios {
     designs = [1, 2, 3].map(seed => run_command("--seed {seed}", input: roomy))
     expect Set.of(designs.map(design => design.stdout)).size == 3
     for at, design in designs {
-      plan = search.design(project_file.read(roomy), at + 1)
+      plan = planner.design(project_file.read(roomy), at + 1)
       expect design == CommandResult { stdout: report.write(plan) }
     }
 
@@ -815,7 +815,7 @@ test "a refusal over edges names the row, and its advice works" with scenarios {
 // Returns "" if there's a plan.
 fn reason_against(text: Str) -> Text {
   project = project_file.read(text)
-  _ = search.design(project, 1, effort: 10) catch refused { return refused.explain(project) }
+  _ = planner.design(project, 1, effort: 10) catch refused { return refused.explain(project) }
   ""
 }
 

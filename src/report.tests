@@ -1,12 +1,12 @@
 import ./knitter
 import ./project_file
 import ./samples { Asks, Sample }
-import ./search
+import ./planner
 import ./written { Hue, Hundredths, Number, Written, WrittenBall, WrittenPiece, Yarns }
 
 fn instructions(written: Written, seed: Int) -> Text {
   project = project_file.read(written.text()) catch e { panic("it was refused: {e.message}") }
-  write(search.design(project, seed, effort: 10))
+  write(planner.design(project, seed, effort: 10))
 }
 
 test "a knitter who follows the instructions gets the stripes, and has what they say left" (

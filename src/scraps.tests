@@ -1,7 +1,7 @@
 import ./allotting { Policy }
 import ./project_file
 import ./samples { Asks, Sample }
-import ./search
+import ./planner
 
 // A stitch weighs 0.01 g, and the garment has 1,600.
 fn project_with(balls: [Str]) -> Project {
@@ -49,7 +49,7 @@ test "no color that a plan uses unasked is taken for too small" (sample: Sample,
   var written = sample.asking(asks)
   for edit ball in written.balls { ball.weight += 1000 }
   project = project_file.read(written.text())
-  plan = search.design(project, 1, effort: 10) catch _ { return }
+  plan = planner.design(project, 1, effort: 10) catch _ { return }
   for color in Set.of(plan.colors) {
     if project.asked_colors().has(color) { continue }
     var used = 0

@@ -1,7 +1,9 @@
-import ./allotting { Allotter, Policy }
-import ./plan { Stripe }
+import ./allotting { Allotter, Policy, Trouble }
+import ./plan { Plan, Stripe }
+import ./planner { design }
 import ./project { Preferences }
 import ./project_file
+import ./refusal { Refusal, Shortage }
 import ./samples { Asks, Oddments, Sample, Sweater }
 import ./written { Written, WrittenBall, Yarns }
 

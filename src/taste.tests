@@ -1,7 +1,7 @@
 import ./plan { Plan }
 import ./project_file
 import ./samples { Oddments, Sweater }
-import ./search
+import ./planner
 import ./written { in_grams }
 
 const yoke: Str = embed "../examples/yoke.txt"
@@ -9,7 +9,7 @@ const ribbed: Str = embed "../examples/ribbed.txt"
 const cardigan: Str = embed "../examples/cardigan.txt"
 
 fn design(text: Str, seed: Int) -> Plan {
-  search.design(project_file.read(text), seed, effort: 500)
+  planner.design(project_file.read(text), seed, effort: 500)
 }
 
 fn mean_width(widths: [Int]) -> F64 { F64(widths.sum()) / F64(widths.size) }
@@ -153,7 +153,7 @@ test "a scrap that's too small for any stripe doesn't keep a usable one out" {
 }
 
 fn stripes_of(project: Project, seed: Int) -> List<Text> {
-  plan = search.design(project, seed, effort: 10) catch _ { return [] }
+  plan = planner.design(project, seed, effort: 10) catch _ { return [] }
   plan.stripes.map(stripe => "{stripe.rows} {project.colors[stripe.color].name}")
 }
 
@@ -186,5 +186,5 @@ test "whatever scraps there are, colors that look alike are kept apart" (
   }
 
   project = Sweater { ..sweater, is_flat: false, shortest: 1, spread: 5 }.project(balls, false)
-  expect keeps_blues_apart(search.design(project, seed, effort: 500))
+  expect keeps_blues_apart(planner.design(project, seed, effort: 500))
 }

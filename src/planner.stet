@@ -1,0 +1,136 @@
+// Gives a project its plan, or decides why it gets none. Every refusal is chosen here.
+import ./allotting { Trouble }
+import ./drafting
+import ./plan { Plan }
+import ./project { Project }
+import ./refusal { Refusal, Shortage }
+import ./requests { Requests }
+import ./search
+
+// How many changes each pass of the search tries for each stripe.
+const full_effort = 3000
+
+spec fn is_impossible(project: Project) -> Bool {
+  every other: Plan { not identical(other.project, project) }
+}
+
+spec fn lack(project: Project, color: Size) -> Int {
+  project.stitches_due(color) - project.stitches_available_in(color)
+}
+
+spec fn are_shortages_of(project: Project, shortages: [Shortage]) -> Bool {
+  every short in shortages {
+    short.stitches == lack(project, short.color) and short.stitches > 0
+  }
+    and every color in 0..project.colors.size {
+      if lack(project, color) > 0 { shortages.any(short => short.color == color) }
+    }
+}
+
+pub fn design(project: Project, seed: Int, effort: Size = full_effort) -> Plan {
+  claim if succeeds { identical(result.project, project) }
+
+  // "Not enough yarn" gives the exact shortage, and is only said if there can be no plan.
+  claim if fails :too_little_yarn(short) {
+    short == project.stitches_needed() - project.stitches_available()
+  }
+
+  claim if fails :too_little_yarn(_) { is_impossible(project) } by {
+    prove every other: Plan {
+      other.project.stitches_needed() <= other.project.stitches_available()
+    } by {
+      plan.yarn_covers_stitches(other)
+    }
+  }
+
+  // So is a shortage of one color. Every color that's short is named, unless the whole bag is.
+  claim if fails :too_little_of(shortages) { are_shortages_of(project, shortages) }
+  claim every color in 0..project.colors.size {
+    if lack(project, color) > 0 {
+      fails :too_little_of(_) or fails :too_little_yarn(_) or fails :one_color
+    }
+  }
+
+  claim if fails :too_little_of(_) { is_impossible(project) } by {
+    prove every other: Plan {
+      every color: Size { lack(other.project, color) <= 0 }
+    } by {
+      plan.color_covers_demand(other, color)
+    }
+  }
+
+  // Nor can there be one after "stripes need at least two colors".
+  claim if fails :one_color { project.colors.size == 1 and is_impossible(project) } by {
+    prove every other: Plan {
+      if other.project.colors.size == 1 and other.project.asked_colors().has(none) {
+        other.project.garment.levels() <= other.project.preferences.heights.tallest
+      }
+    } by {
+      plan.one_color_makes_one_stripe(other)
+    }
+  }
+
+  if project.colors.size == 1
+      and project.garment.levels() > project.preferences.heights.tallest
+      and project.asked_colors().has(none) {
+    fail Refusal.one_color
+  }
+
+  widths = project.widths()
+  shortfall = i128(widths.sum()) - project.balls.sum(ball => i128(project.capacity(ball)))
+  if shortfall > 0 { fail Refusal.too_little_yarn(Int(shortfall)) }
+
+  shortages = find_shortages(project)
+  if not shortages.is_empty() { fail Refusal.too_little_of(shortages) }
+  if project.find_clash() is some(clash) { fail Refusal.clash(clash) }
+
+  requests = Requests(project)
+  if requests.find_misfit() is some(level) {
+    fail Refusal.misfit(level, Requests(project.with_another_color()).find_misfit() is none)
+  }
+
+  proposal = search.find(project, requests, seed, effort) catch closest {
+    fail refusal_after_search(project, requests, closest)
+  }
+
+  Plan.of(project, proposal) catch fault {
+    panic("the search proposed a plan that breaks a rule: {fault}")
+  }
+}
+
+// `closest` is the trouble with the nearest that the search came to a design.
+fn refusal_after_search(project: Project, requests: Requests, closest: Trouble) -> Refusal {
+  if closest.wrong_edges == 0 { return :runs_out(closest.shortfall, requests.has_any()) }
+
+  // If rows ask for colors, the knitter can mend an edge by changing them, so this says where.
+  if requests.has_any() and drafting.find_snag(project, requests) is some(snag) {
+    richer = project.with_another_color()
+    return :snag(snag, drafting.find_snag(richer, Requests(richer)) is none)
+  }
+
+  :wrong_edges
+}
+
+fn find_shortages(project: Project) -> List<Shortage> {
+  claim are_shortages_of(project, result)
+
+  var shortages = List<Shortage>()
+  for color, demand in project.demands() {
+    invariant every short in shortages {
+      short.stitches == lack(project, short.color) and short.stitches > 0
+    }
+
+    invariant every done in 0..color {
+      if lack(project, done) > 0 { shortages.any(short => short.color == done) }
+    }
+
+    if demand == 0 { continue }
+    supply =
+      project.balls.sum(ball => if ball.color == color { i128(project.capacity(ball)) } else { 0 })
+    if demand > supply {
+      shortages.push(Shortage { color, stitches: Int(demand - supply) })
+    }
+  }
+
+  shortages
+}
