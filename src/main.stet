@@ -4,9 +4,9 @@
 import cli
 import io
 import system
+import ./planner
 import ./project_file
 import ./report
-import ./planner
 
 // Designs a sweater's stripes from leftover yarn, and prints how to knit them.
 data Options {

@@ -3,7 +3,8 @@ part proofs/plan
 
 import ./garment { Join, Placed }
 import ./knitting { Choice, Row }
-import ./project { Heights, Project, due_in, due_in_rows, stitches_in }
+import ./project { Heights, Project, stitches_in }
+import ./shortage { due_in, due_in_rows, stitches_due }
 import ./yarn { Grams }
 
 // Several lines of rows may ask for one color, so a stripe can be taller than any number in a
@@ -259,8 +260,8 @@ pub proof fn yarn_covers_stitches(plan: Plan) {
 }
 
 // Nor do the rows that were asked for in a color take more than that color's balls can knit.
-pub proof fn color_covers_demand(plan: Plan, color: Size) {
-  claim plan.project.stitches_due(color) <= plan.project.stitches_available_in(color)
+pub proof fn color_covers_what_is_due(plan: Plan, color: Size) {
+  claim stitches_due(plan.project, color) <= plan.project.stitches_available_in(color)
 
   rows_take_what_is_due(plan, color, plan.pieces.size)
   first_balls_of_color_suffice(plan, color, plan.project.balls.size)

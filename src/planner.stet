@@ -2,29 +2,18 @@
 import ./allotting { Trouble }
 import ./drafting
 import ./plan { Plan }
-import ./project { Project }
-import ./refusal { Refusal, Shortage }
-import ./requests { Requests }
+import ./project { Color, Project }
+import ./refusal { Refusal }
+import ./requests { Requests, find_clash }
 import ./search
+import ./shortage { are_shortages_of, find_shortages, lack }
+import ./yarn { Yarn }
 
 // How many changes each pass of the search tries for each stripe.
 const full_effort = 3000
 
 spec fn is_impossible(project: Project) -> Bool {
   every other: Plan { not identical(other.project, project) }
-}
-
-spec fn lack(project: Project, color: Size) -> Int {
-  project.stitches_due(color) - project.stitches_available_in(color)
-}
-
-spec fn are_shortages_of(project: Project, shortages: [Shortage]) -> Bool {
-  every short in shortages {
-    short.stitches == lack(project, short.color) and short.stitches > 0
-  }
-    and every color in 0..project.colors.size {
-      if lack(project, color) > 0 { shortages.any(short => short.color == color) }
-    }
 }
 
 pub fn design(project: Project, seed: Int, effort: Size = full_effort) -> Plan {
@@ -55,7 +44,7 @@ pub fn design(project: Project, seed: Int, effort: Size = full_effort) -> Plan {
     prove every other: Plan {
       every color: Size { lack(other.project, color) <= 0 }
     } by {
-      plan.color_covers_demand(other, color)
+      plan.color_covers_what_is_due(other, color)
     }
   }
 
@@ -82,11 +71,11 @@ pub fn design(project: Project, seed: Int, effort: Size = full_effort) -> Plan {
 
   shortages = find_shortages(project)
   if not shortages.is_empty() { fail Refusal.too_little_of(shortages) }
-  if project.find_clash() is some(clash) { fail Refusal.clash(clash) }
+  if find_clash(project) is some(clash) { fail Refusal.clash(clash) }
 
   requests = Requests(project)
   if requests.find_misfit() is some(level) {
-    fail Refusal.misfit(level, Requests(project.with_another_color()).find_misfit() is none)
+    fail Refusal.misfit(level, Requests(with_another_color(project)).find_misfit() is none)
   }
 
   proposal = search.find(project, requests, seed, effort) catch closest {
@@ -104,33 +93,18 @@ fn refusal_after_search(project: Project, requests: Requests, closest: Trouble) 
 
   // If rows ask for colors, the knitter can mend an edge by changing them, so this says where.
   if requests.has_any() and drafting.find_snag(project, requests) is some(snag) {
-    richer = project.with_another_color()
+    richer = with_another_color(project)
     return :snag(snag, drafting.find_snag(richer, Requests(richer)) is none)
   }
 
   :wrong_edges
 }
 
-fn find_shortages(project: Project) -> List<Shortage> {
-  claim are_shortages_of(project, result)
-
-  var shortages = List<Shortage>()
-  for color, demand in project.demands() {
-    invariant every short in shortages {
-      short.stitches == lack(project, short.color) and short.stitches > 0
-    }
-
-    invariant every done in 0..color {
-      if lack(project, done) > 0 { shortages.any(short => short.color == done) }
-    }
-
-    if demand == 0 { continue }
-    supply =
-      project.balls.sum(ball => if ball.color == color { i128(project.capacity(ball)) } else { 0 })
-    if demand > supply {
-      shortages.push(Shortage { color, stitches: Int(demand - supply) })
-    }
+// To see whether another color would help. It has no balls, so this is no use for weighing yarn.
+fn with_another_color(project: Project) -> Project {
+  Project {
+    ..project,
+    colors: project.colors + [Color { name: "another" }],
+    yarns: project.yarns + [Yarn { stitch: project.swatch.stitch() }],
   }
-
-  shortages
 }

@@ -1,4 +1,4 @@
-// All that a knitter tells us.
+// All that a knitter tells us, and the same gathered by color or by level.
 import colors
 import ./garment { Garment, Placed }
 import ./yarn { Ball, Count, CountOrZero, Percent, Swatch, Yarn }
@@ -36,15 +36,6 @@ pub data Project {
 
 pub fn Project.has_yarn_lines(self) -> Bool { @yarns.any(own => own.description is not none) }
 
-// To see whether another color would help. It has no balls, so this is no use for weighing yarn.
-pub fn Project.with_another_color(self) -> Project {
-  Project {
-    ..self,
-    colors: @colors + [Color { name: "another" }],
-    yarns: @yarns + [Yarn { stitch: @swatch.stitch() }],
-  }
-}
-
 // A plan's rules and "not enough yarn" both go by this, so it mustn't be too high or too low.
 pub fn Project.capacity(self, ball: Ball) -> Int {
   require ball.color < @yarns.size
@@ -56,6 +47,11 @@ pub fn Project.capacity(self, ball: Ball) -> Int {
   )
 
   ball.capacity(@yarns[ball.color].stitch, @preferences.margin)
+}
+
+// The most that a color's balls can knit between them.
+pub spec fn Project.stitches_available_in(self, color: Size) -> Int {
+  @balls.sum(ball => if ball.color == color { @capacity(ball) } else { 0 })
 }
 
 // How many stitches each color can knit, to compare one with another.
@@ -127,105 +123,8 @@ pub fn Project.asked_colors(self) -> List<Size?> {
   asked
 }
 
-// The stitches' worth that has to come from a color, and the most that its balls can knit.
-pub spec fn Project.stitches_due(self, color: Size) -> Int {
-  due_in(@garment.pieces, @garment.bottom, @asked_colors(), @preferences.tail, color)
-}
-
-pub spec fn Project.stitches_available_in(self, color: Size) -> Int {
-  @balls.sum(ball => if ball.color == color { @capacity(ball) } else { 0 })
-}
-
-// Each piece that's knitted has two tails of the color, if it has any rows that are due in it.
-pub spec fn due_in(pieces: [Placed], bottom: Int, asked: [Size?], tail: Int, color: Size) -> Int {
-  pieces.sum(placed => {
-    in_rows = due_in_rows(placed, placed.piece.rows(), bottom, asked, color)
-    once = if in_rows > 0 { in_rows + 2 * tail } else { 0 }
-    if placed.piece.is_pair { 2 * once } else { once }
-  })
-}
-
-// In a piece's first rows. A row is due in the color that it asks for, or else in the one that's
-// asked for at its level. So is the casting on of the first row, and the binding off of the last.
-pub spec fn due_in_rows(
-  placed: Placed,
-  rows: Int,
-  bottom: Int,
-  asked: [Size?],
-  color: Size,
-) -> Int {
-  if not (0 < rows <= placed.piece.rows()) { return 0 }
-  row = rows - 1
-  own = placed.piece.colors[row]
-  is_due =
-    own == color or (own is none and asked.get(placed.height(row) - bottom) == some(some(color)))
-  stitches = placed.piece.stitches[row]
-  cast_on = if row == 0 { stitches } else { 0 }
-  bind_off = if rows == placed.piece.rows() { stitches } else { 0 }
-  due_in_rows(placed, row, bottom, asked, color)
-    + if is_due { cast_on + stitches + bind_off } else { 0 }
-}
-
-pub fn Project.demands(self) -> List<Int> {
-  claim result.size == @colors.size
-  claim every color, demand in result { demand == @stitches_due(color) }
-
-  asked = @asked_colors()
-  var demands = List.filled(@colors.size, 0)
-  for at, placed in @garment.pieces {
-    invariant every color, demand in demands {
-      demand == due_in(@garment.pieces[..at], @garment.bottom, asked, @preferences.tail, color)
-    }
-
-    in_rows = @demands_of_rows(placed, asked)
-    demands = List.filled_by(demands.size, color => {
-      once = if in_rows[color] > 0 { in_rows[color] + 2 * @preferences.tail } else { 0 }
-      demands[color] + once * placed.piece.copies()
-    })
-  }
-
-  demands
-}
-
-// What one copy of the piece takes of each color, apart from tails.
-fn Project.demands_of_rows(self, placed: Placed, asked: [Size?]) -> List<Int> {
-  claim result.size == @colors.size
-  claim every color, demand in result {
-    demand == due_in_rows(placed, placed.piece.rows(), @garment.bottom, asked, color)
-  }
-
-  var demands = List.filled(@colors.size, 0)
-  for row, stitches in placed.piece.stitches {
-    if (placed.piece.colors[row] else asked[@garment.level(placed, row)]) is some(color) {
-      demands[color] += stitches
-      if row == 0 { demands[color] += stitches }
-      if row == placed.piece.rows() - 1 { demands[color] += stitches }
-    }
-  }
-
-  demands
-}
-
 // A row of one of the garment's pieces.
 pub data RowAt { piece: Size, row: Size }
-
-// Two rows at one height that ask for different colors.
-pub data Clash { first: RowAt, second: RowAt }
-
-pub fn Project.find_clash(self) -> Clash? {
-  var askers: List<RowAt?> = List.filled(@garment.levels(), none)
-  for piece, placed in @garment.pieces {
-    for row, color in placed.piece.colors {
-      if color is none { continue }
-      level = @garment.level(placed, row)
-      first = askers[level] else RowAt { piece, row }
-      if @asked_of(first) != color { return Clash { first, second: RowAt { piece, row } } }
-      askers[level] = first
-    }
-  }
-
-  none
-}
 
 pub fn Project.asked_of(self, at: RowAt) -> Size? { @garment.pieces[at.piece].piece.colors[at.row] }
 

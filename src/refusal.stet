@@ -1,6 +1,8 @@
 // Why a project that was read without a mistake gets no plan, and how the knitter is told.
 import ./drafting { Snag }
-import ./project { Clash, Project, RowAt }
+import ./project { Project, RowAt }
+import ./requests { Clash }
+import ./shortage { Shortage }
 
 pub type Refusal =
   // These are certain.
@@ -16,10 +18,6 @@ pub type Refusal =
   | wrong_edges
   // The closest stripes that it found had their edges right, and were this many stitches short.
   | runs_out(stitches: Int, has_requests: Bool)
-
-// The rows that have to be in this color, with their tails, casting on and binding off, take this
-// many more stitches' worth than its balls can knit.
-pub data Shortage { color: Size, stitches: Int }
 
 const edges_complaint = "found no stripes that leave each color at the edge where it's next needed"
 

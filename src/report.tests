@@ -1,7 +1,7 @@
 import ./knitter
+import ./planner
 import ./project_file
 import ./samples { Asks, Sample }
-import ./planner
 import ./written { Hue, Hundredths, Number, Written, WrittenBall, WrittenPiece, Yarns }
 
 fn instructions(written: Written, seed: Int) -> Text {

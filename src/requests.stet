@@ -2,10 +2,28 @@
 //
 // Yarn and edges are left to the search, and `Plan.of` checks all of this again.
 import ./plan { Height, Stripe }
-import ./project { Heights, Project }
+import ./project { Heights, Project, RowAt }
 
 // The levels `from..to`, all in one color.
 pub data Block { color: Size, from: Size, to: Size }
+
+// Two rows at one height that ask for different colors.
+pub data Clash { first: RowAt, second: RowAt }
+
+pub fn find_clash(project: Project) -> Clash? {
+  var askers: List<RowAt?> = List.filled(project.garment.levels(), none)
+  for piece, placed in project.garment.pieces {
+    for row, color in placed.piece.colors {
+      if color is none { continue }
+      level = project.garment.level(placed, row)
+      first = askers[level] else RowAt { piece, row }
+      if project.asked_of(first) != color { return Clash { first, second: RowAt { piece, row } } }
+      askers[level] = first
+    }
+  }
+
+  none
+}
 
 pub type Requests {
   pub readonly heights: Heights,

@@ -1,7 +1,7 @@
 import ./allotting { Policy }
+import ./planner
 import ./project_file
 import ./samples { Asks, Sample }
-import ./planner
 
 // A stitch weighs 0.01 g, and the garment has 1,600.
 fn project_with(balls: [Str]) -> Project {

@@ -3,8 +3,9 @@ import ./plan { Plan, Stripe }
 import ./planner { design }
 import ./project { Preferences }
 import ./project_file
-import ./refusal { Refusal, Shortage }
+import ./refusal { Refusal }
 import ./samples { Asks, Oddments, Sample, Sweater }
+import ./shortage { Shortage }
 import ./written { Written, WrittenBall, Yarns }
 
 const cardigan: Str = embed "../examples/cardigan.txt"

@@ -1,7 +1,7 @@
 import ./plan { Plan }
+import ./planner
 import ./project_file
 import ./samples { Oddments, Sweater }
-import ./planner
 import ./written { in_grams }
 
 const yoke: Str = embed "../examples/yoke.txt"
