@@ -51,11 +51,7 @@ pub fn Allotter.new(project: Project) -> Allotter {
 fn track_of(project: Project, placed: Placed) -> Track {
   piece = placed.piece
   var sums: List<Int> = [0]
-  for row, stitches in piece.stitches {
-    cast_on = if row == 0 { stitches } else { 0 }
-    bind_off = if row == piece.rows() - 1 { stitches } else { 0 }
-    sums.push(sums[row] + cast_on + stitches + bind_off)
-  }
+  for row in 0..piece.rows() { sums.push(sums[row] + piece.yarn_for(row)) }
 
   Track {
     first_level: project.garment.level(placed, 0),

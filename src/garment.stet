@@ -22,6 +22,15 @@ pub fn Piece.copies(self) -> Size {
   if @is_pair { 2 } else { 1 }
 }
 
+// The stitches' worth that a row takes, apart from tails and carries. Casting on and binding off
+// each count as one more row. `knitting` has its own count, since it checks this one.
+pub fn Piece.yarn_for(self, row: Size) -> Int {
+  stitches = @stitches[row]
+  cast_on = if row == 0 { stitches } else { 0 }
+  bind_off = if row == @rows() - 1 { stitches } else { 0 }
+  cast_on + stitches + bind_off
+}
+
 pub fn Piece.top_row(self) -> Size {
   if @is_downward { 0 } else { @rows() - 1 }
 }

@@ -24,16 +24,13 @@ pub fn usable_bag(project: Project) -> Bag? { leave_out(project, least_stripe(pr
 // No stripe takes fewer stitches' worth than this, unless some of its rows are asked for.
 fn least_stripe(project: Project) -> F64 {
   garment = project.garment
-  var taken = project.widths(), tails = List.filled(taken.size, 0)
+  var taken = List.filled(garment.levels(), 0), tails = List.filled(garment.levels(), 0)
   for placed in garment.pieces {
     piece = placed.piece
     for row in 0..piece.rows() {
-      tails[garment.level(placed, row)] += 2 * project.preferences.tail * piece.copies()
-    }
-
-    // Casting on and binding off.
-    for row in [0, piece.rows() - 1] {
-      taken[garment.level(placed, row)] += piece.stitches[row] * piece.copies()
+      level = garment.level(placed, row)
+      taken[level] += piece.yarn_for(row) * piece.copies()
+      tails[level] += 2 * project.preferences.tail * piece.copies()
     }
   }
 

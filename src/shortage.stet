@@ -122,11 +122,9 @@ fn count_due_in_rows(project: Project, placed: Placed, asked: [Size?]) -> List<I
   }
 
   var dues = List.filled(project.colors.size, 0)
-  for row, stitches in placed.piece.stitches {
-    if (placed.piece.colors[row] else asked[project.garment.level(placed, row)]) is some(color) {
-      dues[color] += stitches
-      if row == 0 { dues[color] += stitches }
-      if row == placed.piece.rows() - 1 { dues[color] += stitches }
+  for row, own in placed.piece.colors {
+    if (own else asked[project.garment.level(placed, row)]) is some(color) {
+      dues[color] += placed.piece.yarn_for(row)
     }
   }
 
