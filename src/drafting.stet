@@ -3,7 +3,7 @@
 // It has heights that are allowed, the colors that were asked for, and no color beside itself.
 // It may still be short of yarn, or need a color at the wrong edge.
 import ./plan { Stripe }
-import ./project { Project, RowAt }
+import ./project { Project, RowAt, Supply }
 import ./requests { Requests }
 
 // Backtracking stops after about this many visits to a color or a height, so that it's never slow.
@@ -33,7 +33,7 @@ fn suitable_height(project: Project, wanted: Int) -> Int {
 
 // In both kinds of draft, a stripe goes to the color that would then have used the least share of
 // its yarn. A scrap's supply can be 0, and the extra stitch avoids dividing by that.
-fn share_used(stitches: F64, supply: F64) -> F64 { stitches / (supply + 1.0) }
+fn share_used(stitches: F64, supply: Supply) -> F64 { stitches / (supply.rough + 1.0) }
 
 // Fills the garment with stripes of one height. If a piece is flat, it prefers a color that isn't
 // waiting at the far edge.
@@ -117,7 +117,7 @@ pub fn find_snag(project: Project, requests: Requests) -> Snag? {
 type Drafter {
   requests: read Requests,
   widths: [Int],
-  supplies: List<F64>,
+  supplies: List<Supply>,
   is_asked_for: List<Bool>,
   flat_from: List<Int?>,  // For each level, the lowest bottom of the flat pieces that it crosses.
   steps: List<Step> = [],

@@ -54,10 +54,22 @@ pub spec fn Project.stitches_available_in(self, color: Size) -> Int {
   @balls.sum(ball => if ball.color == color { @capacity(ball) } else { 0 })
 }
 
-// How many stitches each color can knit, to compare one with another.
-pub fn Project.supplies(self) -> List<F64> {
-  var supplies = List.filled(@colors.size, 0.0)
-  for ball in @balls { supplies[ball.color] += F64(@capacity(ball)) }
+// How many stitches a color can knit. A shortage goes by `exact`, and the search compares colors by
+// `rough`. That's rounded after each ball, which can break a tie between enormous supplies, so
+// converting `exact` in its place would change some seeds' designs.
+pub data Supply { exact: i128 = 0, rough: F64 = 0.0 }
+
+pub fn Project.supplies(self) -> List<Supply> {
+  claim result.size == @colors.size
+  claim every color, supply in result { supply.exact == @stitches_available_in(color) }
+
+  var supplies = List.filled(@colors.size, Supply {})
+  for ball in @balls {
+    capacity = @capacity(ball)
+    supplies[ball.color].exact += capacity
+    supplies[ball.color].rough += F64(capacity)
+  }
+
   supplies
 }
 

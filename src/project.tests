@@ -21,5 +21,6 @@ test "a color's supply is all of its balls, less the margin" {
     piece body: round, single
     row 1
     """)
-  expect project.supplies() == [540.0, 180.0]
+  expect project.supplies()
+    == [Supply { exact: 540, rough: 540.0 }, Supply { exact: 180, rough: 180.0 }]
 }

@@ -49,7 +49,7 @@ fn least_stripe(project: Project) -> F64 {
 // There's no telling how small a scrap is, so each bag leaves out colors up to four times as large
 // as the one before. The first leaves out those that can't knit a sixteenth of the garment.
 pub fn ever_smaller_bags(project: Project) -> List<Bag> {
-  largest = project.supplies().max() else panic("a project has a color")
+  largest = project.supplies().map(supply => supply.rough).max() else panic("a project has a color")
   var bags = List<Bag>(), least = F64(project.widths().sum()) / 16.0
   while least <= 4.0 * largest {
     if leave_out(project, least) is some(bag) and bag.kept != bags.last()?.kept { bags.push(bag) }
@@ -66,9 +66,9 @@ fn leave_out(project: Project, least: F64) -> Bag? {
   supplies = project.supplies()
   kept = List
     .filled_by(supplies.size, color => Size(color))
-    .filter(color => supplies[color] >= least or asked.has(color))
+    .filter(color => supplies[color].rough >= least or asked.has(color))
   if kept.size == supplies.size { return none }
-  if kept.sum(color => supplies[color]) < F64(project.widths().sum()) { return none }
+  if kept.sum(color => supplies[color].rough) < F64(project.widths().sum()) { return none }
 
   smaller = with_only(project, kept)
   requests = Requests(smaller)

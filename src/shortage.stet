@@ -66,6 +66,7 @@ pub spec fn due_in_rows(
 pub fn find_shortages(project: Project) -> List<Shortage> {
   claim are_shortages_of(project, result)
 
+  supplies = project.supplies()
   var shortages = List<Shortage>()
   for color, due in count_due(project) {
     invariant every short in shortages {
@@ -76,9 +77,7 @@ pub fn find_shortages(project: Project) -> List<Shortage> {
       if lack(project, done) > 0 { shortages.any(short => short.color == done) }
     }
 
-    if due == 0 { continue }
-    supply =
-      project.balls.sum(ball => if ball.color == color { i128(project.capacity(ball)) } else { 0 })
+    supply = supplies[color].exact
     if due > supply {
       shortages.push(Shortage { color, stitches: Int(due - supply) })
     }

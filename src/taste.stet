@@ -29,7 +29,7 @@ pub fn Taste.new(project: Project) -> Taste {
 
   // Scarcity is 0 for a color that could knit an equal share of the garment, and 1 for no yarn.
   equal_share = F64(sums[sums.size - 1]) / F64(supplies.size)
-  scarcities = supplies.map(supply => max(1.0 - supply / equal_share, 0.0))
+  scarcities = supplies.map(supply => max(1.0 - supply.rough / equal_share, 0.0))
   shades = project.colors.map(color => color.shade()?.to_oklab())
   blocks = blocks_of(project.asked_colors())
   Taste {

@@ -76,7 +76,8 @@ test "a color is scarce by the stitches that it can knit, and not by its grams" 
   yarns = "yarn pink: 600 m per 100 g\nyarn gold: 100 m per 150 g"
   seed = each(1..=3)
   plan = design("{start}\nball 50 g pink\nball 75 g gold\n{yarns}", seed)
-  expect plan.project.supplies() == [18_000.0, 18_000.0, 13_500.0, 2250.0]
+  expect plan.project.supplies().map(supply => supply.rough)
+    == [18_000.0, 18_000.0, 13_500.0, 2250.0]
 
   // So the stripes are those for a bag of one yarn whose balls knit as far.
   expect plan.stripes == design("{start}\nball 150 g pink\nball 25 g gold", seed).stripes
