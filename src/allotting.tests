@@ -1,3 +1,4 @@
+import ./phrases { small_swatch }
 import ./plan { Fault, Plan }
 import ./project_file
 import ./samples { Sample }
@@ -6,7 +7,7 @@ import ./samples { Sample }
 fn red_balls(weights: [Str]) -> (List<Size>, Int) {
   balls = weights.map(weight => "ball {weight} g red\n").join("")
   var allotter = Allotter(project_file.read("""
-    swatch 10 stitches, 10 rows, 1 g
+    {small_swatch}
     margin 0%
     tail 1 stitch
     {balls}
@@ -29,7 +30,7 @@ test "a stripe that no ball can finish is shared, at the start of a row" {
 test "a stripe stays on the attached ball, however far it may be carried" {
   for (carry, last_ball) in [(20, 0), (19, 1)] {
     var allotter = Allotter(project_file.read("""
-      swatch 10 stitches, 10 rows, 1 g
+      {small_swatch}
       margin 0%
       tail 1 stitch
       carry {carry} rows

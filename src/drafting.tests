@@ -1,4 +1,5 @@
 import ./allotting { Allotter, Design }
+import ./phrases { small_swatch }
 import ./project_file
 
 type Colors = Int where 2 <= it <= 4
@@ -17,7 +18,7 @@ fn is_workable(project: Project, stripes: [Stripe]) -> Bool {
 fn flat_project(colors: Int, heights: Str, rows: Str) -> Project {
   balls = List.filled_by(colors, color => "ball 900 g color {color}\n").join("")
   project_file.read(
-    "swatch 10 stitches, 10 rows, 1 g\nstripes {heights} rows\n{balls}piece back: flat, single\n{rows}"
+    "{small_swatch}\nstripes {heights} rows\n{balls}piece back: flat, single\n{rows}"
   )
 }
 

@@ -1,6 +1,7 @@
 // These tests run the real main on a simulated machine.
 import tasks
 import server/scenarios { CommandResult, run_command, start_command }
+import ./phrases { shade_advice, small_swatch, usual_swatch }
 import ./samples { Asks, Sample }
 import ./written { Hue, Written, WrittenBall }
 
@@ -9,7 +10,7 @@ const mixed: [u8] = embed "../examples/mixed.txt"
 
 // A stitch weighs 0.01 g. Only one design fits: red, blue, red.
 const tiny = """
-  swatch 10 stitches, 10 rows, 1 g
+  {small_swatch}
   tail 1 stitch
   stripes 2 to 2 rows
   ball 2 g red
@@ -148,7 +149,7 @@ test "a reader that goes away ends the tool with 141" with scenarios {
 
 // A stitch weighs 0.01 g, and no yarn goes to tails or a margin.
 const exact_settings = """
-  swatch 10 stitches, 10 rows, 1 g
+  {small_swatch}
   margin 0%
   tail 0 stitches
   stripes 2 to 2 rows
@@ -237,8 +238,7 @@ test "a maker's number after a # is refused, and isn't dropped from the name" wi
       expect run_command("", input: "{exact_settings}\n{rest}") == refusal(
         2,
         "line {line}: can't take \"{word}\" as a shade: "
-          + "expected a line like: ball 35.5 g moss green #8a9a5b. "
-          + "A shade has six digits, and a maker's number is written without the #",
+          + "expected a line like: ball 35.5 g moss green #8a9a5b. {shade_advice}",
       )
     }
   })
@@ -276,7 +276,7 @@ test "makers' numbers without a # make two colors, and are printed" with scenari
 
 test "a heavy yarn is weighed by its band, right down to its last stitch" with scenarios {
   input = """
-    swatch 10 stitches, 10 rows, 1 g, 200 m per 100 g
+    {small_swatch}, 200 m per 100 g
     margin 0%
     tail 0 stitches
     stripes 2 to 2 rows
@@ -315,7 +315,7 @@ test "a heavy yarn is weighed by its band, right down to its last stitch" with s
 
 test "a fine yarn goes further than a ball that weighs more" with scenarios {
   input = """
-    swatch 10 stitches, 10 rows, 1 g, 200 m per 100 g
+    {small_swatch}, 200 m per 100 g
     margin 0%
     tail 0 stitches
     stripes 2 to 2 rows
@@ -354,7 +354,7 @@ test "a fine yarn goes further than a ball that weighs more" with scenarios {
 
 test "a yarn that's held double is joined double, and picked up as usual" with scenarios {
   input = """
-    swatch 10 stitches, 10 rows, 1 g, 240 m per 100 g
+    {small_swatch}, 240 m per 100 g
     tail 3 stitches
     stripes 2 to 2 rows
     ball 4 g pink
@@ -465,7 +465,7 @@ test "a mistake in a yarn line exits with 2, and gives the line and the color" w
   })
 }
 
-const navy_and_ivory = "swatch 10 stitches, 10 rows, 1 g\nball 20 g navy\nball 20 g ivory\n"
+const navy_and_ivory = "{small_swatch}\nball 20 g navy\nball 20 g ivory\n"
 
 test "a mistake after in exits with 2, and gives the line and any color" with scenarios {
   with_tool(() => {
@@ -474,7 +474,8 @@ test "a mistake after in exits with 2, and gives the line and any color" with sc
       ("8 rows of 44\nrows 40 40 in", "line 6: expected a line like: 12 rows of 48 in moss green"),
       (
         "4 rows of 40 in navy #000080",
-        `line 5: can't take "#000080" as a shade: rows name their color without one, and these are in "navy #000080". A shade has six digits, and a maker's number is written without the #`,
+        `line 5: can't take "#000080" as a shade: rows name their color without one, and these are in "navy #000080". `
+          + shade_advice,
       ),
     ] {
       expect run_command("", input: "{navy_and_ivory}piece body: round, single\n{rows}\n")
@@ -485,7 +486,7 @@ test "a mistake after in exits with 2, and gives the line and any color" with sc
 
 test "ribbing is one stripe, deeper than the rest may be" with scenarios {
   input = """
-    swatch 10 stitches, 10 rows, 1 g
+    {small_swatch}
     stripes 2 to 2 rows
     ball 20 g navy
     ball 20 g ivory
@@ -524,7 +525,7 @@ test "ribbing is one stripe, deeper than the rest may be" with scenarios {
 test "both cuffs of a pair that's knitted down get their color, whose ball comes later"
     with scenarios {
   input = """
-    swatch 10 stitches, 10 rows, 1 g
+    {small_swatch}
     stripes 2 to 2 rows
     piece sleeve: round, pair, down
     rows 30 28 26 24
@@ -572,7 +573,7 @@ test "both cuffs of a pair that's knitted down get their color, whose ball comes
 
 test "two lines ask for one stripe, in a color that has in in its name" with scenarios {
   input = """
-    swatch 10 stitches, 10 rows, 1 g, 240 m per 100 g
+    {small_swatch}, 240 m per 100 g
     stripes 2 to 2 rows
     ball 20 g rust
     ball 20 g lost in space
@@ -616,7 +617,7 @@ test "two lines ask for one stripe, in a color that has in in its name" with sce
 
 test "a trim may be one row" with scenarios {
   input = """
-    swatch 10 stitches, 10 rows, 1 g
+    {small_swatch}
     stripes 2 to 3 rows
     tail 0 stitches
     margin 0%
@@ -661,7 +662,7 @@ test "a trim may be one row" with scenarios {
 
 test "a row between two that were asked for may join their stripe" with scenarios {
   input = """
-    swatch 10 stitches, 10 rows, 1 g
+    {small_swatch}
     stripes 3 to 3 rows
     ball 20 g navy
     ball 20 g ivory
@@ -765,8 +766,6 @@ test "if no stripes are found, the advice covers the rows that were asked for" w
   })
 }
 
-const usual_swatch = "swatch 30 stitches, 40 rows, 9.6 g"
-
 test "a ball whose name says held double gets no plan, whatever its yarn line says" with scenarios {
   with_tool(() => {
     for (name, more) in [
@@ -822,7 +821,7 @@ fn reason_against(text: Str) -> Text {
 type Colors = Int where 2 <= it <= 3
 
 // It asks for colors, and has plenty of each.
-fn with_plenty(sample: Sample, asks: Asks, colors: Colors) -> Written {
+fn asking_with_plenty(sample: Sample, asks: Asks, colors: Colors) -> Written {
   balls = Hue.all[..colors].map(hue => WrittenBall { hue, weight: 10_000 })
   Written { ..sample.asking(asks), balls }
 }
@@ -832,7 +831,7 @@ test "a refusal suggests another color just if one would overcome it" (
   asks: Asks,
   colors: Colors,
 ) {
-  written = with_plenty(sample, asks, colors)
+  written = asking_with_plenty(sample, asks, colors)
   said = reason_against(written.text())
   kind = if said.starts_with(wrong_edge) { "at the edge" } else { "that fit around" }
   if not said.contains(kind) { return }
@@ -845,7 +844,7 @@ test "with colors asked for, a refusal over edges names a row of a flat piece th
   asks: Asks,
   colors: Colors,
 ) {
-  var written = with_plenty(sample, asks, colors)
+  var written = asking_with_plenty(sample, asks, colors)
   written.pieces[0].is_flat = true
   said = reason_against(written.text())
   asked = written.asked_by_height()
@@ -886,7 +885,7 @@ test "a third color is suggested where two can't change edges" {
 }
 
 test "a color that's short once its tails and ends are counted is named" with scenarios {
-  fine = "swatch 10 stitches, 10 rows, 1 g\nmargin 0%\nball 20 g navy\nball 20 g ivory"
+  fine = "{small_swatch}\nmargin 0%\nball 20 g navy\nball 20 g ivory"
   cuffs = "piece sleeve: round, pair\n6 rows of 40 in gold\n4 rows of 44"
   with_tool(() => {
     for (input, grams) in [
@@ -912,7 +911,7 @@ test "a color that's short once its tails and ends are counted is named" with sc
 test "a color that's just enough for its cuffs is used up, beside a name with double in it"
     with scenarios {
   input = """
-    swatch 10 stitches, 10 rows, 1 g
+    {small_swatch}
     margin 0%
     stripes 4 to 4 rows
     ball 20 g double knit navy
@@ -964,7 +963,7 @@ test "a color that's just enough for its cuffs is used up, beside a name with do
 
 test "a scrap that's too small to use is still listed" with scenarios {
   input = """
-    swatch 10 stitches, 10 rows, 1 g
+    {small_swatch}
     stripes 2 to 2 rows
     ball 0.2 g gold
     ball 20 g navy
@@ -1003,7 +1002,7 @@ test "a scrap that's too small to use is still listed" with scenarios {
 
 test "a color that was cut is joined again at the edge where it was left" with scenarios {
   input = """
-    swatch 10 stitches, 10 rows, 1 g
+    {small_swatch}
     margin 0%
     tail 1 stitch
     carry 4 rows
@@ -1055,7 +1054,7 @@ test "a color that was cut is joined again at the edge where it was left" with s
 test "the larger ball is saved for the long row, beside a scrap that's too small to use"
     with scenarios {
   input = """
-    swatch 10 stitches, 10 rows, 1 g
+    {small_swatch}
     margin 0%
     tail 1 stitch
     ball 0.05 g gold
@@ -1091,7 +1090,7 @@ test "each kind of refusal over stripes has its own message" with scenarios {
   with_tool(() => {
     for (input, message) in [
       (
-        "swatch 10 stitches, 10 rows, 1 g\nball 20 g navy\npiece cowl: round, single\n9 rows of 40",
+        "{small_swatch}\nball 20 g navy\npiece cowl: round, single\n9 rows of 40",
         "stripes need at least two colors",
       ),
       (

@@ -1,9 +1,10 @@
+import ./phrases { small_swatch }
 import ./project_file
 
 // A stitch weighs 0.01 g. Balls 0 and 2 are red, and ball 1 is blue.
 fn small_project(blue_weight: Str = "1") -> Project {
   project_file.read("""
-    swatch 10 stitches, 10 rows, 1 g
+    {small_swatch}
     margin 50%
     tail 1 stitch
     stripes 2 to 3 rows
@@ -86,7 +87,7 @@ test "a color that's waiting at the other edge is refused" {
 // top.
 fn plan_for(body: Str, sleeve: Str, pairs: [(Size, Height)]) -> Plan {
   project = project_file.read("""
-    swatch 10 stitches, 10 rows, 1 g
+    {small_swatch}
     stripes 2 to 3 rows
     ball 500 g red
     ball 500 g blue

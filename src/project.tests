@@ -1,3 +1,4 @@
+import ./phrases { small_swatch }
 import ./project_file
 import ./written { Written }
 
@@ -14,7 +15,7 @@ test "a level's width counts every piece's row at that height, as it's worn" (wr
 
 test "a color's supply is all of its balls, less the margin" {
   project = project_file.read("""
-    swatch 10 stitches, 10 rows, 1 g
+    {small_swatch}
     ball 5 g red
     ball 2 g blue
     ball 1 g red

@@ -1,10 +1,10 @@
 import big
 import unicode
+import ./phrases { shade_advice, small_swatch }
 import ./written { Hue, Written, WrittenYarn }
 
-const yarn_lines = "swatch 10 stitches, 10 rows, 1 g\nball 50 g red\n"
+const red_lines = "{small_swatch}\nball 50 g red\n"
 const body_lines = "piece body: round, single\n4 rows of 20\n"
-const shade_advice = "A shade has six digits, and a maker's number is written without the #"
 
 fn complaint(text: Str) -> Text {
   _ = read(text) catch e { return "{e.line else 0}: {e.message}" }
@@ -73,14 +73,14 @@ test "the largest numbers are read in full" {
 }
 
 test "balls of one color share it, however its name is capitalized" {
-  project = read("{yarn_lines}ball 5 g Écru\nball 7 g RED\nball 1 g écru\n{body_lines}")
+  project = read("{red_lines}ball 5 g Écru\nball 7 g RED\nball 1 g écru\n{body_lines}")
   expect project.colors.map(color => color.name) == ["red", "Écru"]
   expect project.balls.map(ball => ball.color) == [0, 1, 0, 1]
 }
 
 test "a color's shade is the one that any of its balls gives, or else comes from its name" {
   balls = "ball 1 g red #800000\nball 1 g red\nball 1 g Dark Green\nball 1 g oatmeal\n"
-  shades = read("{yarn_lines}{balls}{body_lines}").colors.map(color => color.shade()?.rgba)
+  shades = read("{red_lines}{balls}{body_lines}").colors.map(color => color.shade()?.rgba)
   expect shades == [0x800000ff, 0x006400ff, none]
   expect complaint("{balls}ball 1 g red #ff0000")
     == `5: can't take "#ff0000" as a shade: `
@@ -89,13 +89,13 @@ test "a color's shade is the one that any of its balls gives, or else comes from
 }
 
 test "preferences have defaults" {
-  expect read("{yarn_lines}{body_lines}").preferences == Preferences {}
-  expect read("{yarn_lines}margin 3%\ntail 4 stitches\ncarry 5 rows\n{body_lines}").preferences
+  expect read("{red_lines}{body_lines}").preferences == Preferences {}
+  expect read("{red_lines}margin 3%\ntail 4 stitches\ncarry 5 rows\n{body_lines}").preferences
     == Preferences { margin: 3, tail: 4, carry: 5 }
 }
 
 test "a file from Windows is read" {
-  expect complaint("\u{feff}{yarn_lines}{body_lines}".replace("\n", "\r\n")) == "none"
+  expect complaint("\u{feff}{red_lines}{body_lines}".replace("\n", "\r\n")) == "none"
 }
 
 test "each kind of join puts the piece at the right height" {
@@ -108,7 +108,7 @@ test "each kind of join puts the piece at the right height" {
     ("round", "match row 1 to row 1 of body", 0),
     ("round, down", "match row 1 to row 1 of body", -2),
   ] {
-    project = read("{yarn_lines}{body_lines}piece part: {heading}, single\n{join}\nrows 5 6\nrow 7")
+    project = read("{red_lines}{body_lines}piece part: {heading}, single\n{join}\nrows 5 6\nrow 7")
     expect project.garment.pieces[1].piece.stitches == [5, 6, 7]
     expect project.garment.pieces[1].bottom == bottom
   }
@@ -117,12 +117,12 @@ test "each kind of join puts the piece at the right height" {
 test "what's missing is named" {
   expect complaint("") == "0: there's no swatch"
   expect complaint("swatch 1 stitch, 1 row, 1 g") == "0: there's no ball of yarn"
-  expect complaint(yarn_lines) == "0: there's no piece to knit"
-  expect complaint("{yarn_lines}piece body: flat, single") == `3: "body" has no rows`
+  expect complaint(red_lines) == "0: there's no piece to knit"
+  expect complaint("{red_lines}piece body: flat, single") == `3: "body" has no rows`
 }
 
 test "a mistake is given with its line" {
-  start = "{yarn_lines}{body_lines}"
+  start = "{red_lines}{body_lines}"
   cuff = "{start}piece cuff: flat, single\nrows 8 8\n"
   expect complaint("\n\nmargin x") == "3: expected a line like: margin 10%"
   expect complaint("margin 1%\nmargin 2%") == "2: there's already a margin line"
@@ -143,8 +143,8 @@ test "a cuff on a pair of sleeves isn't taken to be knitted once" {
   sleeve = "piece sleeve: round, pair\n6 rows of 10\n"
   cuff = "piece cuff: round\n4 rows of 10\n"
   question = `say whether "cuff" is a pair or single`
-  expect complaint("{yarn_lines}{sleeve}{cuff}below sleeve") == "5: {question}"
-  expect complaint("{yarn_lines}{cuff}{sleeve}above cuff") == "3: {question}"
+  expect complaint("{red_lines}{sleeve}{cuff}below sleeve") == "5: {question}"
+  expect complaint("{red_lines}{cuff}{sleeve}above cuff") == "3: {question}"
 }
 
 test "the first piece that says neither pair nor single is reported, whatever its joins" (
@@ -166,7 +166,7 @@ test "the first piece that says neither pair nor single is reported, whatever it
 }
 
 test "one color that's typed in two ways isn't taken for two colors" {
-  with_ball = "{yarn_lines}{body_lines}ball 5 g dark green\nball 5 g"
+  with_ball = "{red_lines}{body_lines}ball 5 g dark green\nball 5 g"
   expect complaint("{with_ball} dark-green")
     == `6: "dark-green" differs from "dark green" only by a space, a hyphen or a hidden character. `
       + "Type one color the same way each time, and give two colors clearly different names"
@@ -210,7 +210,7 @@ test "a slip in a sleeve's name doesn't excuse it from any rule about sleeves" (
 
     longer = "piece left sleeve: flat, single\n6 rows of 10\n"
     shorter = "{heading}, single\nmatch top to top of left sleeve\n5 rows of 10\n"
-    expect complaint("{yarn_lines}{longer}{shorter}").contains("they wouldn't match")
+    expect complaint("{red_lines}{longer}{shorter}").contains("they wouldn't match")
   }
 }
 
@@ -226,7 +226,7 @@ test "two single sleeves that would get different stripes are refused" {
     above body
     6 rows of 10
     """
-  expect complaint("{yarn_lines}{sideways}")
+  expect complaint("{red_lines}{sideways}")
     == `3: no other sleeve begins and ends level with "left sleeve", so they wouldn't match. `
       + "Write both sleeves as one pair"
 }
@@ -261,7 +261,7 @@ fn thousands(text: Str) -> List<Text> { read(text).yarns.map(own => "{own.stitch
 
 test "a yarn line counts for every ball of its color and no other, wherever it stands" {
   var lines =
-    "{yarn_lines}ball 5 g Écru #f0e0c0\nball 5 g écru 2\nball 5 g écru\n{body_lines}row 5".lines()
+    "{red_lines}ball 5 g Écru #f0e0c0\nball 5 g écru 2\nball 5 g écru\n{body_lines}row 5".lines()
       .map(line => "{line}")
   lines.insert(each(0..=lines.size), "yarn ÉCRU: swatch 10 stitches, 20 rows, 3 g")
   expect thousands(lines.join("\n")) == ["10.00", "15.00", "10.00"]
@@ -273,8 +273,8 @@ test "a yarn line counts for every ball of its color and no other, wherever it s
 }
 
 test "a yarn line needs a ball of its color, and can't be given twice" {
-  start = "{yarn_lines}ball 5 g dark gray\n{body_lines}"
-  own = "swatch 10 stitches, 10 rows, 1 g\n"
+  start = "{red_lines}ball 5 g dark gray\n{body_lines}"
+  own = "{small_swatch}\n"
   typed = each("dark grey", "dark-gray", "darkgray", "gray", "dark", "body")
   expect complaint("{start}yarn {typed}: {own}") == "6: no ball has the color \"{typed}\""
   expect complaint("yarn red: {own}{start}yarn Red: {own}")
@@ -282,7 +282,7 @@ test "a yarn line needs a ball of its color, and can't be given twice" {
 }
 
 test "a stitch may weigh from a third to three times the main swatch's" {
-  start = "{yarn_lines}{body_lines}yarn red: swatch"
+  start = "{red_lines}{body_lines}yarn red: swatch"
   expect thousands("{start} 100 stitches, 100 rows, 300 g") == ["30.00"]
   expect thousands("{start} 300 stitches, 100 rows, 100 g") == ["3.34"]
   expect complaint("{start} 100 stitches, 100 rows, 300.01 g")
@@ -307,7 +307,7 @@ test "a yarn line near the limits is refused just if it's a mistake, with its li
   }
 }
 
-const banded_lines = "swatch 10 stitches, 10 rows, 1 g, 200 m per 100 g\nball 50 g red\n"
+const banded_lines = "{small_swatch}, 200 m per 100 g\nball 50 g red\n"
 
 test "a banded stitch takes the same length as the main swatch's" {
   for (band, weight) in [
@@ -324,7 +324,7 @@ test "a banded stitch takes the same length as the main swatch's" {
 }
 
 test "a band needs one on the main swatch, and has to be within three times of it" {
-  expect complaint("{yarn_lines}{body_lines}yarn red: 200 m per 100 g")
+  expect complaint("{red_lines}{body_lines}yarn red: 200 m per 100 g")
     == `5: check the yarn for "red": a band can't be used until the main swatch's line ends with its own`
   expect complaint("{banded_lines}yarn red: 100 m per 150.01 g").contains("more than three times")
   expect complaint("{banded_lines}yarn red: 601 m per 100 g").contains("less than a third")
@@ -351,18 +351,18 @@ test "holding double doubles a band's weight before the limits apply, and not a 
 
 test "rows are in the color that their own line names, whose ball may come later" {
   project =
-    read("{yarn_lines}{body_lines}rows 9 9 in ÉCRU\nrow 8\nrow 7 in red\nball 5 g Écru #f0e0c0")
+    read("{red_lines}{body_lines}rows 9 9 in ÉCRU\nrow 8\nrow 7 in red\nball 5 g Écru #f0e0c0")
   expect project.garment.pieces[0].piece.colors == [none, none, none, none, 1, 1, none, 0]
 }
 
 test "rows can't be in a color that no ball has" {
   typed = each("dark grey", "dark-gray", "darkgray", "gray", "dark", "body")
-  expect complaint("{yarn_lines}ball 5 g dark gray\n{body_lines}row 5 in {typed}\nrow 5")
+  expect complaint("{red_lines}ball 5 g dark gray\n{body_lines}row 5 in {typed}\nrow 5")
     == "6: no ball has the color \"{typed}\""
 }
 
 test "held double is refused in a ball's name however it's typed, and other wordings are kept" {
-  start = "{yarn_lines}{body_lines}ball 5 g"
+  start = "{red_lines}{body_lines}ball 5 g"
   name =
     each("HELD DOUBLE", "pink, held, double", "held\u{a0}double pink", "pink (held \t Double) 2")
   expect complaint("{start} {name}").starts_with(`5: "held double" belongs on a yarn line`)

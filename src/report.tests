@@ -25,14 +25,14 @@ test "a knitter who asks for colors gets them, or no instructions" (
   any_project: Written,
   seed: u8,
 ) {
-  written = if each(true, false) { sample.asking(asks) } else { with_plenty(any_project) }
+  written = if each(true, false) { sample.asking(asks) } else { with_enough_yarn(any_project) }
   text = instructions(written, seed) catch _ { return }
   knitter.knit(written, text)
 }
 
 // Makes each color's first ball enough for the whole garment, even with a join on every row. If no
 // ball can be that heavy, the yarn is made finer.
-fn with_plenty(take written: Written) -> Written {
+fn with_enough_yarn(take written: Written) -> Written {
   most = written.pieces.sum(piece => {
     piece.copies() * piece.stitches().sum(row => 3 * row + 2 * written.tail() + written.height())
   })
@@ -59,7 +59,7 @@ test "a knitter with plenty of yarn gets instructions that work, for any swatch,
   any_project: Written,
   seed: u8,
 ) {
-  written = with_plenty(any_project.without_requests())
+  written = with_enough_yarn(any_project.without_requests())
   text = instructions(written, seed) catch failure {
     if written.balls.all(ball => ball.hue == written.balls[0].hue) {
       expect failure == :one_color and written.height() > written.tallest()

@@ -1,3 +1,4 @@
+import ./phrases { small_swatch }
 import ./project_file
 
 type Colors = Int where 1 <= it <= 5
@@ -10,7 +11,7 @@ fn tube(colors: Size, heights: Heights, asked: [Size?]) -> Project {
   balls = List.filled_by(colors, color => "ball 9 g color {color}\n")
   rows = asked.map(color => if color is some(at) { "row 1 in color {at}\n" } else { "row 1\n" })
   project_file.read(
-    "swatch 10 stitches, 10 rows, 1 g\nstripes {heights.shortest} to {heights.tallest} rows\n"
+    "{small_swatch}\nstripes {heights.shortest} to {heights.tallest} rows\n"
       + "{balls.join("")}piece tube: round, single\n{rows.join("")}"
   )
 }

@@ -1,15 +1,16 @@
 // Small generated projects, for the tests of several modules.
+import ./phrases { usual_swatch }
 import ./project { Project }
 import ./project_file
 import ./written { Hue, Number, Request, RowLine, Skein, Written, WrittenBall, WrittenPiece }
 
 type Small = Int where 0 <= it <= 5
 type Width = Int where 1 <= it <= 12
-type Hundredths = Int where 1 <= it <= 400
+type SampleWeight = Int where 1 <= it <= 400
 type FewHues = Hue where it != :moss
 type Place = above | below | tops | bottoms
 
-data Scrap { hue: FewHues, weight: Hundredths }
+data SampleBall { hue: FewHues, weight: SampleWeight }
 
 data Part {
   is_flat: Bool,
@@ -27,7 +28,7 @@ pub data Sample {
   carry: Small,
   shortest: Small,
   spread: Small,
-  scraps: [Scrap; 5],
+  balls: [SampleBall; 5],
   body: Part,
   more_parts: List<Part>,
 }
@@ -45,7 +46,7 @@ pub fn Sample.written(self, max_rows: Size = 8) -> Written {
     given_tail: @tail,
     given_carry: @carry,
     given_heights: (shortest, shortest + @spread),
-    balls: @scraps.map(scrap => WrittenBall { hue: scrap.hue, weight: scrap.weight }),
+    balls: @balls.map(ball => WrittenBall { hue: ball.hue, weight: ball.weight }),
     pieces,
   }
 }
@@ -117,7 +118,7 @@ pub fn Sweater.project(self, balls: Str, ribbed: Bool) -> Project {
   shape = if @is_flat { "flat" } else { "round" }
   rib = if ribbed { " in navy" } else { "" }
   var text = """
-    swatch 30 stitches, 40 rows, 9.6 g
+    {usual_swatch}
     stripes {shortest} to {shortest + @spread} rows
     {balls}
     piece body: {shape}, pair
@@ -134,8 +135,8 @@ pub fn Sweater.project(self, balls: Str, ribbed: Bool) -> Project {
 }
 
 // A ball of this many hundredths of a gram, in one of a few colors that have no shade.
-pub data Oddment { weight: Heft, color: Small }
-type Heft = Int where 1 <= it <= 2500
-pub type Oddments = List<Oddment> where 1 <= it.size <= 6
+pub data Scrap { weight: ScrapWeight, color: Small }
+type ScrapWeight = Int where 1 <= it <= 2500
+pub type Scraps = List<Scrap> where 1 <= it.size <= 6
 
-pub fn Oddment.line(self) -> Text { "ball {written.in_grams(@weight)} oddment {@color}\n" }
+pub fn Scrap.line(self) -> Text { "ball {written.in_grams(@weight)} scrap {@color}\n" }

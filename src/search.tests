@@ -1,10 +1,11 @@
 import ./allotting { Allotter, Policy, Trouble }
+import ./phrases { small_swatch, usual_swatch }
 import ./plan { Plan, Stripe }
 import ./planner { design }
 import ./project { Preferences }
 import ./project_file
 import ./refusal { Refusal }
-import ./samples { Asks, Oddments, Sample, Sweater }
+import ./samples { Asks, Scraps, Sample, Sweater }
 import ./shortage { Shortage }
 import ./written { Written, WrittenBall, Yarns }
 
@@ -12,10 +13,8 @@ const cardigan: Str = embed "../examples/cardigan.txt"
 const yoke: Str = embed "../examples/yoke.txt"
 
 // A stitch weighs 0.01 g, and nothing is held back.
-fn project_with(lines: [Str]) -> Project {
-  project_file.read(
-    "swatch 10 stitches, 10 rows, 1 g\nmargin 0%\ntail 0 stitches\n{lines.join("\n")}"
-  )
+fn exact_project(lines: [Str]) -> Project {
+  project_file.read("{small_swatch}\nmargin 0%\ntail 0 stitches\n{lines.join("\n")}")
 }
 
 // Tries every way to go on from these stripes.
@@ -90,7 +89,7 @@ test "a small project that asks for colors gets a plan whenever some coloring ma
 }
 
 test "yarn that's only just enough is used to the last stitch" {
-  project = project_with([
+  project = exact_project([
     "carry 0 rows\nball 1.5 g red\nball 0.7 g blue\nball 1 g gold",
     "piece body: round, single\n30 rows of 10",
   ])
@@ -100,9 +99,9 @@ test "yarn that's only just enough is used to the last stitch" {
 
 test "three colors can be knitted flat in stripes of one row, and two can't" {
   two = "stripes 1 to 1 rows\nball 9 g red\nball 9 g blue\npiece back: flat, single\n30 rows of 10"
-  expect design(project_with([two, "ball 9 g gold"]), 1, effort: 20).stripes.size == 30
+  expect design(exact_project([two, "ball 9 g gold"]), 1, effort: 20).stripes.size == 30
 
-  project = project_with([two])
+  project = exact_project([two])
   expect design(project, 1, effort: 20) fails Refusal.wrong_edges
   expect find(project, Requests(project), 1, effort: 20) fails Trouble {
     shortfall: 0,
@@ -112,28 +111,29 @@ test "three colors can be knitted flat in stripes of one row, and two can't" {
 
 test "one color is enough only for one stripe" {
   expect design(
-    project_with(["ball 9 g red\npiece body: round, single\n8 rows of 10"]),
+    exact_project(["ball 9 g red\npiece body: round, single\n8 rows of 10"]),
     1,
   ).stripes.size == 1
   expect design(
-    project_with(["ball 9 g red\npiece body: round, single\n9 rows of 10"]),
+    exact_project(["ball 9 g red\npiece body: round, single\n9 rows of 10"]),
     1,
   ) fails Refusal.one_color
 }
 
 test "the second sleeve counts toward the yarn that's needed" {
-  project = project_with(["ball 1 g red\nball 0.5 g blue\npiece sleeve: round pair\n10 rows of 10"])
+  project =
+    exact_project(["ball 1 g red\nball 0.5 g blue\npiece sleeve: round pair\n10 rows of 10"])
   expect design(project, 1) fails Refusal.too_little_yarn(50)
 }
 
 test "there's not enough yarn only if the rows alone take more than there is" {
   // The row takes 3 stitches' worth, with casting on and binding off.
   one_stitch = "piece dot: round, single\nrow 1"
-  expect design(project_with(["ball 0.03 g red", one_stitch]), 1).remainder(0).left == 0
-  expect design(project_with(["ball 0.01 g red", one_stitch]), 1) fails Refusal.runs_out(2, false)
+  expect design(exact_project(["ball 0.03 g red", one_stitch]), 1).remainder(0).left == 0
+  expect design(exact_project(["ball 0.01 g red", one_stitch]), 1) fails Refusal.runs_out(2, false)
 
   expect design(
-    project_with(["ball 0.01 g red\npiece dash: round, single\nrow 2"]),
+    exact_project(["ball 0.01 g red\npiece dash: round, single\nrow 2"]),
     1,
   ) fails Refusal.too_little_yarn(1)
 }
@@ -170,7 +170,7 @@ test "there's not enough yarn just if the balls, each in its own yarn, can't kni
 
 test "there may be yarn enough in all, but too little to keep neighbors distinct" {
   project =
-    project_with(["ball 90 g red\nball 0.05 g blue\npiece body: round, single\n12 rows of 10"])
+    exact_project(["ball 90 g red\nball 0.05 g blue\npiece body: round, single\n12 rows of 10"])
   expect design(project, 1) fails Refusal.runs_out(15, false)
 }
 
@@ -184,7 +184,7 @@ test "a whole cardigan is designed from barely more yarn than one design of it u
 
 test "a flat piece that's short of yarn isn't blamed on its edges" {
   // Stripes of one row would save blue, but leave red at the wrong edge.
-  project = project_with([
+  project = exact_project([
     "stripes 1 to 2 rows\nball 90 g red\nball 0.05 g blue",
     "piece body: flat, single\n60 rows of 100\n30 rows of 10",
   ])
@@ -212,7 +212,7 @@ test "edges are blamed only if two colors have just one odd height to choose fro
 test "a yoke is knitted from mini skeins, with a larger ball kept for casting it on" {
   // There's 700 g for a sweater of about 400 g. No mini skein can cast on the yoke and knit a row.
   project = project_file.read("""
-    swatch 30 stitches, 40 rows, 9.6 g
+    {usual_swatch}
     stripes 4 to 8 rows
     ball 50 g red
     ball 50 g blue
@@ -241,7 +241,7 @@ test "a design is found if scraps cover the short rows and one ball the long one
     if is_pair { "pair" } else { "single" },
     if is_downward { "down" } else { "up" },
   ]
-  project = project_with([
+  project = exact_project([
     "stripes 4 to 8 rows\nball {copies} g red\nball {copies} g blue\n{scraps}",
     "piece part: {traits.join(" ")}\n{before} rows of 10\nrow 100\n{after} rows of 10",
   ])
@@ -250,9 +250,9 @@ test "a design is found if scraps cover the short rows and one ball the long one
 
 test "one color is enough for a tall garment just if every row of it is asked for" {
   start = "ball 900 g red\npiece body: round, single\n10000 rows of 1 in red"
-  expect design(project_with([start, "row 1 in red"]), 1, effort: 1).stripes
+  expect design(exact_project([start, "row 1 in red"]), 1, effort: 1).stripes
     == [Stripe { color: 0, rows: 10_001 }]
-  expect design(project_with([start, "row 1"]), 1) fails Refusal.one_color
+  expect design(exact_project([start, "row 1"]), 1) fails Refusal.one_color
 }
 
 test "a color has to knit the rows that ask for it, and those beside them that ask for no other" {
@@ -264,22 +264,22 @@ test "a color has to knit the rows that ask for it, and those beside them that a
     ("row 1", "row 10 in blue"),
     ("row 21 in blue", "row 10 in red"),
   ] {
-    project = project_with([start, body_row, sleeve, sleeve_row, "row 1"])
+    project = exact_project([start, body_row, sleeve, sleeve_row, "row 1"])
     expect design(project, 1) fails Refusal.too_little_of(said) and said == one_short
   }
 
   expect design(
-    project_with([start, "row 20 in blue", sleeve, "row 1 in red", "row 1"]),
+    exact_project([start, "row 20 in blue", sleeve, "row 1 in red", "row 1"]),
     1,
   ) fails Refusal.clash(_)
-  expect design(project_with([start, "row 5\nrows 10 10 in blue\nrow 5"]), 1).colors
+  expect design(exact_project([start, "row 5\nrows 10 10 in blue\nrow 5"]), 1).colors
     == [0, 0, 1, 1, 0]
 }
 
 test "a flat sweater's edges aren't lost for good in the hunt for yarn" {
   // There's 15% more of each color than one design takes.
   project = project_file.read("""
-    swatch 30 stitches, 40 rows, 9.6 g
+    {usual_swatch}
     margin 0%
     stripes 2 to 6 rows
     ball 126.09 g navy
@@ -301,8 +301,6 @@ test "a flat sweater's edges aren't lost for good in the hunt for yarn" {
     """)
   expect design(project, 1).colors.size == project.garment.levels()
 }
-
-const usual_swatch = "swatch 30 stitches, 40 rows, 9.6 g"
 
 test "a gray scrap doesn't cost a flat, ribbed sweater its plan" {
   project = project_file.read("""
@@ -330,7 +328,7 @@ fn has_plan(project: Project, seed: Int) -> Bool {
 
 test "with plenty of the other colors, no scraps cost a sweater its plan" (
   sweater: Sweater,
-  scraps: Oddments,
+  scraps: Scraps,
   is_ribbed: Bool,
   seed: u8,
 ) {

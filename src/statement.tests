@@ -1,3 +1,5 @@
+import ./phrases { shade_advice }
+
 fn complaint(line: Str) -> Text {
   _ = read(line) catch mistake { return mistake.message }
   "none"
@@ -99,8 +101,6 @@ test "a name is the same in every kind of line, even if its words look like amou
     }
   }
 }
-
-const shade_advice = "A shade has six digits, and a maker's number is written without the #"
 
 test "a shade that's malformed or out of place is named" {
   for (color, word) in [

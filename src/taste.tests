@@ -1,7 +1,8 @@
+import ./phrases { small_swatch, usual_swatch }
 import ./plan { Plan }
 import ./planner
 import ./project_file
-import ./samples { Oddments, Sweater }
+import ./samples { Scraps, Sweater }
 import ./written { in_grams }
 
 const yoke: Str = embed "../examples/yoke.txt"
@@ -39,7 +40,7 @@ test "no piece begins or ends with a single row of a color" {
 
 test "colors that look alike are kept apart" {
   text = """
-    swatch 10 stitches, 10 rows, 1 g
+    {small_swatch}
     ball 50 g navy
     ball 50 g ink #101070
     ball 50 g ivory
@@ -66,7 +67,7 @@ test "a seed repeats its design, and another seed gives another" {
 test "a color is scarce by the stitches that it can knit, and not by its grams" {
   // There's more gold than pink by weight, but it knits 2,250 stitches and the pink 13,500.
   start = """
-    swatch 10 stitches, 10 rows, 1 g, 200 m per 100 g
+    {small_swatch}, 200 m per 100 g
     piece body: round, single
     80 rows of 300
     40 rows of 50
@@ -96,7 +97,7 @@ test "a plain body doesn't squeeze the stripes above it" {
 
 test "a trim of one row at a piece's edge isn't counted as a sliver" {
   project = project_file.read("""
-    swatch 10 stitches, 10 rows, 1 g
+    {small_swatch}
     stripes 3 to 8 rows
     ball 50 g navy
     piece body: round, single
@@ -113,7 +114,7 @@ test "a trim stays as thin as it was asked for, where the yarn allows" {
 }
 
 const two_blues = """
-  swatch 30 stitches, 40 rows, 9.6 g
+  {usual_swatch}
   ball 400 g navy
   ball 400 g midnight blue
   ball 400 g ivory
@@ -135,7 +136,7 @@ test "scraps that go unused don't put colors that look alike together" {
 
 test "a scrap that's too small for any stripe doesn't keep a usable one out" {
   text = """
-    swatch 30 stitches, 40 rows, 9.6 g
+    {usual_swatch}
     ball 400 g navy
     ball 400 g teal
     ball 400 g ivory
@@ -153,14 +154,14 @@ test "a scrap that's too small for any stripe doesn't keep a usable one out" {
   expect design(text, each(1..=14)).colors.has(3)
 }
 
-fn stripes_of(project: Project, seed: Int) -> List<Text> {
+fn named_stripes(project: Project, seed: Int) -> List<Text> {
   plan = planner.design(project, seed, effort: 10) catch _ { return [] }
   plan.stripes.map(stripe => "{stripe.rows} {project.colors[stripe.color].name}")
 }
 
 test "scraps that are too small for any stripe don't change a design" (
   sweater: Sweater,
-  scraps: Oddments,
+  scraps: Scraps,
   is_ribbed: Bool,
   seed: u8,
 ) {
@@ -171,13 +172,13 @@ test "scraps that are too small for any stripe don't change a design" (
   }
 
   plenty = "ball 2000 g navy\nball 2000 g ivory\nball 2000 g teal"
-  expect stripes_of(sweater.project(lines + plenty, is_ribbed), seed)
-    == stripes_of(sweater.project(plenty, is_ribbed), seed)
+  expect named_stripes(sweater.project(lines + plenty, is_ribbed), seed)
+    == named_stripes(sweater.project(plenty, is_ribbed), seed)
 }
 
 test "whatever scraps there are, colors that look alike are kept apart" (
   sweater: Sweater,
-  scraps: Oddments,
+  scraps: Scraps,
   seed: u8,
 ) {
   // It's knitted in the round, in stripes of 2 to 7 rows, and the scraps are 2 to 5 g.
