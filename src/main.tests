@@ -1,7 +1,10 @@
 // These tests run the real main on a simulated machine.
 import tasks
 import server/scenarios { CommandResult, run_command, start_command }
-import ./phrases { shade_advice, small_swatch, usual_swatch }
+import ./phrases {
+  banded_settings, exact_settings, hat_lines, navy_and_ivory, shade_advice, small_swatch,
+  usual_swatch,
+}
 import ./samples { Asks, Sample }
 import ./written { Hue, Written, WrittenBall }
 
@@ -9,7 +12,7 @@ const yoke: [u8] = embed "../examples/yoke.txt"
 const mixed: [u8] = embed "../examples/mixed.txt"
 
 // A stitch weighs 0.01 g. Only one design fits: red, blue, red.
-const tiny = """
+pub const tiny = """
   {small_swatch}
   tail 1 stitch
   stripes 2 to 2 rows
@@ -22,7 +25,7 @@ const tiny = """
   rows 5 4 3
   """
 
-const tiny_instructions = """
+pub const tiny_instructions = """
   Stripes, from the bottom up
   Stripe  Rows  Color
        1     2  red
@@ -57,11 +60,11 @@ const tiny_instructions = """
 
   """
 
-fn with_tool(scene: fn()) {
+pub fn with_tool(scene: fn()) {
   scenarios.run(main, autostart: false, files: [("tiny", tiny)], scene)
 }
 
-fn refusal(exit_code: Int, message: Str) -> CommandResult {
+pub fn exit_with(exit_code: Int, message: Str) -> CommandResult {
   CommandResult { exit_code, stderr: "stripes: {message}\n" }
 }
 
@@ -90,11 +93,11 @@ test "--seed chooses the design, and is 1 if it's left out" with scenarios {
 
 test "input that can't be used exits with 2" with scenarios {
   with_tool(() => {
-    expect run_command("x") == refusal(2, `"x": no such file or folder`)
-    expect run_command("", input: [0xff]) == refusal(2, "the project isn't UTF-8 text")
-    expect run_command("", input: "") == refusal(2, "there's no swatch")
+    expect run_command("x") == exit_with(2, `"x": no such file or folder`)
+    expect run_command("", input: [0xff]) == exit_with(2, "the project isn't UTF-8 text")
+    expect run_command("", input: "") == exit_with(2, "there's no swatch")
     expect run_command("", input: "\nmargin 5")
-      == refusal(2, "line 2: expected a line like: margin 10%")
+      == exit_with(2, "line 2: expected a line like: margin 10%")
     expect run_command("tiny --seed x").exit_code == 2
   })
 }
@@ -102,27 +105,19 @@ test "input that can't be used exits with 2" with scenarios {
 test "a project with no design exits with 1, and says why" with scenarios {
   with_tool(() => {
     expect run_command("", input: tiny.replace("blue", "red"))
-      == refusal(1, "stripes need at least two colors")
+      == exit_with(1, "stripes need at least two colors")
     expect run_command("", input: tiny.replace("2 g red", "0.2 g red"))
-      == refusal(1, "not enough yarn: at least 0.21 g short, even before tails")
-    expect run_command("", input: tiny.replace("0.5 g blue", "0.4 g blue")) == refusal(
+      == exit_with(1, "not enough yarn: at least 0.21 g short, even before tails")
+    expect run_command("", input: tiny.replace("0.5 g blue", "0.4 g blue")) == exit_with(
       1,
       "found no stripes that the yarn covers: the closest were 0.02 g short. "
         + "Add yarn in a scarce or new color, allow more stripe heights, or try another --seed",
     )
-    expect run_command("", input: tiny.replace("2 to 2", "1 to 1")) == refusal(
+    expect run_command("", input: tiny.replace("2 to 2", "1 to 1")) == exit_with(
       1,
       "found no stripes that leave each color at the edge where it's next needed. "
         + "Allow stripes of an even height, or add a color",
     )
-  })
-}
-
-test "a shortage is given in grams, at the swatch's weight per stitch" with scenarios {
-  // A stitch weighs 1/7 g. The rows have 84 stitches, and the balls can knit 12 and 3 of them.
-  with_tool(() => {
-    expect run_command("", input: tiny.replace("10 stitches, 10 rows", "7 stitches, 1 row"))
-      == refusal(1, "not enough yarn: at least 9.86 g short, even before tails")
   })
 }
 
@@ -147,14 +142,6 @@ test "a reader that goes away ends the tool with 141" with scenarios {
   })
 }
 
-// A stitch weighs 0.01 g, and no yarn goes to tails or a margin.
-const exact_settings = """
-  {small_swatch}
-  margin 0%
-  tail 0 stitches
-  stripes 2 to 2 rows
-  """
-
 test "a piece that says neither pair nor single gets a question, and no plan" with scenarios {
   with_tool(() => {
     for (pieces, line, name) in [
@@ -174,7 +161,7 @@ test "a piece that says neither pair nor single gets a question, and no plan" wi
       ("piece cowl: round\nrows 20 20 10 10\n", 7, "cowl"),
     ] {
       expect run_command("", input: "{exact_settings}\nball 10 g red\nball 0.6 g blue\n{pieces}")
-        == refusal(2, "line {line}: say whether \"{name}\" is a pair or single")
+        == exit_with(2, "line {line}: say whether \"{name}\" is a pair or single")
     }
   })
 }
@@ -235,7 +222,7 @@ test "a maker's number after a # is refused, and isn't dropped from the name" wi
       ("ball 10 g red\nball 10 g blue #8555\n{hat}", 6, "#8555"),
       ("ball 10 g red\nball 10 g blue #000080ff\n{hat}", 6, "#000080ff"),
     ] {
-      expect run_command("", input: "{exact_settings}\n{rest}") == refusal(
+      expect run_command("", input: "{exact_settings}\n{rest}") == exit_with(
         2,
         "line {line}: can't take \"{word}\" as a shade: "
           + "expected a line like: ball 35.5 g moss green #8a9a5b. {shade_advice}",
@@ -410,25 +397,6 @@ test "a band on the main swatch changes nothing by itself" with scenarios {
   })
 }
 
-const banded_settings = exact_settings.replace("1 g", "1 g, 200 m per 100 g")
-const hat_lines = "piece hat: round, single\nrows 20 20 10 10\n"
-
-test "with a yarn line, a shortage is given in the main swatch's yarn" with scenarios {
-  // A blue stitch weighs 0.02 g. The rows have 60 stitches, and either stripe takes 30 or more.
-  start = "{banded_settings}\nyarn blue: 100 m per 100 g\n"
-  with_tool(() => {
-    expect run_command("", input: "{start}ball 0.3 g red\nball 0.5 g blue\n{hat_lines}") == refusal(
-      1,
-      "not enough yarn: at least 0.05 g short in the main swatch's yarn, even before tails",
-    )
-    expect run_command("", input: "{start}ball 10 g red\nball 0.5 g blue\n{hat_lines}") == refusal(
-      1,
-      "found no stripes that the yarn covers: the closest were 0.05 g short in the main swatch's yarn. "
-        + "Add yarn in a scarce or new color, allow more stripe heights, or try another --seed",
-    )
-  })
-}
-
 test "a mistake in a yarn line exits with 2, and gives the line and the color" with scenarios {
   teal = "ball 10 g teal\nyarn teal: 180 m per 100 g"
   with_tool(() => {
@@ -460,12 +428,10 @@ test "a mistake in a yarn line exits with 2, and gives the line and the color" w
       ),
     ] {
       expect run_command("", input: "{settings}\nball 10 g red\n{lines}\n{hat_lines}")
-        == refusal(2, message)
+        == exit_with(2, message)
     }
   })
 }
-
-const navy_and_ivory = "{small_swatch}\nball 20 g navy\nball 20 g ivory\n"
 
 test "a mistake after in exits with 2, and gives the line and any color" with scenarios {
   with_tool(() => {
@@ -479,7 +445,7 @@ test "a mistake after in exits with 2, and gives the line and any color" with sc
       ),
     ] {
       expect run_command("", input: "{navy_and_ivory}piece body: round, single\n{rows}\n")
-        == refusal(2, message)
+        == exit_with(2, message)
     }
   })
 }
@@ -700,41 +666,17 @@ test "colors that can't be given as they were asked for exit with 1, and say whe
   body = "{navy_and_ivory}piece body: round, single\n12 rows of 40 in navy\n"
   sleeve = "piece sleeve: round, pair, down\nmatch top to top of body\nrow 9\nrow 9 in ivory"
   with_tool(() => {
-    expect run_command("", input: "{body}{sleeve}") == refusal(
+    expect run_command("", input: "{body}{sleeve}") == exit_with(
       1,
       `row 11 of "body" in "navy" is level with row 2 of "sleeve" in "ivory". `
         + "Rows at one height have one color, so that the stripes line up",
     )
-    expect run_command("", input: "{body}row 40\n9 rows of 40 in ivory") == refusal(
+    expect run_command("", input: "{body}row 40\n9 rows of 40 in ivory") == exit_with(
       1,
       "found no stripes of 2 to 8 rows that fit around the colors you asked for, "
         + `near row 13 of "body". `
         + "Ask for a color on more or fewer rows, or allow more stripe heights",
     )
-  })
-}
-
-const short_color = "not enough yarn for the rows you asked for, and any that are level with them:"
-
-test "each color that's too little for the rows that ask for it is named" with scenarios {
-  // The gold can knit 270 stitches, or 135 as a heavier yarn. Each cuff takes 304.
-  start =
-    "{navy_and_ivory}ball 3 g gold\npiece sleeve: round, pair\n6 rows of 40 in gold\n8 rows of 44\n"
-  with_tool(() => {
-    for (more, message) in [
-      ("", "{short_color} \"gold\" is at least 3.38 g short"),
-      (
-        "yarn gold: swatch 10 stitches, 10 rows, 2 g",
-        "{short_color} \"gold\" is at least 9.46 g short",
-      ),
-      (
-        "row 901 in navy",
-        "{short_color} \"navy\" is at least 18.52 g short, and \"gold\" is at least 3.38 g short",
-      ),
-      ("row 2000", "not enough yarn: at least 13.14 g short, even before tails"),
-    ] {
-      expect run_command("", input: "{start}{more}") == refusal(1, message)
-    }
   })
 }
 
@@ -745,20 +687,15 @@ test "if no stripes are found, the advice covers the rows that were asked for" w
     // After the trim, the navy is waiting at the other edge.
     trimmed =
       "piece back: flat, single\n9 rows of 40 in navy\nrow 40 in ivory\n9 rows of 40 in navy"
-    expect run_command("", input: "{navy_and_ivory}{trimmed}") == refusal(
+    expect run_command("", input: "{navy_and_ivory}{trimmed}") == exit_with(
       1,
       "{wrong_edge}: row 11 of \"back\" needs \"navy\" at the other edge. "
         + "Ask for one row more or fewer before it, or allow more stripe heights",
     )
 
-    // The navy can knit the rows, but can't also cast on and leave tails.
-    ribbed = "piece body: round, single\n18 rows of 100 in navy\n2 rows of 100"
-    expect run_command("", input: "{navy_and_ivory}{ribbed}")
-      == refusal(1, "{short_color} \"navy\" is at least 1.24 g short")
-
-    // It can knit the ribbing, but not the second stripe that the other rows need.
+    // The navy can knit the ribbing, but not the second stripe that the other rows need.
     taller = "piece body: round, single\n17 rows of 98 in navy\n9 rows of 10"
-    expect run_command("", input: "{navy_and_ivory}{taller}") == refusal(
+    expect run_command("", input: "{navy_and_ivory}{taller}") == exit_with(
       1,
       "found no stripes that the yarn covers: the closest were 0.10 g short. "
         + "Add yarn in a color you asked for, or a scarce or new color, allow more stripe heights, or try another --seed",
@@ -776,7 +713,7 @@ test "a ball whose name says held double gets no plan, whatever its yarn line sa
     ] {
       balls = "ball 300 g navy\nball 30 g {name}{more}"
       input = "{usual_swatch}\n{balls}\npiece body: round, single\n60 rows of 100\n"
-      expect run_command("", input) == refusal(
+      expect run_command("", input) == exit_with(
         2,
         "line 3: \"held double\" belongs on a yarn line, and not in the name \"{name}\". "
           + "Take it out, and write a line like: yarn moss green: 225 m per 100 g, held double",
@@ -799,11 +736,12 @@ test "a refusal over edges names the row, and its advice works" with scenarios {
 
     """
   with_tool(() => {
-    expect run_command("", input: "{start}12 rows of 42 in navy\n93 rows from 42 to 72") == refusal(
-      1,
-      "{wrong_edge}: row 16 of \"sleeve\" needs \"navy\" at the other edge. "
-        + "Ask for one row more or fewer before it, or allow more stripe heights",
-    )
+    expect run_command("", input: "{start}12 rows of 42 in navy\n93 rows from 42 to 72")
+      == exit_with(
+        1,
+        "{wrong_edge}: row 16 of \"sleeve\" needs \"navy\" at the other edge. "
+          + "Ask for one row more or fewer before it, or allow more stripe heights",
+      )
     for cuff in [11, 13] {
       input = "{start}{cuff} rows of 42 in navy\n{105 - cuff} rows from 42 to 72"
       expect run_command("", input).exit_code == 0
@@ -882,83 +820,6 @@ test "a third color is suggested where two can't change edges" {
     == "{wrong_edge}: row 52 of \"back\" needs \"navy\" at the other edge. "
       + "Ask for one row more or fewer before it, allow more stripe heights, or add a color"
   expect reason_against("{navy_and_ivory}{back}ball 20 g teal") == ""
-}
-
-test "a color that's short once its tails and ends are counted is named" with scenarios {
-  fine = "{small_swatch}\nmargin 0%\nball 20 g navy\nball 20 g ivory"
-  cuffs = "piece sleeve: round, pair\n6 rows of 40 in gold\n4 rows of 44"
-  with_tool(() => {
-    for (input, grams) in [
-      (
-        "{usual_swatch}\nball 300 g navy\nball 300 g ivory\nball 9 g gold\n"
-          + "piece sleeve: round, pair\n12 rows of 40 in gold\n90 rows of 50",
-        "0.61",
-      ),
-      ("{fine}\nball 11 g gold\n{cuffs}\nyarn gold: swatch 10 stitches, 10 rows, 2 g", "1.16"),
-      ("{fine}\nball 6.07 g gold\n{cuffs}", "0.01"),
-      (
-        "{fine}\nball 2 g gold\npiece body: round, single\n4 rows of 50\n3 rows of 50 in gold\n"
-          + "piece sleeve: round, pair\nmatch top to row 6 of body\n6 rows of 20",
-        "1.92",
-      ),
-    ] {
-      expect run_command("", input)
-        == refusal(1, "{short_color} \"gold\" is at least {grams} g short")
-    }
-  })
-}
-
-test "a color that's just enough for its cuffs is used up, beside a name with double in it"
-    with scenarios {
-  input = """
-    {small_swatch}
-    margin 0%
-    stripes 4 to 4 rows
-    ball 20 g double knit navy
-    ball 6.08 g gold
-    piece sleeve: round, pair
-    6 rows of 40 in gold
-    4 rows of 44
-    """
-  stdout = """
-    Stripes, from the bottom up
-    Stripe  Rows  Color
-         1     6  gold
-         2     4  double knit navy
-
-    Yarn, with at least 0% of each ball to spare
-    Ball  Color              Weight    Used     Left
-       1  double knit navy  20.00 g  4.88 g  15.12 g
-       2  gold               6.08 g  6.08 g   0.00 g
-
-    Knit sleeve 1 of 2: bottom up, in the round
-    Row  Stitches  Color             Ball  Before the row  After it
-      1        40  gold                 2  join
-      2        40  gold                 2
-      3        40  gold                 2
-      4        40  gold                 2
-      5        40  gold                 2
-      6        40  gold                 2                  cut
-      7        44  double knit navy     1  join
-      8        44  double knit navy     1
-      9        44  double knit navy     1
-     10        44  double knit navy     1                  cut
-
-    Knit sleeve 2 of 2: bottom up, in the round
-    Row  Stitches  Color             Ball  Before the row  After it
-      1        40  gold                 2  join
-      2        40  gold                 2
-      3        40  gold                 2
-      4        40  gold                 2
-      5        40  gold                 2
-      6        40  gold                 2                  cut
-      7        44  double knit navy     1  join
-      8        44  double knit navy     1
-      9        44  double knit navy     1
-     10        44  double knit navy     1                  cut
-
-    """
-  with_tool(() => { expect run_command("", input) == CommandResult { stdout } })
 }
 
 test "a scrap that's too small to use is still listed" with scenarios {
@@ -1117,7 +978,7 @@ test "each kind of refusal over stripes has its own message" with scenarios {
           + "Add yarn in a scarce or new color, allow more stripe heights, or try another --seed",
       ),
     ] {
-      expect run_command("", input) == refusal(1, message)
+      expect run_command("", input) == exit_with(1, message)
     }
   })
 }
@@ -1126,7 +987,7 @@ test "single sleeves that aren't level exit with 2" with scenarios {
   sleeves = "piece left sleeve: round, single\n6 rows of 20\n"
     + "piece right sleeve: round, single\nmatch top to top of left sleeve\n5 rows of 20"
   with_tool(() => {
-    expect run_command("", input: "{navy_and_ivory}{sleeves}") == refusal(
+    expect run_command("", input: "{navy_and_ivory}{sleeves}") == exit_with(
       2,
       `line 4: no other sleeve begins and ends level with "left sleeve", so they wouldn't match. `
         + "Write both sleeves as one pair",

@@ -1,5 +1,5 @@
 // Small generated projects, for the tests of several modules.
-import ./phrases { usual_swatch }
+import ./phrases { small_swatch, usual_swatch }
 import ./project { Project }
 import ./project_file
 import ./written { Hue, Number, Request, RowLine, Skein, Written, WrittenBall, WrittenPiece }
@@ -140,3 +140,8 @@ type ScrapWeight = Int where 1 <= it <= 2500
 pub type Scraps = List<Scrap> where 1 <= it.size <= 6
 
 pub fn Scrap.line(self) -> Text { "ball {written.in_grams(@weight)} scrap {@color}\n" }
+
+// A stitch weighs 0.01 g, and nothing is held back.
+pub fn exact_project(lines: [Str]) -> Project {
+  project_file.read("{small_swatch}\nmargin 0%\ntail 0 stitches\n{lines.join("\n")}")
+}

@@ -5,17 +5,11 @@ import ./planner { design }
 import ./project { Preferences }
 import ./project_file
 import ./refusal { Refusal }
-import ./samples { Asks, Scraps, Sample, Sweater }
-import ./shortage { Shortage }
-import ./written { Written, WrittenBall, Yarns }
+import ./samples { Asks, Scraps, Sample, Sweater, exact_project }
+import ./written { WrittenBall }
 
 const cardigan: Str = embed "../examples/cardigan.txt"
 const yoke: Str = embed "../examples/yoke.txt"
-
-// A stitch weighs 0.01 g, and nothing is held back.
-fn exact_project(lines: [Str]) -> Project {
-  project_file.read("{small_swatch}\nmargin 0%\ntail 0 stitches\n{lines.join("\n")}")
-}
 
 // Tries every way to go on from these stripes.
 fn can_finish(edit allotter: Allotter, project: Project, stripes: [Stripe], left: Int) -> Bool {
@@ -120,54 +114,6 @@ test "one color is enough only for one stripe" {
   ) fails Refusal.one_color
 }
 
-test "the second sleeve counts toward the yarn that's needed" {
-  project =
-    exact_project(["ball 1 g red\nball 0.5 g blue\npiece sleeve: round pair\n10 rows of 10"])
-  expect design(project, 1) fails Refusal.too_little_yarn(50)
-}
-
-test "there's not enough yarn only if the rows alone take more than there is" {
-  // The row takes 3 stitches' worth, with casting on and binding off.
-  one_stitch = "piece dot: round, single\nrow 1"
-  expect design(exact_project(["ball 0.03 g red", one_stitch]), 1).remainder(0).left == 0
-  expect design(exact_project(["ball 0.01 g red", one_stitch]), 1) fails Refusal.runs_out(2, false)
-
-  expect design(
-    exact_project(["ball 0.01 g red\npiece dash: round, single\nrow 2"]),
-    1,
-  ) fails Refusal.too_little_yarn(1)
-}
-
-test "there's not enough yarn just if the balls, each in its own yarn, can't knit the rows" (
-  sample: Sample,
-  yarns: Yarns,
-) {
-  var written = Written { ..sample.written(), yarns }
-  for edit ball in written.balls { ball.weight = ball.weight.ceil_div(20) }
-  written.balls[0].hue = :moss  // So there are at least two colors.
-
-  // Each ball is knitted a stitch at a time, until one more would cut into its margin.
-  var short = written.pieces.sum(piece => piece.copies() * piece.stitches().sum())
-  for ball in written.balls {
-    stitch = written.stitch_of(ball.hue)
-    var knitted = 0
-    while (ball.weight - stitch.weigh(knitted + 1)) * 100 >= ball.weight * written.margin() {
-      knitted += 1
-    }
-
-    short -= knitted
-  }
-
-  project = project_file.read(written.text())
-  if short > 0 {
-    expect design(project, 1, effort: 1) fails Refusal.too_little_yarn(said) and said == short
-  } else {
-    _ = design(project, 1, effort: 1) catch failure {
-      expect failure is :runs_out(_, false) | :wrong_edges
-    }
-  }
-}
-
 test "there may be yarn enough in all, but too little to keep neighbors distinct" {
   project =
     exact_project(["ball 90 g red\nball 0.05 g blue\npiece body: round, single\n12 rows of 10"])
@@ -253,27 +199,6 @@ test "one color is enough for a tall garment just if every row of it is asked fo
   expect design(exact_project([start, "row 1 in red"]), 1, effort: 1).stripes
     == [Stripe { color: 0, rows: 10_001 }]
   expect design(exact_project([start, "row 1"]), 1) fails Refusal.one_color
-}
-
-test "a color has to knit the rows that ask for it, and those beside them that ask for no other" {
-  start = "ball 9 g red\nball 0.1 g blue\nball 0.1 g blue\npiece body: round, single\nrow 5"
-  sleeve = "row 5\npiece sleeve: round, pair\nmatch top to top of body\nrow 1"
-  one_short: List<Shortage> = [Shortage { color: 1, stitches: 1 }]
-  for (body_row, sleeve_row) in [
-    ("row 1 in blue", "row 10"),
-    ("row 1", "row 10 in blue"),
-    ("row 21 in blue", "row 10 in red"),
-  ] {
-    project = exact_project([start, body_row, sleeve, sleeve_row, "row 1"])
-    expect design(project, 1) fails Refusal.too_little_of(said) and said == one_short
-  }
-
-  expect design(
-    exact_project([start, "row 20 in blue", sleeve, "row 1 in red", "row 1"]),
-    1,
-  ) fails Refusal.clash(_)
-  expect design(exact_project([start, "row 5\nrows 10 10 in blue\nrow 5"]), 1).colors
-    == [0, 0, 1, 1, 0]
 }
 
 test "a flat sweater's edges aren't lost for good in the hunt for yarn" {
