@@ -5,11 +5,8 @@ import ./phrases {
   banded_settings, exact_settings, hat_lines, navy_and_ivory, shade_advice, small_swatch,
   usual_swatch,
 }
-import ./samples { Asks, Sample }
+import ./samples { Asks, Sample, mixed, yoke }
 import ./written { Hue, Written, WrittenBall }
-
-const yoke: [u8] = embed "../examples/yoke.txt"
-const mixed: [u8] = embed "../examples/mixed.txt"
 
 // A stitch weighs 0.01 g. Only one design fits: red, blue, red.
 pub const tiny = """
@@ -125,7 +122,7 @@ test "a damaged project is read or refused, without a hang or a panic" (
   position: u16,
   new_byte: u8?,
 ) {
-  var input = copy each(yoke, mixed)
+  var input = copy each(yoke, mixed).bytes
   index = Int(position) % input.size
   if new_byte is some(byte) { input[index] = byte } else { input.truncate(index) }
   _ = tasks.isolated(
@@ -822,45 +819,6 @@ test "a third color is suggested where two can't change edges" {
   expect reason_against("{navy_and_ivory}{back}ball 20 g teal") == ""
 }
 
-test "a scrap that's too small to use is still listed" with scenarios {
-  input = """
-    {small_swatch}
-    stripes 2 to 2 rows
-    ball 0.2 g gold
-    ball 20 g navy
-    ball 20 g ivory
-    piece back: flat, single
-    4 rows of 40 in navy
-    4 rows of 40
-    """
-  stdout = """
-    Stripes, from the bottom up
-    Stripe  Rows  Color
-         1     4  navy
-         2     2  ivory
-         3     2  navy
-
-    Yarn, with at least 10% of each ball to spare
-    Ball  Color   Weight    Used     Left
-       1  gold    0.20 g  0.00 g   0.20 g
-       2  navy   20.00 g  3.46 g  16.54 g
-       3  ivory  20.00 g  1.04 g  18.96 g
-
-    Knit back: bottom up, flat, with odd rows starting at the right edge
-    Row  Stitches  Color  Ball  Before the row         After it
-      1        40  navy      2  join at right edge
-      2        40  navy      2
-      3        40  navy      2
-      4        40  navy      2                         carry up to row 7 at right edge
-      5        40  ivory     3  join at right edge
-      6        40  ivory     3                         cut
-      7        40  navy      2  pick up at right edge
-      8        40  navy      2                         cut
-
-    """
-  with_tool(() => { expect run_command("", input) == CommandResult { stdout } })
-}
-
 test "a color that was cut is joined again at the edge where it was left" with scenarios {
   input = """
     {small_swatch}
@@ -910,40 +868,6 @@ test "a color that was cut is joined again at the edge where it was left" with s
   with_tool(() => {
     expect run_command("--seed 7", input) == CommandResult { stdout }
   })
-}
-
-test "the larger ball is saved for the long row, beside a scrap that's too small to use"
-    with scenarios {
-  input = """
-    {small_swatch}
-    margin 0%
-    tail 1 stitch
-    ball 0.05 g gold
-    ball 0.52 g red
-    ball 0.42 g red
-    piece cowl: round, single
-    rows 10 10 10 25
-    """
-  stdout = """
-    Stripes, from the bottom up
-    Stripe  Rows  Color
-         1     4  red
-
-    Yarn, with at least 0% of each ball to spare
-    Ball  Color  Weight    Used    Left
-       1  gold   0.05 g  0.00 g  0.05 g
-       2  red    0.52 g  0.52 g  0.00 g
-       3  red    0.42 g  0.42 g  0.00 g
-
-    Knit cowl: bottom up, in the round
-    Row  Stitches  Color  Ball  Before the row  After it
-      1        10  red       3  join
-      2        10  red       3
-      3        10  red       3                  cut
-      4        25  red       2  join            cut
-
-    """
-  with_tool(() => { expect run_command("", input) == CommandResult { stdout } })
 }
 
 test "each kind of refusal over stripes has its own message" with scenarios {

@@ -1,8 +1,15 @@
-// Small generated projects, for the tests of several modules.
+// Projects for the tests of several modules: the examples, and generated ones.
 import ./phrases { small_swatch, usual_swatch }
+import ./plan { Plan }
+import ./planner
 import ./project { Project }
 import ./project_file
 import ./written { Hue, Number, Request, RowLine, Skein, Written, WrittenBall, WrittenPiece }
+
+pub const cardigan: Str = embed "../examples/cardigan.txt"
+pub const mixed: Str = embed "../examples/mixed.txt"
+pub const ribbed: Str = embed "../examples/ribbed.txt"
+pub const yoke: Str = embed "../examples/yoke.txt"
 
 type Small = Int where 0 <= it <= 5
 type Width = Int where 1 <= it <= 12
@@ -112,11 +119,11 @@ pub data Sweater {
   sleeve: (RibRows, BodyRows)?,
 }
 
-// If it's `ribbed`, the hem, the neck and the cuffs are asked for in navy.
-pub fn Sweater.project(self, balls: Str, ribbed: Bool) -> Project {
+// If it's `is_ribbed`, the hem, the neck and the cuffs are asked for in navy.
+pub fn Sweater.project(self, balls: Str, is_ribbed: Bool) -> Project {
   shortest = 1 + @shortest % 4
   shape = if @is_flat { "flat" } else { "round" }
-  rib = if ribbed { " in navy" } else { "" }
+  rib = if is_ribbed { " in navy" } else { "" }
   var text = """
     {usual_swatch}
     stripes {shortest} to {shortest + @spread} rows
@@ -144,4 +151,8 @@ pub fn Scrap.line(self) -> Text { "ball {written.in_grams(@weight)} scrap {@colo
 // A stitch weighs 0.01 g, and nothing is held back.
 pub fn exact_project(lines: [Str]) -> Project {
   project_file.read("{small_swatch}\nmargin 0%\ntail 0 stitches\n{lines.join("\n")}")
+}
+
+pub fn designed(text: Str, seed: Int) -> Plan {
+  planner.design(project_file.read(text), seed, effort: 500)
 }

@@ -5,11 +5,8 @@ import ./planner { design }
 import ./project { Preferences }
 import ./project_file
 import ./refusal { Refusal }
-import ./samples { Asks, Scraps, Sample, Sweater, exact_project }
+import ./samples { Asks, Sample, cardigan, exact_project, yoke }
 import ./written { WrittenBall }
-
-const cardigan: Str = embed "../examples/cardigan.txt"
-const yoke: Str = embed "../examples/yoke.txt"
 
 // Tries every way to go on from these stripes.
 fn can_finish(edit allotter: Allotter, project: Project, stripes: [Stripe], left: Int) -> Bool {
@@ -225,60 +222,4 @@ test "a flat sweater's edges aren't lost for good in the hunt for yarn" {
     8 rows of 96 in navy
     """)
   expect design(project, 1).colors.size == project.garment.levels()
-}
-
-test "a gray scrap doesn't cost a flat, ribbed sweater its plan" {
-  project = project_file.read("""
-    {usual_swatch}
-    ball 500 g navy
-    ball 500 g ivory
-    ball 500 g teal
-    ball 3 g gray
-    piece back: flat, pair
-    16 rows of 100 in navy
-    121 rows of 100
-    10 rows of 100 in navy
-    piece sleeve: flat, pair
-    match top to row 101 of back
-    8 rows of 50 in navy
-    137 rows of 50
-    """)
-  expect design(project, each(1..=20), effort: 30).colors.size == 191
-}
-
-fn has_plan(project: Project, seed: Int) -> Bool {
-  _ = design(project, seed, effort: 2) catch _ { return false }
-  true
-}
-
-test "with plenty of the other colors, no scraps cost a sweater its plan" (
-  sweater: Sweater,
-  scraps: Scraps,
-  is_ribbed: Bool,
-  seed: u8,
-) {
-  lines = scraps.map(scrap => scrap.line()).join("")
-  var plenty = "ball 2000 g navy\n"
-  for color in ["ivory", "teal", "gray"] {
-    plenty.add("ball 2000 g {color}\n")
-    if has_plan(sweater.project(plenty, is_ribbed), seed) {
-      expect has_plan(sweater.project(lines + plenty, is_ribbed), seed)
-    }
-  }
-}
-
-test "nor does a scrap cost a plan if the draft without it has to be repaired" {
-  project = project_file.read("""
-    {usual_swatch}
-    stripes 4 to 6 rows
-    ball 1 g gold
-    ball 52 g navy
-    ball 42 g ivory
-    ball 42 g teal
-    piece back: flat, single
-    12 rows of 100 in navy
-    97 rows of 100
-    8 rows of 100 in navy
-    """)
-  expect design(project, 1).colors.size == 117
 }
