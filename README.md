@@ -78,8 +78,8 @@ third stripes.
 listed them, and "Used" includes tails, carried yarn, casting on and binding off.
 
 **The other tables are the instructions,** with a line for each row in the order you knit it. "Join"
-means that you start a new end from that ball, and "cut" that you cut it and leave a tail. "Carry up"
-means that you leave the yarn attached until the row where you "pick up". On a flat piece, these
+means that you start a new end from that ball, and "cut" that you cut it and leave a tail. "Carry
+up" means that you leave the yarn attached until the row where you "pick up". On a flat piece, these
 notes also say at which edge the yarn is.
 
 No plan is printed until it has passed a check that's proved to keep each ball's margin and to line
@@ -94,8 +94,8 @@ some other number. With no file, the program reads standard input. There are fou
 try in examples/: yoke.txt is knitted in the round, cardigan.txt is in flat pieces, mixed.txt has a
 bag of different yarns, and ribbed.txt asks for navy ribbing.
 
-The program exits with 0 if it prints a plan. It exits with 1 if it finds no design, and with 2 for a
-mistake in the input, and in both cases it says why. It exits with 3 if the output couldn't be
+The program exits with 0 if it prints a plan. It exits with 1 if it finds no design, and with 2 for
+a mistake in the input, and in both cases it says why. It exits with 3 if the output couldn't be
 written, or with 141 if a pipe was closed.
 
 ## Describing a project
@@ -126,8 +126,8 @@ A comment is a line that starts with `#`, or what follows a `#` that stands by i
 ### Yarn
 
 The swatch stands for every color that has no `yarn` line. Balls with the same color name are one
-color. Colors that look alike are kept apart where the yarn allows, if their shades are known, either
-from a code such as `#d8cbb0` or from a web color name such as navy or dark green.
+color. Colors that look alike are kept apart where the yarn allows, if their shades are known,
+either from a code such as `#d8cbb0` or from a web color name such as navy or dark green.
 
 A shade is `#` and exactly six hex digits, in either case, and comes after the name. Write a maker's
 number without the `#`: `red 815` and `red 816` are two colors, and `red #815` is refused.
@@ -141,13 +141,13 @@ names, such as `navy wool` and `navy cotton`. It gives the ball band, or a swatc
     yarn rust: swatch 30 stitches, 40 rows, 11.2 g
 
 It may come before or after its balls, and names the color as they do, in any case, without the
-shade. To use a band, end the main swatch's line with its own, as above: a stitch is taken to use the
-same length of any yarn. A length is a whole number from 1 to 10,000, in `m` or `yd`.
+shade. To use a band, end the main swatch's line with its own, as above: a stitch is taken to use
+the same length of any yarn. A length is a whole number from 1 to 10,000, in `m` or `yd`.
 
 `held double` may end either kind of line, and means two strands from the one ball. With a band, a
 stitch then weighs twice as much. Knit a color's own swatch double too, since its weight stands. The
-instructions say "join double" for that color. A ball is refused if its own name has `held double` in
-it, in upper or lower case.
+instructions say "join double" for that color. A ball is refused if its own name has `held double`
+in it, in upper or lower case.
 
 A `yarn` line is refused if no ball has its color, if that color already has one, or if its stitch
 would weigh more than three times the main swatch's, or less than a third, after any doubling.
@@ -159,9 +159,9 @@ swatch's yarn, unless the message names a color.
 ### Pieces
 
 A piece is `flat` or `round`. Every piece also says `pair`, if you knit two of it, or `single`. Add
-`down` if you knit it from the top. If several `single` pieces have "sleeve" in their names, each has
-to begin and end level with another, though "sleeveless" doesn't count. Each piece after the first
-says where it meets one earlier piece:
+`down` if you knit it from the top. If several `single` pieces have "sleeve" in their names, each
+has to begin and end level with another, though "sleeveless" doesn't count. Each piece after the
+first says where it meets one earlier piece:
 
 | Line | Meaning |
 |-|-|
@@ -212,8 +212,8 @@ Casting on and binding off are each counted as one more row of yarn, at both end
 
 ### Writing a project
 
-- Keywords such as `ball`, `piece`, `flat` and `in` have to be in lower case. The names of colors and
-  pieces may be in any case.
+- Keywords such as `ball`, `piece`, `flat` and `in` have to be in lower case. The names of colors
+  and pieces may be in any case.
 - No count or weight may be above 10,000, and a weight has at most two decimals.
 - Rows aren't numbered. `row 1 100` is two rows, of 1 and 100 stitches.
 - Spell a color the same way each time. "Gray" and "grey" are two colors, and so are `robin's egg`
@@ -222,11 +222,11 @@ Casting on and binding off are each counted as one more row of yarn, at both end
   `navy`. A length belongs on a `yarn` line.
 - A maker's number of six digits after a `#` is read as a shade, and any number after a `#` and a
   space is a comment. Neither is part of the name, so `red # 815` and `red # 816` are one color.
-- Only a name that's exactly a web color has a shade of its own. `navy blue` and `navy wool` have none
-  unless you give one, so nothing keeps them away from other dark blues.
-- **No wording but `held double` is noticed.** `pink doubled`, `pink held-double` and `pink 2 strands`
-  are just names. Such a ball is weighed as one strand unless its `yarn` line says otherwise, so it
-  can run out if you knit it double.
+- Only a name that's exactly a web color has a shade of its own. `navy blue` and `navy wool` have
+  none unless you give one, so nothing keeps them away from other dark blues.
+- **No wording but `held double` is noticed.** `pink doubled`, `pink held-double` and
+  `pink 2 strands` are just names. Such a ball is weighed as one strand unless its `yarn` line says
+  otherwise, so it can run out if you knit it double.
 - Single pieces named `left arm` and `right arm` aren't checked as sleeves, so they get a plan even
   if they wouldn't match. Write them as one `pair`.
 
@@ -259,8 +259,8 @@ again without the scraps that you didn't ask for, so you needn't leave them out.
   spare. That's likeliest if a piece is flat, you ask for colors, and only one or two colors are
   plentiful. Another seed may find this too.
 - When you ask for colors, it can on rare occasions miss a way to bring each color back at its edge.
-  That happens if there are dozens of colors or thousands of rows, or if flat pieces begin and end at
-  different heights. The row that a refusal names may then not be the one to blame.
+  That happens if there are dozens of colors or thousands of rows, or if flat pieces begin and end
+  at different heights. The row that a refusal names may then not be the one to blame.
 - A refusal suggests allowing more stripe heights without checking that they would help.
 - A shortage leaves out the margin on the yarn that you add, so add more than it says.
 
@@ -270,8 +270,8 @@ The proofs start from what each line was taken to say, and stop at a plan's numb
 the reason for a refusal. Reading the words and printing the answer are mostly just tested.
 
 These are proved for every plan that's printed:
-- The plan is for the project you wrote: your swatch, preferences, balls, pieces, rows, joins and the
-  colors you asked for, with the defaults above for what you left out. Shades aren't covered.
+- The plan is for the project you wrote: your swatch, preferences, balls, pieces, rows, joins and
+  the colors you asked for, with the defaults above for what you left out. Shades aren't covered.
 - Each `yarn` line counts for its color and no other, and no color has two. A color's stitch weighs
   exactly what its own swatch or its band gives, held double or not, or else what the main swatch's
   does. It's from a third to three times the main swatch's.
@@ -311,8 +311,8 @@ These are proved of reading a line, once it has been split into words and its ki
 - Rows ask for a color just if their line has `in`, and the color is all the words after the first.
 
 These are only tested:
-- The rest of a line is read as it's written, and a valid project is accepted. Generated projects are
-  written out and read back, with numbers from the whole of their ranges.
+- The rest of a line is read as it's written, and a valid project is accepted. Generated projects
+  are written out and read back, with numbers from the whole of their ranges.
 - A sleeve is told by its name, and one color that's typed in two ways is refused.
 - Every message has the right wording, including its names and grams.
 - The printed text is right, including the weights of 1000 stitches and "join double". A model
